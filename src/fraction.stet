@@ -1,0 +1,90 @@
+// Exact positive fractions of any size. All amounts are kept in these until they're displayed, so
+// no rounding error builds up through nested recipes, and no weight ever becomes zero.
+import big { Nat }
+import system
+
+// Always in lowest terms, so equal amounts are `==`.
+pub type Fraction { top: Nat, bottom: Nat } where not top.is_zero(), not bottom.is_zero()
+
+pub fn Fraction.new(top: u64, bottom: u64 = 1) -> Fraction {
+  require top > 0, bottom > 0
+
+  reduced(Nat.from_u64(top), Nat.from_u64(bottom))
+}
+
+fn reduced(top: Nat, bottom: Nat) -> Fraction {
+  common = top.gcd(bottom)
+  Fraction { top: quotient(top, common), bottom: quotient(bottom, common) }
+}
+
+fn quotient(number: Nat, divisor: Nat) -> Nat {
+  division = number.div_rem(divisor) else panic("no part of a fraction is zero")
+  division.quotient
+}
+
+fn power_of_ten(exponent: Size) -> Nat { Nat.from_u64(10).pow(exponent) }
+
+fn parse_digits(digits: Str) -> Nat? { Nat.parse_decimal(digits, system.no_limit) }
+
+// Reads a number above zero that's written as 2, 2.5, .5 or 1/2.
+pub fn Fraction.parse(text: Str) -> Fraction? {
+  (top, bottom) = if text.cut('/') is (above, some(below)) {
+    (try parse_digits(above), try parse_digits(below))
+  } else if text.cut('.') is (whole, some(places)) {
+    (try parse_digits("{whole}{places}"), power_of_ten(places.size))
+  } else {
+    (try parse_digits(text), Nat.from_u64(1))
+  }
+
+  if top.is_zero() or bottom.is_zero() { return none }
+  reduced(top, bottom)
+}
+
+pub fn Fraction.plus(self, other: Fraction) -> Fraction {
+  reduced(@top.mul(other.bottom).add(other.top.mul(@bottom)), @bottom.mul(other.bottom))
+}
+
+pub fn Fraction.times(self, other: Fraction) -> Fraction {
+  // Canceling first is much quicker than reducing the product, if one of the two is short.
+  left = reduced(@top, other.bottom)
+  right = reduced(other.top, @bottom)
+  Fraction { top: left.top.mul(right.top), bottom: left.bottom.mul(right.bottom) }
+}
+
+pub fn Fraction.over(self, other: Fraction) -> Fraction {
+  @times(Fraction { top: other.bottom, bottom: other.top })
+}
+
+pub fn Fraction.is_above(self, other: Fraction) -> Bool {
+  @top.mul(other.bottom).compare(other.top.mul(@bottom)) > 0
+}
+
+// Returns the nearest whole number of parts, where `parts_in_one` of them make 1. A tie rounds up.
+fn Fraction.nearest(self, parts_in_one: Nat) -> Nat {
+  // The answer is within half a part of the exact amount.
+  spec error = result.value() * @bottom.value() - @top.value() * parts_in_one.value()
+  claim -@bottom.value() < 2 * error <= @bottom.value()
+
+  scaled = @top.mul(parts_in_one)
+  quotient(scaled.add(scaled).add(@bottom), @bottom.add(@bottom))
+}
+
+pub fn Fraction.rounds_to_zero(self, places: Size) -> Bool {
+  @nearest(power_of_ten(places)).is_zero()
+}
+
+// Writes the number with exactly this many decimal places.
+pub fn Fraction.to_fixed(self, places: Size) -> Text {
+  digits = @nearest(power_of_ten(places)).decimal().pad_start(places + 1, '0')
+  if places == 0 { return digits }
+  point = digits.size - places
+  "{digits[..point]}.{digits[point..]}"
+}
+
+// Writes the number with enough decimal places to show two significant digits.
+pub fn Fraction.to_significant(self) -> Text {
+  // The lengths of the two parts tell where the first digit is, to within one place.
+  places = max(@bottom.decimal().size - @top.decimal().size + 1, 0)
+  has_two_digits = @nearest(power_of_ten(places)).decimal().size >= 2
+  @to_fixed(if has_two_digits { places } else { places + 1 })
+}
