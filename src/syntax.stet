@@ -1,0 +1,86 @@
+// Splits a recipe book's text into entries and lines, and reads the numbers in them.
+import unicode
+import ./fraction { Fraction }
+
+pub data Place { file: Text, line: Int }
+
+pub Place is Shown {
+  fn text(self) -> Text { "{@file}:{@line}" }
+}
+
+// Something in the book that can't be understood.
+pub data Mistake { place: Place, message: Text }
+
+// `rest` is what follows the keyword, with one space between its words.
+pub data Line { place: Place, keyword: Text, rest: Text }
+
+pub fn Line.mistake(self, message: Str) -> Mistake { Mistake { place: @place, message } }
+
+// A line that starts at the margin, and the indented lines below it.
+pub data Entry { head: Line, body: List<Line> = [] }
+
+pub fn entries(file: Str, text: Str, edit mistakes: List<Mistake>) -> List<Entry> {
+  var found = List<Entry>()
+  for index, written in text.lines() {
+    words = unicode.words(written)
+    keyword = words.first() else continue
+    line = Line { place: Place { file, line: index + 1 }, keyword, rest: words[1..].join(" ") }
+
+    // An editor may show one of these as a line break, and an ingredient after it would be missed.
+    if written.char_list().any(c => c != '\t' and c.is_unsafe_to_print()) {
+      mistakes.push(line.mistake("the line has a control character in it"))
+    }
+
+    if keyword.starts_with("#") { continue }
+    if written.starts_with(keyword) {
+      found.push(Entry { head: line })
+    } else if edit found.last() is some(entry) {
+      entry.body.push(line)
+    } else {
+      mistakes.push(line.mistake("an indented line has to be under an ingredient, recipe or dish"))
+    }
+  }
+
+  found
+}
+
+// A number and a unit. `text` is how they were written.
+pub data Quantity { number: Fraction, unit: Text, text: Text }
+
+pub fn is_unit(word: Str) -> Bool {
+  not word.is_empty() and not word[0].is_digit() and not word.contains(" ")
+}
+
+// Reads a quantity such as "2.5 kg" or "1 1/2 cup" from the start, and returns what follows it too.
+pub fn leading_quantity(text: Str) -> (Quantity, Text)? {
+  words = text.split(' ').list()
+  first = try words.first()
+  var number = try Fraction.parse(first), unit_at = 1
+  if first.bytes.all(b => b.is_digit()) and words.get(1) is some(second) and second.has('/') {
+    part = try Fraction.parse(second)
+    if not Fraction(1).is_above(part) { return none }
+    number = number.plus(part)
+    unit_at = 2
+  }
+
+  unit = try words.get(unit_at)
+  if not is_unit(unit) { return none }
+  (Quantity { number, unit, text: words[..unit_at + 1].join(" ") }, words[unit_at + 1..].join(" "))
+}
+
+pub fn quantity(text: Str) -> Quantity? {
+  (found, rest) = try leading_quantity(text)
+  if rest.is_empty() { found } else { none }
+}
+
+// Reads "85%" as 0.85.
+pub fn percentage(text: Str) -> Fraction? {
+  number = try text.strip_suffix("%")
+  (try Fraction.parse(number.trim())).over(Fraction(100))
+}
+
+// Splits "a = b" at its sign.
+pub fn sides(text: Str) -> (Str, Str)? {
+  (left, right) = text.cut_last('=')
+  (left.trim(), (try right).trim())
+}

@@ -1,0 +1,39 @@
+test "indented lines belong to the entry above, whatever the spacing and line endings" {
+  var mistakes = List<Mistake>()
+  text = "\u{feff}recipe  white\u{a0}sauce \r\n\n# A comment\n\tuse 1 #10-can  milk\r\ngroup K-5"
+  found = entries("book", text, edit mistakes)
+  expect mistakes.is_empty()
+  expect found.map(entry => "{entry.head.keyword}|{entry.head.rest}|{entry.body.size}")
+    == ["recipe|white sauce|1", "group|K-5|0"]
+  expect found[0].body[0]
+    == Line { place: Place { file: "book", line: 4 }, keyword: "use", rest: "1 #10-can milk" }
+}
+
+test "an indented line needs an entry" {
+  var mistakes = List<Mistake>()
+  expect entries("book", "\n  use 1 g salt", edit mistakes).is_empty()
+  expect mistakes.map(mistake => "{mistake.place}") == ["book:2"]
+}
+
+test "an odd line break can't hide an ingredient in a step or a comment" {
+  var mistakes = List<Mistake>()
+  text = "dish a\n  {each("#", "step")} Stir{each("\r", "\u{2028}", "\u{85}")}  use 1 g peanut"
+  _ = entries("book", text, edit mistakes)
+  expect mistakes.map(mistake => mistake.place.line) == [2]
+}
+
+test "reads a quantity, and leaves the name" {
+  expect leading_quantity("1 1/2 cup 2% milk")
+    == (Quantity { number: Fraction(3, 2), unit: "cup", text: "1 1/2 cup" }, "2% milk")
+  expect quantity("0.25 kg") == Quantity { number: Fraction(1, 4), unit: "kg", text: "0.25 kg" }
+}
+
+test "refuses a quantity that's incomplete or ambiguous" {
+  text = each("", "2", "kg", "2kg", "0 g", "1 000 g", "1,5 g", "1.5 1/2 g", "1 3/2 g", "2 lb 4 oz")
+  expect quantity(text) is none
+}
+
+test "reads a percentage" {
+  expect percentage(each("87.5%", "87.5 %")) == Fraction(7, 8)
+  expect percentage(each("85", "0%", "%", "-5%")) is none
+}
