@@ -2,7 +2,7 @@
 import unicode
 import ./fraction { Fraction }
 import ./syntax { Place }
-import ./units { Measures }
+import ./units { Amount, Measures }
 
 // The form of a name that it's looked up by.
 pub fn key_of(name: Str) -> Text { unicode.name_key(name) }
@@ -11,7 +11,26 @@ pub fn key_of(name: Str) -> Text { unicode.name_key(name) }
 pub data Book { groups: Map<Text, Text>, items: Map<Text, Item> }
 
 pub data Item { name: Text, place: Place, measures: Measures, kind: Kind }
-pub type Kind = ingredient(Ingredient)
+pub type Kind = ingredient(Ingredient) | recipe(Recipe)
 
 // Something that's purchased. `trim_yield` is the share of it that's left after trimming.
 pub data Ingredient { allergens: List<Text>, trim_yield: Fraction }
+
+// A dish is a recipe that has servings. They're by the key of their age group.
+pub data Recipe {
+  uses: List<Use> = [],
+  steps: List<Step> = [],
+  cooking_yield: Yield = :share(Fraction(1)),
+  servings: Map<Text, Helping> = Map(),
+}
+
+// An amount of something, with its place and its wording for reports.
+pub data Helping { amount: Amount, text: Text, place: Place }
+
+// A line of a recipe. The book may have no item with this key.
+pub data Use { key: Text, name: Text, helping: Helping, is_untrimmed: Bool }
+
+pub data Step { text: Text, place: Place }
+
+// What a finished batch weighs: a share of all that goes into it, or a weight from the scales.
+pub type Yield = share(Fraction) | grams(Fraction)

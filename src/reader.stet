@@ -1,5 +1,5 @@
 // Reads a recipe book. README.md describes the format.
-import ./book { Book, Ingredient, Item, Kind, key_of }
+import ./book { Book, Helping, Ingredient, Item, Kind, Recipe, Step, Use, Yield, key_of }
 import ./fraction { Fraction }
 import ./syntax { Entry, Line, Mistake }
 import ./units { Amount, Measures, Units, Weight }
@@ -95,15 +95,16 @@ fn Reader.add_item(edit self, entry: Entry) {
 
   var keywords = Set<Text>()
   for line in entry.body {
-    if not keywords.add(line.keyword) and line.keyword is "allergens" | "trim-yield" {
+    is_repeat = not keywords.add(line.keyword)
+    if is_repeat and line.keyword is "allergens" | "trim-yield" | "cooking-yield" {
       @mistakes.push(line.mistake("\"{item.name}\" already has its `{line.keyword}` line"))
     }
 
     @read_line(edit item, line) catch e { @mistakes.push(e) }
   }
 
-  if not keywords.has("allergens") {
-    @mistakes.push(head.mistake("\"{item.name}\" needs an `allergens` line, if only to say none"))
+  if shape_fault(head.keyword, keywords) is some(fault) {
+    @mistakes.push(head.mistake("\"{item.name}\" {fault}"))
   }
 
   key = key_of(item.name)
@@ -114,9 +115,23 @@ fn Reader.add_item(edit self, entry: Entry) {
   @book.items[key] = item
 }
 
+// Says what's wrong with an entry of this kind whose lines have these keywords.
+fn shape_fault(kind: Str, keywords: Set<Text>) -> Text? {
+  has_uses = keywords.has("use") or keywords.has("use-untrimmed")
+  match kind {
+    "ingredient" if not keywords.has("allergens") =>
+      "needs an `allergens` line, if only to say none"
+    "recipe" | "dish" if not has_uses => "needs a `use` line"
+    "recipe" if keywords.has("serve") => "has a `serve` line, so it has to be a dish"
+    "dish" if not keywords.has("serve") => "needs a `serve` line"
+    else => none
+  }
+}
+
 fn new_kind(head: Line) -> Kind {
   match head.keyword {
     "ingredient" => :ingredient(Ingredient { allergens: [], trim_yield: Fraction(1) })
+    "recipe" | "dish" => :recipe(Recipe {})
     else => fail head.mistake(
       "expected group, allergen, unit, ingredient, recipe or dish, or else an indented line"
     )
@@ -127,6 +142,7 @@ fn Reader.read_line(self, edit item: Item, line: Line) {
   if line.keyword == "measure" { return @read_measure(edit item, line) }
   match edit item.kind {
     :ingredient(ingredient) => @read_ingredient_line(edit ingredient, line)
+    :recipe(recipe) => @read_recipe_line(edit recipe, line)
   }
 }
 
@@ -134,8 +150,11 @@ fn Reader.read_measure(self, edit item: Item, line: Line) {
   expected = line.mistake("expected a volume or a count and its weight, as in `1 cup = 160 g`")
   (left, right) = syntax.sides(line.rest) else fail expected
   some(:measured(size, base)) = @amount(left) else fail expected
-  some(:grams(grams)) = @amount(right) else fail expected
-  weight = Weight.grams(grams)
+  weight: Weight = match @amount(right) {
+    some(:grams(grams)) => :grams(grams)
+    none if right == "batch" and item.kind is :recipe(_) => :batches(Fraction(1))
+    else => fail expected
+  }
 
   // Two could disagree, and there would be no telling which was meant.
   if item.measures.has(base) {
@@ -163,4 +182,57 @@ fn Reader.read_allergens(self, line: Line) -> List<Text> {
     @allergens.get(key_of(name))
       else fail line.mistake("\"{name}\" isn't declared by an `allergen` line")
   })
+}
+
+fn Reader.read_recipe_line(self, edit recipe: Recipe, line: Line) {
+  match line.keyword {
+    "use" | "use-untrimmed" => @read_use(edit recipe, line)
+    "step" => {
+      if line.rest.is_empty() { fail line.mistake("this step is empty") }
+      recipe.steps.push(Step { text: line.rest, place: line.place })
+    }
+    "cooking-yield" => recipe.cooking_yield = @read_yield(line)
+    "serve" => @read_serving(edit recipe, line)
+    else => fail line.mistake("expected use, use-untrimmed, step, cooking-yield, measure or serve")
+  }
+}
+
+fn Reader.helping(self, quantity: syntax.Quantity, line: Line) -> Helping {
+  amount = @units.amount(quantity.number, quantity.unit)
+  Helping { amount, text: quantity.text, place: line.place }
+}
+
+fn Reader.read_use(self, edit recipe: Recipe, line: Line) {
+  expected = line.mistake("expected an amount above zero, a unit and a name, as in `2 kg onion`")
+  (what, preparation) = line.rest.cut(';')
+  (quantity, name) = syntax.leading_quantity(what.trim()) else fail expected
+  if name.is_empty() { fail expected }
+
+  is_untrimmed = line.keyword == "use-untrimmed"
+  recipe.uses.push(Use { key: key_of(name), name, helping: @helping(quantity, line), is_untrimmed })
+
+  // A record has no more room for "diced" than for a step.
+  if preparation is some(how) and not how.is_blank() {
+    recipe.steps.push(Step { text: "{name}: {how.trim()}", place: line.place })
+  }
+}
+
+fn Reader.read_yield(self, line: Line) -> Yield {
+  if syntax.percentage(line.rest) is some(share) { return :share(share) }
+  if @amount(line.rest) is some(:grams(grams)) { return :grams(grams) }
+  fail line.mistake("expected a percentage or a weight; for a volume, write `measure 3 l = batch`")
+}
+
+fn Reader.read_serving(self, edit recipe: Recipe, line: Line) {
+  expected = line.mistake("expected an age group and an amount, as in `serve K-5 = 150 g`")
+  (group, size) = syntax.sides(line.rest) else fail expected
+  quantity = syntax.quantity(size) else fail expected
+
+  key = key_of(group)
+  if not @book.groups.has(key) {
+    fail line.mistake("\"{group}\" isn't declared by a `group` line")
+  }
+
+  if recipe.servings.has(key) { fail line.mistake("\"{group}\" already has a serving") }
+  recipe.servings[key] = @helping(quantity, line)
 }

@@ -74,3 +74,52 @@ test "lists all of the mistakes, in the order of their lines" {
   found = mistakes_in("ingredient leek\n  trim-yield lots\nunit cup")
   expect found.map(mistake => Text(mistake[..1])) == ["1", "2", "3"]
 }
+
+test "reads a dish" {
+  book = book_of("""
+    group K-5
+    dish Soup
+      use-untrimmed 2 kg Leeks, baby; sliced
+      use 1 1/2 l stock
+      step Simmer; don't boil.
+      cooking-yield 3 kg
+      measure 20 ladle = batch
+      serve k-5 = 1 ladle
+    """)
+  :recipe(soup) = book.items["soup"].kind else panic("a dish is a recipe")
+  expect soup.uses.map(use => "{use.key}|{use.helping.text}|{use.is_untrimmed}")
+    == ["leeks, baby|2 kg|true", "stock|1 1/2 l|false"]
+  expect soup.uses[1].helping.amount == :measured(Fraction(1500), "ml")
+  expect soup.steps.map(step => step.text) == ["Leeks, baby: sliced", "Simmer; don't boil."]
+  expect soup.cooking_yield == :grams(Fraction(3000))
+  expect soup.servings["k-5"].amount == :measured(Fraction(1), "ladle")
+  expect book.items["soup"].measures["ladle"] == :batches(Fraction(1, 20))
+}
+
+test "refuses a bad line in a dish" {
+  line = each(
+    "use salt",
+    "use 0 g salt",
+    "use 2 kg",
+    "use 2 kg; diced",
+    "uses 1 g salt",
+    "step",
+    "cooking-yield 0%",
+    "cooking-yield 3 l",
+    "serve 9-12",
+    "serve K-5 = 2 g",
+    "serve adults = 2 g",
+    "allergens none",
+  )
+  found = mistakes_in("group K-5, 9-12\ndish soup\n  use 1 g leek\n  serve K-5 = 1 g\n  {line}")
+  expect found.size == 1 and found[0].starts_with("5: ")
+}
+
+test "a recipe has something in it and one yield, and just a dish is served" {
+  expect mistakes_in("recipe air\n  step Wait.") == ["1: \"air\" needs a `use` line"]
+  expect mistakes_in("dish soup\n  use 1 g leek") == ["1: \"soup\" needs a `serve` line"]
+  expect mistakes_in("group K\nrecipe soup\n  use 1 g leek\n  serve K = 1 g")
+    == ["2: \"soup\" has a `serve` line, so it has to be a dish"]
+  expect mistakes_in("recipe soup\n  use 1 g leek\n  cooking-yield 90%\n  cooking-yield 80%")
+    == ["4: \"soup\" already has its `cooking-yield` line"]
+}
