@@ -34,3 +34,17 @@ pub data Step { text: Text, place: Place }
 
 // What a finished batch weighs: a share of all that goes into it, or a weight from the scales.
 pub type Yield = share(Fraction) | grams(Fraction)
+
+// Returns nothing for an ingredient, or for a name that isn't in the book.
+pub fn Book.uses_of(self, key: Str) -> [Use] {
+  if @items.get(key) is some(item) and item.kind is :recipe(recipe) { recipe.uses } else { [] }
+}
+
+// Returns nothing for a recipe, which has allergens only through what it uses.
+pub fn Book.own_allergens(self, key: Str) -> [Text] {
+  if @items.get(key) is some(item) and item.kind is :ingredient(bought) {
+    bought.allergens
+  } else {
+    []
+  }
+}
