@@ -1,4 +1,5 @@
 // What the kitchen wrote, once it's been read.
+import graph
 import unicode
 import ./fraction { Fraction }
 import ./syntax { Place }
@@ -47,4 +48,24 @@ pub fn Book.own_allergens(self, key: Str) -> [Text] {
   } else {
     []
   }
+}
+
+pub fn Book.dishes(self) -> List<Text> {
+  @items.filter_map((key, item) => {
+    if item.kind is :recipe(recipe) and not recipe.servings.is_empty() { key } else { none }
+  })
+}
+
+// Returns `key` and all that's in it at any depth, nearest first. It leaves out unknown names.
+pub fn Book.contents(self, key: Text) -> List<Text> {
+  graph
+    .reachable([key], outer => @uses_of(outer).map(use => use.key))
+    .into_list()
+    .filter(inner => @items.has(inner))
+}
+
+// Returns a dish's servings, by the key of their age group.
+pub fn Book.servings_of(self, dish: Str) -> read Map<Text, Helping> {
+  :recipe(recipe) = @items[dish].kind else panic("a dish is a recipe")
+  recipe.servings
 }

@@ -1,0 +1,119 @@
+// Works out how much of each purchased ingredient is in each serving of a dish.
+import ./book { Book, Item, Recipe }
+import ./fraction { Fraction }
+import ./screening { Screening }
+import ./units { Amount }
+
+// One age group's serving of a dish. Its purchases have the heaviest first.
+pub data Record {
+  dish: Text,
+  group: Text,
+  grams: Fraction,
+  allergens: Set<Text>,
+  purchases: List<Purchase>,
+}
+
+// The weight is before trimming and cooking.
+pub data Purchase { name: Text, grams: Fraction }
+
+// What a recipe makes, and what it takes of each thing that it uses. That's a purchased weight for
+// an ingredient, and a finished weight for another recipe.
+data Batch { finished_grams: Fraction, parts: List<(Text, Fraction)> }
+
+// There's a batch for each recipe that passed.
+pub type Kitchen { pub readonly screening: Screening, batches: Map<Text, Batch> }
+
+pub fn Kitchen.new(take book: Book) -> Kitchen {
+  claim identical(result.screening.book, old book)
+
+  screened = screening.screen(book)
+  var batches = Map<Text, Batch>()
+  for key, _ in screened.passed {
+    if screened.book.items[key].kind is :recipe(recipe) {
+      batches[key] = weigh_batch(screened.book, batches, recipe)
+    }
+  }
+
+  Kitchen { screening: screened, batches }
+}
+
+fn weigh_batch(book: Book, batches: Map<Text, Batch>, recipe: Recipe) -> Batch {
+  var parts = List<(Text, Fraction)>(), into_pot: Fraction? = none
+  for use in recipe.uses {
+    item = book.items[use.key]
+    grams = grams_of(use.helping.amount, use.key, item, batches)
+      else panic("screening found a measure for each line")
+    (taken, prepared) = match item.kind {
+      :recipe(_) => (grams, grams)
+      :ingredient(bought) if use.is_untrimmed => (grams, grams.times(bought.trim_yield))
+      :ingredient(bought) => (grams.over(bought.trim_yield), grams)
+    }
+
+    parts.push((use.key, taken))
+    into_pot = added(into_pot, prepared)
+  }
+
+  finished_grams = match recipe.cooking_yield {
+    :share(share) => share.times(into_pot else panic("a recipe uses something"))
+    :grams(grams) => grams
+  }
+
+  Batch { finished_grams, parts }
+}
+
+fn added(total: Fraction?, more: Fraction) -> Fraction {
+  if total is some(so_far) { so_far.plus(more) } else { more }
+}
+
+fn grams_of(amount: Amount, key: Str, item: Item, batches: Map<Text, Batch>) -> Fraction? {
+  match try units.weigh(amount, item.measures) {
+    :grams(grams) => grams
+    :batches(share) => share.times(batches[key].finished_grams)
+  }
+}
+
+// Returns what's purchased for one gram of the finished dish, with the heaviest first.
+fn Kitchen.purchases_per_gram(self, dish: Text) -> List<Purchase> {
+  book = @screening.book
+
+  // A recipe comes after all that use it, so it's expanded just once, however many routes it has.
+  contents = book.contents(dish).sorted_by(key => -@screening.passed[key].rank)
+  var needed = Map.of_pairs([(dish, Fraction(1))]), purchases = List<Purchase>()
+  for key in contents {
+    grams = needed.swap_remove(key) else panic("whatever uses an item has a higher rank")
+    if @batches.get(key) is some(batch) {
+      share = grams.over(batch.finished_grams)
+      for (part, part_grams) in batch.parts {
+        needed[part] = added(needed.get(part), part_grams.times(share))
+      }
+    } else {
+      purchases.push(Purchase { name: book.items[key].name, grams })
+    }
+  }
+
+  purchases.sort_by(purchase => purchase.name[..])
+  purchases.sort_with((a, b) => a.grams.is_above(b.grams))
+  purchases
+}
+
+// Returns a record for each of the dish's servings, or none if the dish is refused.
+pub fn Kitchen.records(self, dish: Text) -> List<Record>? {
+  claim if result is some(records) {
+    @screening.passed.get(dish) is some(pass)
+      and every record in records { record.allergens == pass.allergens }
+  }
+
+  book = @screening.book
+  pass = try @screening.passed.get(dish)
+  item = book.items[dish]
+  per_gram = @purchases_per_gram(dish)
+  var records = List<Record>()
+  for group_key, group in book.groups {
+    serving = book.servings_of(dish).get(group_key) else continue
+    grams = try grams_of(serving.amount, dish, item, @batches)
+    purchases = per_gram.map(one => Purchase { name: one.name, grams: one.grams.times(grams) })
+    records.push(Record { dish: item.name, group, grams, allergens: pass.allergens, purchases })
+  }
+
+  records
+}
