@@ -1,0 +1,84 @@
+// These tests run the real main on a simulated machine.
+import server/scenarios { CommandResult, check_all_or_nothing, read_file, run_command }
+
+const pantry: Str = embed "../examples/pantry.txt"
+const pie: Str = embed "../examples/pie.txt"
+
+const header = "dish,age_group,serving_g,allergens,ingredient,purchased_g\n"
+const onions = "dish Onions, \"melted\"\n use 1 kg onion\n serve K-5 = 44 g\n serve 6-8 = 50 g\n"
+
+fn with_recipes(recipes: Str, scene: fn()) {
+  files: List<(Str, Str)> = [("pantry", pantry), ("recipes", recipes), ("old.csv", "old")]
+  scenarios.run(main, autostart: false, files: files.map(x => (x.0, x.1.bytes)), scene)
+}
+
+test "flattens a sauce inside a filling inside a pie" with scenarios {
+  with_recipes(pie, () => {
+    result = run_command("pantry recipes")
+    expect result.exit_code == 0
+    expect result.stdout == header + """
+      Chicken pie,K-5,139.4,fish;milk;wheat,chicken thigh,117.0
+      Chicken pie,K-5,139.4,fish;milk;wheat,milk,36.1
+      Chicken pie,K-5,139.4,fish;milk;wheat,flour,30.0
+      Chicken pie,K-5,139.4,fish;milk;wheat,onion,17.5
+      Chicken pie,K-5,139.4,fish;milk;wheat,butter,14.8
+      Chicken pie,K-5,139.4,fish;milk;wheat,Worcestershire sauce,0.0
+      Chicken pie,6-8,200.0,fish;milk;wheat,chicken thigh,167.8
+      Chicken pie,6-8,200.0,fish;milk;wheat,milk,51.9
+      Chicken pie,6-8,200.0,fish;milk;wheat,flour,43.0
+      Chicken pie,6-8,200.0,fish;milk;wheat,onion,25.2
+      Chicken pie,6-8,200.0,fish;milk;wheat,butter,21.2
+      Chicken pie,6-8,200.0,fish;milk;wheat,Worcestershire sauce,0.0
+
+      """
+  })
+}
+
+test "saves to a file, with the places that were asked for" with scenarios {
+  with_recipes(onions, () => {
+    result = run_command("recipes pantry -o old.csv --places 3")
+    expect result.exit_code == 0 and result.stdout == ""
+    expect read_file("old.csv")
+      == header
+        + `"Onions, ""melted""",K-5,44.000,none,onion,50.000`
+        + "\n"
+        + `"Onions, ""melted""",6-8,50.000,none,onion,56.818`
+        + "\n"
+  })
+}
+
+test "a mistake in the book leaves the old records alone" with scenarios {
+  with_recipes(onions + " usee 1 g flour", () => {
+    expect run_command("pantry recipes -o old.csv") == CommandResult {
+      exit_code: 2,
+      stderr: """
+        recipes:5: mistake: expected use, use-untrimmed, step, cooking-yield, measure or serve
+        portions: nothing was written, since the book has 1 mistake
+
+        """,
+    }
+
+    expect read_file("old.csv") == "old"
+  })
+}
+
+test "the records never replace the book" with scenarios {
+  with_recipes(onions, () => {
+    expect run_command("pantry recipes -o ./recipes")
+      == CommandResult { exit_code: 2, stderr: "portions: --out is one of the book's files\n" }
+    expect read_file("recipes") == onions
+  })
+}
+
+test "says when a file can't be read or written" with scenarios {
+  with_recipes(onions, () => {
+    expect run_command("pantry x")
+      == CommandResult { exit_code: 2, stderr: "portions: \"x\": no such file or folder\n" }
+    expect run_command("").exit_code == 2
+    expect run_command("pantry recipes -o missing/out.csv").exit_code == 3
+  })
+}
+
+test "whatever fails, the saved records are the old ones or the new ones" with scenarios {
+  with_recipes(onions, () => check_all_or_nothing("pantry recipes -o old.csv"))
+}
