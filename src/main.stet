@@ -2,9 +2,8 @@
 import cli
 import io
 import system
-import ./book { Book }
 import ./export
-import ./portions { Kitchen, Record }
+import ./menu { Menu }
 import ./reader { Source }
 
 // Flattens nested batch recipes into purchased ingredients by weight per portion, as CSV.
@@ -54,28 +53,17 @@ fn run(options: Options) -> Exit {
     return stop(:bad_input, "nothing was written, since the book has {count}")
   }
 
-  write_records(book, options)
+  write_menu(menu.flatten(book, options.places), options)
 }
 
-fn write_records(take book: Book, options: Options) -> Exit {
-  kitchen = Kitchen(book)
-  var records = List<Record>(), exit = Exit.done
-  for dish in kitchen.screening.book.dishes() {
-    if kitchen.records(dish) is some(more) {
-      records.extend(more)
-    } else {
-      exit = stop(:refusals, "{dish} is refused")
-    }
-  }
-
-  io.save_or_print(
-    options.out?.path(),
-    add => add(export.to_csv(records, options.places)),
-  ) catch e {
+fn write_menu(flat: Menu, options: Options) -> Exit {
+  for note in flat.notes { io.print_error("{note}") }
+  text = export.to_csv(flat.records, options.places)
+  io.save_or_print(options.out?.path(), add => add(text)) catch e {
     return stop(:not_written, "couldn't write the records: {e}")
   }
 
-  exit
+  stop(if flat.has_faults() { :refusals } else { :done }, flat.summary())
 }
 
 fn main() -> u8 {

@@ -16,6 +16,15 @@ test "flattens a sauce inside a filling inside a pie" with scenarios {
   with_recipes(pie, () => {
     result = run_command("pantry recipes")
     expect result.exit_code == 0
+    expect result.stderr == """
+      recipes:20: lost step: "Chicken pie": Bake at 200 °C for 40 minutes.
+      recipes:12: lost step: "Chicken pie", in "filling": onion: diced
+      recipes:6: lost step: "Chicken pie", in "white sauce": Whisk the milk into the roux, and simmer.
+      recipes:16: too small to display: "Chicken pie" for K-5 has 0.025 g of "Worcestershire sauce"
+      recipes:16: too small to display: "Chicken pie" for 6-8 has 0.036 g of "Worcestershire sauce"
+      portions: wrote 2 records, and refused 0 dishes
+
+      """
     expect result.stdout == header + """
       Chicken pie,K-5,139.4,fish;milk;wheat,chicken thigh,117.0
       Chicken pie,K-5,139.4,fish;milk;wheat,milk,36.1
@@ -44,6 +53,31 @@ test "saves to a file, with the places that were asked for" with scenarios {
         + "\n"
         + `"Onions, ""melted""",6-8,50.000,none,onion,56.818`
         + "\n"
+  })
+}
+
+test "a refused dish has no rows, and the exit code says so" with scenarios {
+  recipes = """
+    dish Mash
+      use 1 cup butter
+      serve K-5 = 1 g
+    dish Drink
+      use 1 l milk
+      measure 1 l = batch
+      serve K-5 = 1 cup
+      serve 6-8 = 1 cup
+    """
+  with_recipes(recipes, () => {
+    expect run_command("pantry recipes") == CommandResult {
+      exit_code: 1,
+      stdout: header + "Drink,K-5,247.2,milk,milk,247.2\nDrink,6-8,247.2,milk,milk,247.2\n",
+      stderr: """
+        recipes:2: missing conversion: "butter" has no measure to weigh 1 cup by
+        recipes:1: refused: "Mash", for what's wrong in its own lines
+        portions: wrote 2 records, and refused 1 dish
+
+        """,
+    }
   })
 }
 

@@ -1,0 +1,82 @@
+import ./reader
+
+// The recipes come first, so that their line numbers start at 1.
+fn menu_of(recipes: Str, places: Size = 1) -> Menu {
+  pantry = "group K\ningredient rice\n allergens none\ningredient salt\n allergens none"
+  flatten(reader.book_of("{recipes}\n{pantry}"), places)
+}
+
+fn Menu.lines(self) -> List<Text> { @notes.map(note => "{note}") }
+
+test "a dish loses each step of each recipe in it once" {
+  menu = menu_of("""
+    dish Bowl
+      use 1 kg base
+      use 1 kg base; chilled
+      serve K = 100 g
+    recipe Base
+      use 1 kg rice
+      step Boil.
+    recipe Unused
+      use 1 kg rice
+      step Fry.
+    """)
+  expect menu.lines()
+    == [`book:3: lost step: "Bowl": base: chilled`, `book:7: lost step: "Bowl", in "Base": Boil.`]
+  expect not menu.has_faults()
+}
+
+test "an amount is too small just when it's displayed as zero" {
+  recipes = "dish Bowl\n use 999 g rice\n use 1 g salt\n serve K = "
+  expect menu_of(recipes + "50 g").notes.is_empty()
+  expect menu_of(recipes + "49 g", places: 2).notes.is_empty()
+  expect menu_of(recipes + "49 g").lines()
+    == [`book:1: too small to display: "Bowl" for K has 0.049 g of "salt"`]
+  expect menu_of(recipes + "20 mg").lines()[0]
+    == `book:1: too small to display: "Bowl" for K weighs 0.020 g`
+}
+
+test "says when an age group has no serving" {
+  menu = menu_of("dish Bowl\n use 1 kg rice\n serve K = 90 g\ngroup staff")
+  expect menu.lines() == [`book:1: not served: "Bowl" has no serving for staff`]
+  expect menu.records.size == 1 and not menu.has_faults()
+}
+
+test "reports all faults at once, and writes the dishes that they don't touch" {
+  menu = menu_of("""
+    dish Stew
+      use 1 kg stock
+      use 1 g pepper
+      serve K = 1 ladle
+    recipe Stock
+      use 1 kg gravy
+    recipe Gravy
+      use 1 kg stock
+      use 2 tsp salt
+    dish Bowl
+      use 1 kg rice
+      serve K = 90 g
+    """)
+  expect menu.lines() == [
+    `book:3: unknown name: there's no ingredient or recipe "pepper"`,
+    `book:6: cycle: "Stock" contains itself, by using "gravy"`,
+    `book:8: cycle: "Gravy" contains itself, by using "stock"`,
+    `book:9: missing conversion: "salt" has no measure to weigh 2 tsp by`,
+    `book:4: missing conversion: "Stew" has no measure to weigh 1 ladle by`,
+    `book:1: refused: "Stew", for what's wrong in its own lines, "Stock", "Gravy"`,
+  ]
+  expect menu.records.map(record => record.dish) == ["Bowl"]
+  expect menu.summary() == "wrote 1 record, and refused 1 dish"
+}
+
+test "a serving that can't be weighed refuses only its own dish" {
+  menu = menu_of("dish A\n use 1 g B\n serve K = 9 g\ndish B\n use 1 g rice\n serve K = 1 l")
+  expect menu.records.map(record => record.dish) == ["A"]
+  expect menu.notes.map(note => note.topic) == [:missing_conversion, :refused]
+}
+
+test "a fault counts even if no dish uses its recipe" {
+  menu = menu_of("recipe A\n use-untrimmed 1 g B\nrecipe B\n use 1 g rice")
+  expect menu.lines() == ["book:2: not trimmed: \"B\" is a recipe, so write `use`"]
+  expect menu.has_faults()
+}

@@ -1,0 +1,142 @@
+// Tells the kitchen what the records leave out, and why any dish is refused.
+import ./book { Book, Helping, Item, Use }
+import ./portions { Record }
+import ./screening { Screening }
+import ./syntax { Place }
+import ./units
+
+// A fault means that something was refused. The other kinds are about dishes that were written.
+pub table Topic      | label: Str             | is_fault: Bool {
+  lost_step          | "lost step"            | false
+  too_small          | "too small to display" | false
+  not_served         | "not served"           | false
+  missing_conversion | "missing conversion"   | true
+  unknown_name       | "unknown name"         | true
+  not_trimmed        | "not trimmed"          | true
+  cycle              | "cycle"                | true
+  refused            | "refused"              | true
+}
+
+pub data Note { place: Place, topic: Topic, message: Text }
+
+pub Note is Shown {
+  fn text(self) -> Text { "{@place}: {@topic.label}: {@message}" }
+}
+
+// Returns what's lost from a dish that was written as these records.
+pub fn losses(book: Book, dish: Text, records: [Record], places: Size) -> List<Note> {
+  lost_steps(book, dish) + tiny_amounts(book.items[dish], records, places) + unserved(book, dish)
+}
+
+fn lost_steps(book: Book, dish: Text) -> List<Note> {
+  name = book.items[dish].name
+  var notes = List<Note>()
+  for key in book.contents(dish) {
+    item = book.items[key]
+    :recipe(recipe) = item.kind else continue
+    owner = if key == dish { "\"{name}\"" } else { "\"{name}\", in \"{item.name}\"" }
+    for step in recipe.steps {
+      notes.push(Note { place: step.place, topic: :lost_step, message: "{owner}: {step.text}" })
+    }
+  }
+
+  notes
+}
+
+fn tiny_amounts(dish: Item, records: [Record], places: Size) -> List<Note> {
+  var messages = List<Text>()
+  for record in records {
+    serving = "\"{dish.name}\" for {record.group}"
+    if record.grams.rounds_to_zero(places) {
+      messages.push("{serving} weighs {record.grams.to_significant()} g")
+    }
+
+    for purchase in record.purchases {
+      if purchase.grams.rounds_to_zero(places) {
+        messages.push("{serving} has {purchase.grams.to_significant()} g of \"{purchase.name}\"")
+      }
+    }
+  }
+
+  messages.map(message => Note { place: dish.place, topic: :too_small, message })
+}
+
+fn unserved(book: Book, dish: Text) -> List<Note> {
+  item = book.items[dish]
+  book.groups.filter_map((key, group) => {
+    if book.servings_of(dish).has(key) { return none }
+    Note {
+      place: item.place,
+      topic: :not_served,
+      message: "\"{item.name}\" has no serving for {group}",
+    }
+  })
+}
+
+// The faults in each recipe's own `use` lines, whether or not a dish uses it.
+pub type Faults { by_recipe: Map<Text, List<Note>> }
+
+pub fn Faults.new(screened: Screening) -> Faults {
+  var cycle_of = Map<Text, Int>()
+  for number, cycle in screened.cycles {
+    for key in cycle { cycle_of[key] = number }
+  }
+
+  var by_recipe = Map<Text, List<Note>>()
+  for key, item in screened.book.items {
+    for use in screened.book.uses_of(key) {
+      if cycle_of.has(key) and cycle_of.get(key) == cycle_of.get(use.key) {
+        message = "\"{item.name}\" contains itself, by using \"{use.name}\""
+        by_recipe.get_or_insert(key, [])
+          .push(Note { place: use.helping.place, topic: :cycle, message })
+      }
+
+      if use_note(screened.book, use) is some(note) { by_recipe.get_or_insert(key, []).push(note) }
+    }
+  }
+
+  Faults { by_recipe }
+}
+
+fn use_note(book: Book, use: Use) -> Note? {
+  place = use.helping.place
+  match try screening.use_fault(book, use) {
+    :no_measure => missing_conversion(use.name, use.helping)
+    :unknown_name => Note {
+      place,
+      topic: :unknown_name,
+      message: "there's no ingredient or recipe \"{use.name}\"",
+    }
+    :untrimmed_recipe => Note {
+      place,
+      topic: :not_trimmed,
+      message: "\"{use.name}\" is a recipe, so write `use`",
+    }
+  }
+}
+
+fn missing_conversion(name: Str, helping: Helping) -> Note {
+  message = "\"{name}\" has no measure to weigh {helping.text} by"
+  Note { place: helping.place, topic: :missing_conversion, message }
+}
+
+pub fn Faults.notes(self) -> List<Note> { @by_recipe.values().flat_map(notes => notes) }
+
+// Returns the notes for a refused dish. A serving's fault is its own, and doesn't affect another
+// dish that uses this one.
+pub fn Faults.refusal(self, book: Book, dish: Text) -> List<Note> {
+  item = book.items[dish]
+  var notes = book.servings_of(dish).filter_map((_, serving) => {
+    if units.weigh(serving.amount, item.measures) is not none { return none }
+    missing_conversion(item.name, serving)
+  })
+
+  culprits = book.contents(dish)
+    .filter(key => @by_recipe.has(key) or (key == dish and not notes.is_empty()))
+    .map(key => if key == dish { "its own lines" } else { "\"{book.items[key].name}\"" })
+  if culprits.is_empty() { panic("a dish is only refused for a fault") }
+
+  message = "\"{item.name}\", for what's wrong in {culprits.join(", ")}"
+  notes.push(Note { place: item.place, topic: :refused, message })
+  notes
+}
