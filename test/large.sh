@@ -1,0 +1,46 @@
+#!/bin/sh
+# Runs the built program on a large district's book, a very deep recipe and a very long cycle.
+set -eu
+
+expect_same() {
+  [ "$1" = "$2" ] || { echo "expected '$2', but got '$1'"; exit 1; }
+}
+
+# There are 2,000 dishes on top of four levels of 500 recipes, and 2,000 ingredients.
+awk 'BEGIN {
+  print "group pre-K, K-5, 6-8, 9-12\nallergen milk\nunit cup = 236.588 ml"
+  for (i = 0; i < 2000; i++) {
+    print "ingredient food " i "\n allergens " (i % 90 ? "none" : "milk")
+    print " trim-yield " 60 + i % 41 "%\n measure 1 cup = " 90 + i % 170 " g"
+  }
+  for (i = 0; i < 4000; i++) {
+    level = i < 2000 ? int(i / 500) : 4
+    print (level < 4 ? "recipe" : "dish") " mix " i "\n step Stir.\n cooking-yield " 70 + i % 53 "%"
+    for (j = 1; j <= 6; j++) print " use " j " " (j % 2 ? "cup" : "oz") " food " (i * 7 + j * 331) % 2000
+    if (level > 0) for (j = 1; j <= 2; j++) print " use " j " lb mix " (level - 1) * 500 + (i * 3 + j * 77) % 500
+    if (level == 4) print " serve pre-K = 90 g\n serve K-5 = 5 oz\n serve 6-8 = 6 oz\n serve 9-12 = 8 oz"
+  }
+}' > district.txt
+"$PROGRAM" district.txt -o district.csv 2> report
+expect_same "$(tail -n 1 report)" "portions: wrote 8,000 records, and refused 0 dishes"
+
+# Each level takes half of the one below, so the peanut's share is 1 in 2^5000.
+awk 'BEGIN {
+  print "group K\nallergen peanuts\ningredient peanut\n allergens peanuts\ningredient rice\n allergens none"
+  print "dish top\n use 1 g mix 5000\n serve K = 100 g\nrecipe mix 0\n use 1 g peanut"
+  for (i = 1; i <= 5000; i++) print "recipe mix " i "\n use 1 g rice\n use 1 g mix " i - 1
+}' > deep.txt
+"$PROGRAM" deep.txt > deep.csv 2> report
+expect_same "$(tail -n 2 deep.csv)" "top,K,100.0,peanuts,rice,100.0
+top,K,100.0,peanuts,peanut,0.0"
+expect_same "$(grep -c 'too small to display' report)" 1
+
+awk 'BEGIN {
+  print "group K\ndish top\n use 1 g mix 0\n serve K = 100 g"
+  for (i = 0; i < 100000; i++) print "recipe mix " i "\n use 1 g mix " (i + 1) % 100000
+}' > cycle.txt
+code=0
+"$PROGRAM" cycle.txt > cycle.csv 2> report || code=$?
+expect_same "$code" 1
+expect_same "$(grep -c ': cycle: ' report)" 100000
+expect_same "$(tail -n 1 report)" "portions: wrote 0 records, and refused 1 dish"
