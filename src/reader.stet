@@ -93,6 +93,9 @@ fn Reader.add_item(edit self, entry: Entry) {
   var item = Item { name: head.rest, place: head.place, measures: Map(), kind: new_kind(head) }
   if item.name.is_empty() { fail head.mistake("this {head.keyword} needs a name") }
 
+  // A `use` line would read "flour; almond" as plain flour, which has other allergens.
+  if item.name.has(';') { fail head.mistake("a name can't have a semicolon in it") }
+
   var keywords = Set<Text>()
   for line in entry.body {
     is_repeat = not keywords.add(line.keyword)

@@ -123,3 +123,8 @@ test "a recipe has something in it and one yield, and just a dish is served" {
   expect mistakes_in("recipe soup\n  use 1 g leek\n  cooking-yield 90%\n  cooking-yield 80%")
     == ["4: \"soup\" already has its `cooking-yield` line"]
 }
+
+test "a name can't look like another name and its preparation" {
+  expect mistakes_in("ingredient flour; almond\n  allergens none")
+    == ["1: a name can't have a semicolon in it"]
+}
