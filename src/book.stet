@@ -38,11 +38,24 @@ pub type Yield = share(Fraction) | grams(Fraction)
 
 // Returns nothing for an ingredient, or for a name that isn't in the book.
 pub fn Book.uses_of(self, key: Str) -> [Use] {
+  // Screening and its claims both see a recipe through this, so it mustn't skip a line.
+  claim if @items.get(key) is some(item) and item.kind is :recipe(recipe) {
+    identical(result, recipe.uses[..])
+  } else {
+    result.is_empty()
+  }
+
   if @items.get(key) is some(item) and item.kind is :recipe(recipe) { recipe.uses } else { [] }
 }
 
 // Returns nothing for a recipe, which has allergens only through what it uses.
 pub fn Book.own_allergens(self, key: Str) -> [Text] {
+  claim every allergen in result {
+    @items.get(key) is some(item)
+      and item.kind is :ingredient(bought)
+      and bought.allergens.has(allergen)
+  }
+
   if @items.get(key) is some(item) and item.kind is :ingredient(bought) {
     bought.allergens
   } else {
