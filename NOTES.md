@@ -13,3 +13,18 @@
 4. A portion's weights take in every trimming and cooking yield on the way down, and are rounded only once.
 5. Nothing is dropped in silence: every lost step, missing conversion, amount that rounds to zero and refused dish is reported.
 6. A fault in one recipe doesn't hold back the dishes that don't use it.
+
+## Other rules
+- One line that can't be read rejects the whole book, since it might have named an allergen or an ingredient. Every such line is listed, and an earlier output file is left alone.
+- A recipe with an unknown name in it, or with `use-untrimmed` of another recipe, is refused like one with a missing conversion.
+- A serving that can't be weighed refuses all of that dish's servings, but not other dishes that use it.
+- A dish with no serving for a declared age group is written for the others, and reported.
+- A refused dish's steps and tiny amounts aren't reported until it's mended.
+- Ingredients, recipes and dishes share one set of names. Names ignore case and spacing, and can't have a semicolon. No age group or allergen can be called "none".
+- Units keep their case, since cooks tell `T` from `t`, and a plural is another unit. `oz` is always a weight.
+- A unit's size has to come before any unit that's defined by it. Otherwise entries can be in any order, in any of the files.
+- An item has at most one measure of each kind, so two can't disagree. A recipe never inherits its ingredients' measures.
+- Dishes and age groups are written in the book's order, ingredients with the heaviest first, and allergens sorted.
+- An ingredient that's reached by several routes has one row, with the total.
+- Names are written to the CSV as they are, with no marks added for spreadsheets.
+- `--out` can't be one of the book's files.
