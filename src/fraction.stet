@@ -85,6 +85,6 @@ pub fn Fraction.to_fixed(self, places: Size) -> Text {
 pub fn Fraction.to_significant(self) -> Text {
   // The lengths of the two parts tell where the first digit is, to within one place.
   places = max(@bottom.decimal().size - @top.decimal().size + 1, 0)
-  has_two_digits = @nearest(power_of_ten(places)).decimal().size >= 2
+  has_two_digits = @top.mul(power_of_ten(places)).compare(@bottom.mul(power_of_ten(1))) >= 0
   @to_fixed(if has_two_digits { places } else { places + 1 })
 }

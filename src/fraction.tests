@@ -41,3 +41,8 @@ test "shows two digits of a tiny amount" {
   expect Fraction(9, 100).to_significant() == "0.090"
   expect Fraction(1, 100).to_significant() == "0.010"
 }
+
+test "a tiny amount keeps its second digit, even if it would round up to the next place" {
+  digits = each(10..100)
+  expect Fraction(u64(digits), 10_000).to_significant() == "0.00{digits}"
+}
