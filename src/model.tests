@@ -1,184 +1,450 @@
 // Compares the CSV and the report with a slow, plain model of the spec, on generated books. The
-// model follows every route down from a dish by recursion, in floats, and calls none of the code.
+// model follows every route down from a dish by recursion, and calls none of the code.
+import big { Nat }
 import ./export
 import ./menu
-import ./reader
+import ./reader { Source }
 
-// Few names, so that recipes often share parts and contain one another.
-table Food | allergens: Str | trim_percent: Int | grams_per_cup: Int? {
-  cream    | "milk"         | 100               | 238
-  leek     | "none"         | 44                | 89
-  pasta    | "egg, wheat"   | 100               | none
-  roe      | "egg"          | 95                | 224
+// Few names, so that recipes often share parts and contain one another. None are in sorted order.
+type Food = roe | cream | pasta | leek
+type Dish = stew | bake | roux | jus
+type Group = teens | infants | juniors
+type Allergen = wheat | egg | milk
+
+type Base = gram | milliliter | piece | tin
+
+table Unit | base: Base  | top: u64    | bottom: u64 {
+  g        | :gram       | 1           | 1
+  mg       | :gram       | 1           | 1000
+  kg       | :gram       | 1000        | 1
+  oz       | :gram       | 28349523125 | 1_000_000_000
+  lb       | :gram       | 45359237    | 100_000
+  ml       | :milliliter | 1           | 1
+  l        | :milliliter | 1000        | 1
+  cup      | :milliliter | 240         | 1
+  tbsp     | :milliliter | 15          | 1
+  piece    | :piece      | 1           | 1
+  dozen    | :piece      | 12          | 1
+  tin      | :tin        | 1           | 1
 }
 
-type Dish = a | b | c | d
+const declarations = """
+  group teens, infants, juniors
+  allergen wheat, egg, milk
+  unit cup = 240 ml
+  unit tbsp = 1/16 cup
+  unit dozen = 12 piece
+
+  """
+
 type Number = Int where 1 <= it <= 400
-type Unit = mg | g | kg | lb | cup
-type Part = food(Food) | untrimmed(Food) | dish(Dish)
-type Cooking = raw | percent(Number) | grams(Number)
-type Measure = grams_per_cup(Number) | cups_per_batch(Number)
+type Percent = Int where 1 <= it <= 100
+type Places = Int where 0 <= it <= 3
+type Notation = whole | tenths | thirds | and_a_half
+data Quantity { number: Number, notation: Notation = :whole, unit: Unit }
 
-data Line { owner: Dish, number: Number, unit: Unit, part: Part }
+// An ingredient has no batch, so its `is_batch` is ignored.
+data Measure { of: Quantity, grams: Number, is_batch: Bool }
+data Purchased { allergens: List<Allergen>, trim: Percent?, measures: List<Measure> }
 
-// Every dish has some of its base, so that none is empty.
-data Details { base: Food, cooking: Cooking, measure: Measure?, serving: Number, in_cups: Bool }
-data Model { details: [Details; 4], lines: List<Line> }
+type Part = food(Food) | dish(Dish) | unknown
+data Use { quantity: Quantity, part: Part, is_untrimmed: Bool = false, is_diced: Bool = false }
+data Line { owner: Dish, use: Use }
+type Cooking = raw | percent(Number) | ounces(Number)
 
-fn Model.lines_of(self, dish: Dish) -> List<Line> {
-  base = Line { owner: dish, number: 50, unit: :g, part: :food(@details[Int(dish)].base) }
-  var lines = @lines.filter(line => line.owner == dish)
-  lines.push(base)
-  lines
+// Every recipe has some of its base, so that none is empty. It's a dish if it has a serving.
+data Details {
+  base: Food,
+  has_step: Bool,
+  cooking: Cooking,
+  measures: List<Measure>,
+  servings: [Quantity?; 3],
 }
 
-fn Model.text(self) -> Text {
-  var text = "group K\nallergen egg, milk, wheat\nunit cup = 240 ml\n"
-  for food in Food.all {
-    text += "ingredient {food}\n allergens {food.allergens}\n trim-yield {food.trim_percent}%\n"
-    if food.grams_per_cup is some(grams) { text += " measure 1 cup = {grams} g\n" }
+pub data Model { foods: [Purchased; 4], details: [Details; 4], lines: List<Line>, places: Places }
+
+// ## Exact numbers
+data Exact { top: Nat, bottom: Nat }
+
+fn exact(top: Int, bottom: Int = 1) -> Exact {
+  Exact { top: Nat.from_u64(u64(top)), bottom: Nat.from_u64(u64(bottom)) }
+}
+
+fn divided(a: Nat, b: Nat) -> Nat { (a.div_rem(b) else panic("it isn't zero")).quotient }
+
+fn lowest(top: Nat, bottom: Nat) -> Exact {
+  common = top.gcd(bottom)
+  Exact { top: divided(top, common), bottom: divided(bottom, common) }
+}
+
+fn Exact.plus(self, b: Exact) -> Exact {
+  lowest(@top.mul(b.bottom).add(b.top.mul(@bottom)), @bottom.mul(b.bottom))
+}
+
+fn Exact.times(self, b: Exact) -> Exact { lowest(@top.mul(b.top), @bottom.mul(b.bottom)) }
+fn Exact.over(self, b: Exact) -> Exact { lowest(@top.mul(b.bottom), @bottom.mul(b.top)) }
+fn Exact.versus(self, b: Exact) -> Int { @top.mul(b.bottom).compare(b.top.mul(@bottom)) }
+
+fn Exact.shown(self, places: Int) -> Text {
+  var scaled = self
+  for _ in 0..places { scaled = scaled.times(exact(10)) }
+  rounded = scaled.plus(exact(1, 2))
+  var digits = divided(rounded.top, rounded.bottom).decimal()
+  while digits.size <= places { digits.insert(0, "0") }
+  if places > 0 { digits.insert(digits.size - places, ".") }
+  digits
+}
+
+fn Exact.shows_as_zero(self, places: Int) -> Bool { @shown(places).to_float() == 0.0 }
+
+fn Exact.two_digits(self) -> Text {
+  var scaled = self, places = 0
+  while scaled.versus(exact(10)) < 0 {
+    scaled = scaled.times(exact(10))
+    places += 1
   }
 
-  for dish in Dish.all {
-    details = @details[Int(dish)]
-    text += "dish {dish}\n step Stir.\n"
-    text += " serve K = {details.serving} {if details.in_cups { "cup" } else { "g" }}\n"
-    if details.cooking is :percent(n) { text += " cooking-yield {n}%\n" }
-    if details.cooking is :grams(n) { text += " cooking-yield {n} g\n" }
-    if details.measure is some(:grams_per_cup(n)) { text += " measure 1 cup = {n} g\n" }
-    if details.measure is some(:cups_per_batch(n)) { text += " measure {n} cup = batch\n" }
-    for line in @lines_of(dish) {
-      text += match line.part {
-        :food(food) => " use {line.number} {line.unit} {food}\n"
-        :untrimmed(food) => " use-untrimmed {line.number} {line.unit} {food}\n"
-        :dish(inner) => " use {line.number} {line.unit} {inner}\n"
+  @shown(places)
+}
+
+// ## The book
+fn Quantity.written(self) -> Text {
+  match @notation {
+    :whole => "{@number} {@unit}"
+    :tenths => "{@number / 10}.{@number % 10} {@unit}"
+    :thirds => "{@number}/3 {@unit}"
+    :and_a_half => "{@number} 1/2 {@unit}"
+  }
+}
+
+// In its unit's base.
+fn Quantity.size(self) -> Exact {
+  number = match @notation {
+    :whole => exact(@number)
+    :tenths => exact(@number, 10)
+    :thirds => exact(@number, 3)
+    :and_a_half => exact(2 * @number + 1, 2)
+  }
+
+  number.times(exact(Int(@unit.top), Int(@unit.bottom)))
+}
+
+// A use line spells a name in another case than its entry does.
+fn Use.name(self) -> Text {
+  match @part {
+    :food(food) => food.name.upper_ascii()
+    :dish(dish) => dish.name.upper_ascii()
+    :unknown => "moon dust"
+  }
+}
+
+fn Model.uses(self, dish: Dish) -> List<Use> {
+  base = Use { quantity: Quantity { number: 50, unit: :g }, part: :food(@details[Int(dish)].base) }
+  @lines.filter(line => line.owner == dish).map(line => line.use) + [base]
+}
+
+// A book can have just one measure of each kind for an item, and none of a weight.
+fn Model.measure(self, part: Part, base: Base) -> Measure? {
+  if base == :gram { return none }
+  match part {
+    :food(food) => Measure {
+      ..try @foods[Int(food)].measures.first_where(measure => measure.of.unit.base == base),
+      is_batch: false,
+    }
+    :dish(dish) => @details[Int(dish)].measures.first_where(measure => measure.of.unit.base == base)
+    :unknown => none
+  }
+}
+
+fn Model.measure_lines(self, part: Part) -> Text {
+  Base.all
+    .filter_map(base => @measure(part, base))
+    .map(measure => {
+      " measure {measure.of.written()} = {if measure.is_batch { "batch" } else { "{measure.grams} g" }}\n"
+    })
+    .join("")
+}
+
+fn Model.servings(self, dish: Dish) -> List<(Group, Quantity)> {
+  Group.all.filter_map(group => (group, try @details[Int(dish)].servings[Int(group)]))
+}
+
+// A recipe's file has its name, its uses, its servings backward, its step and then the rest.
+fn Model.recipe_text(self, dish: Dish) -> Text {
+  details = @details[Int(dish)]
+  var text = "{if @servings(dish).is_empty() { "recipe" } else { "dish" }} {dish}\n"
+  for use in @uses(dish) {
+    text += if use.is_untrimmed { " use-untrimmed" } else { " use" }
+    text += " {use.quantity.written()} {use.name()}{if use.is_diced { "; diced" } else { "" }}\n"
+  }
+
+  for (group, size) in @servings(dish).reversed() { text += " serve {group} = {size.written()}\n" }
+  if details.has_step { text += " step Stir.\n" }
+  if details.cooking is :percent(n) { text += " cooking-yield {n}%\n" }
+  if details.cooking is :ounces(n) { text += " cooking-yield {n} oz\n" }
+  text + @measure_lines(:dish(dish))
+}
+
+pub fn Model.sources(self) -> List<Source> {
+  var text = Text(declarations)
+  for food in Food.all {
+    bought = @foods[Int(food)]
+    listed = bought.allergens.map(allergen => allergen.name).join(", ")
+    text += "ingredient {food}\n allergens {if listed.is_empty() { "none" } else { listed }}\n"
+    if bought.trim is some(percent) { text += " trim-yield {percent}%\n" }
+    text += @measure_lines(:food(food))
+  }
+
+  Dish.all.map(dish => Source { file: dish.name, text: @recipe_text(dish) })
+    + [Source { file: "pantry", text }]
+}
+
+// ## Faults
+fn Model.can_weigh(self, quantity: Quantity, part: Part) -> Bool {
+  quantity.unit.base == :gram or @measure(part, quantity.unit.base) is not none
+}
+
+// The dish and the recipes in it, nearest first.
+fn Model.recipes_in(self, dish: Dish) -> List<Dish> {
+  var found: List<Dish> = [dish], at = 0
+  while at < found.size {
+    for use in @uses(found[at]) {
+      if use.part is :dish(inner) { found.push_unique(inner) }
+    }
+
+    at += 1
+  }
+
+  found
+}
+
+fn no_measure(name: Str, quantity: Quantity) -> Text {
+  "missing conversion: \"{name}\" has no measure to weigh {quantity.written()} by"
+}
+
+fn Model.use_faults(self, dish: Dish) -> List<Text> {
+  var notes = List<Text>()
+  for at, use in @uses(dish) {
+    (place, name) = ("{dish}:{at + 2}", use.name())
+    if use.part is :dish(inner) and @recipes_in(inner).has(dish) {
+      notes.push("{place}: cycle: \"{dish}\" contains itself, by using \"{name}\"")
+    }
+
+    if use.part is :unknown {
+      notes.push("{place}: unknown name: there's no ingredient or recipe \"{name}\"")
+    } else if not @can_weigh(use.quantity, use.part) {
+      notes.push("{place}: {no_measure(name, use.quantity)}")
+    } else if use.is_untrimmed and use.part is :dish(_) {
+      notes.push("{place}: not trimmed: \"{name}\" is a recipe, so write `use`")
+    }
+  }
+
+  notes
+}
+
+// Returns nothing if the dish is to be written.
+fn Model.refusal(self, dish: Dish) -> List<Text> {
+  var notes = List<Text>()
+  for at, (_, size) in @servings(dish).reversed() {
+    if not @can_weigh(size, :dish(dish)) {
+      notes.push("{dish}:{@uses(dish).size + at + 2}: {no_measure(dish.name, size)}")
+    }
+  }
+
+  culprits = @recipes_in(dish)
+    .filter(inner => not @use_faults(inner).is_empty() or (inner == dish and not notes.is_empty()))
+    .map(inner => if inner == dish { "its own lines" } else { "\"{inner}\"" })
+  if culprits.is_empty() { return [] }
+  notes + ["{dish}:1: refused: \"{dish}\", for what's wrong in {culprits.join(", ")}"]
+}
+
+// ## Weights
+fn Model.grams(self, quantity: Quantity, part: Part) -> Exact {
+  if quantity.unit.base == :gram { return quantity.size() }
+  measure = @measure(part, quantity.unit.base) else panic("the dish is sound")
+  weight = if measure.is_batch and part is :dish(dish) {
+    @batch(dish)
+  } else {
+    exact(measure.grams)
+  }
+
+  quantity.size().over(measure.of.size()).times(weight)
+}
+
+fn Model.kept(self, food: Food) -> Exact { exact(@foods[Int(food)].trim else 100, 100) }
+
+// What a line puts in the pot.
+fn Model.prepared(self, use: Use) -> Exact {
+  grams = @grams(use.quantity, use.part)
+  if use.is_untrimmed and use.part is :food(food) { grams.times(@kept(food)) } else { grams }
+}
+
+fn Model.batch(self, dish: Dish) -> Exact {
+  var raw = exact(0)
+  for use in @uses(dish) { raw = raw.plus(@prepared(use)) }
+  match @details[Int(dish)].cooking {
+    :raw => raw
+    :percent(percent) => raw.times(exact(percent, 100))
+    :ounces(number) => Quantity { number, unit: :oz }.size()
+  }
+}
+
+// Adds what's bought for some grams of a finished recipe.
+fn Model.buy(self, dish: Dish, grams: Exact, edit bought: Map<Food, Exact>) {
+  share = grams.over(@batch(dish))
+  for use in @uses(dish) {
+    used = @prepared(use).times(share)
+    match use.part {
+      :food(food) => bought[food] = used.over(@kept(food)).plus(bought.get(food) else exact(0))
+      :dish(inner) => @buy(inner, used, edit bought)
+      :unknown => panic("the dish is sound")
+    }
+  }
+}
+
+// ## What the command should write
+// The notes are sorted, since the spec gives the report no order.
+pub data Outcome { csv: Text, notes: List<Text>, has_faults: Bool }
+
+fn Model.write_serving(self, dish: Dish, group: Group, size: Quantity, edit outcome: Outcome) {
+  serving = @grams(size, :dish(dish))
+  var bought = Map<Food, Exact>()
+  @buy(dish, serving, edit bought)
+  var foods = bought.keys()
+  foods.sort_with((a, b) => (bought[b].versus(bought[a]), a.name) < (0, b.name))
+  allergens = ["egg", "milk", "wheat"].filter(
+    name => foods.any(food => @foods[Int(food)].allergens.any(allergen => allergen.name == name))
+  )
+
+  listed = if allergens.is_empty() { "none" } else { allergens.join(";") }
+  tiny = "{dish}:1: too small to display: \"{dish}\" for {group}"
+  if serving.shows_as_zero(@places) { outcome.notes.push("{tiny} weighs {serving.two_digits()} g") }
+  for food in foods {
+    grams = bought[food]
+    outcome.csv += "{dish},{group},{serving.shown(@places)},{listed},{food},{grams.shown(@places)}\n"
+    if grams.shows_as_zero(@places) {
+      outcome.notes.push("{tiny} has {grams.two_digits()} g of \"{food}\"")
+    }
+  }
+}
+
+fn Model.lost_steps(self, dish: Dish) -> List<Text> {
+  var notes = List<Text>()
+  for inner in @recipes_in(dish) {
+    owner = if inner == dish { "\"{dish}\"" } else { "\"{dish}\", in \"{inner}\"" }
+    for at, use in @uses(inner) {
+      if use.is_diced {
+        notes.push("{inner}:{at + 2}: lost step: {owner}: {use.name()}: diced")
+      }
+    }
+
+    if @details[Int(inner)].has_step {
+      line = @uses(inner).size + @servings(inner).size + 2
+      notes.push("{inner}:{line}: lost step: {owner}: Stir.")
+    }
+  }
+
+  notes
+}
+
+pub fn Model.outcome(self) -> Outcome {
+  faults = Dish.all.flat_map(dish => @use_faults(dish))
+  var outcome = Outcome {
+    csv: "dish,age_group,serving_g,allergens,ingredient,purchased_g\n",
+    notes: faults,
+    has_faults: not faults.is_empty(),
+  }
+
+  for dish in Dish.all.filter(dish => not @servings(dish).is_empty()) {
+    refusal = @refusal(dish)
+    if not refusal.is_empty() {
+      outcome.notes.append(refusal)
+      outcome.has_faults = true
+      continue
+    }
+
+    outcome.notes.append(@lost_steps(dish))
+    for group in Group.all {
+      if @details[Int(dish)].servings[Int(group)] is some(size) {
+        @write_serving(dish, group, size, edit outcome)
+      } else {
+        outcome.notes.push("{dish}:1: not served: \"{dish}\" has no serving for {group}")
       }
     }
   }
 
-  text
+  outcome.notes.sort()
+  outcome
 }
 
-fn Model.is_sound(self, dish: Dish, above: List<Dish>) -> Bool {
-  if above.has(dish) { return false }
-  @lines_of(dish).all(line => match line.part {
-    :food(food) | :untrimmed(food) => line.unit != :cup or food.grams_per_cup is not none
-    :dish(inner) => (line.unit != :cup or @details[Int(inner)].measure is not none)
-      and @is_sound(inner, above + [dish])
-  })
-}
-
-fn Model.cup_of(self, part: Part) -> F64 {
-  match part {
-    :food(food) | :untrimmed(food) => F64(food.grams_per_cup else panic("it's sound"))
-    :dish(dish) => match (@details[Int(dish)].measure else panic("it's sound")) {
-      :grams_per_cup(grams) => F64(grams)
-      :cups_per_batch(cups) => @batch(dish) / F64(cups)
-    }
-  }
-}
-
-fn Model.grams(self, line: Line) -> F64 {
-  unit = match line.unit {
-    :mg => 0.001
-    :g => 1.0
-    :kg => 1000.0
-    :lb => 453.59237
-    :cup => @cup_of(line.part)
-  }
-
-  F64(line.number) * unit
-}
-
-fn Model.batch(self, dish: Dish) -> F64 {
-  var raw = 0.0
-  for line in @lines_of(dish) {
-    kept = if line.part is :untrimmed(food) { F64(food.trim_percent) / 100.0 } else { 1.0 }
-    raw += @grams(line) * kept
-  }
-
-  match @details[Int(dish)].cooking {
-    :raw => raw
-    :percent(percent) => raw * F64(percent) / 100.0
-    :grams(grams) => F64(grams)
-  }
-}
-
-// What some grams of a dish come to.
-data Tally { bought: Map<Food, F64> = Map(), recipes: Set<Dish> = Set() }
-
-fn Model.tally(self, dish: Dish, grams: F64, edit tally: Tally) {
-  tally.recipes.add(dish)
-  for line in @lines_of(dish) {
-    used = @grams(line) * grams / @batch(dish)
-    match line.part {
-      :food(food) => tally.bought.get_or_insert(food, 0.0) += used * 100.0 / F64(food.trim_percent)
-      :untrimmed(food) => tally.bought.get_or_insert(food, 0.0) += used
-      :dish(inner) => @tally(inner, used, edit tally)
-    }
-  }
-}
-
-// Half of the last place is lost to rounding, and a little more to the model's floats.
-fn shows(cell: Str, grams: F64) -> Bool {
-  ((cell.to_float() else panic("a weight is a number")) - grams).abs() <= 0.05 + grams * 1e-12
-}
-
+// ## The tests
 fn check(model: Model) {
-  flat = menu.flatten(reader.read_book([reader.Source { file: "book", text: model.text() }]), 1)
-  table = export.to_csv(flat.records, 1).lines().map(row => row.split(',').map(cell => Text(cell)))
-  for dish in Dish.all {
-    details = model.details[Int(dish)]
-    rows = table[1..].filter(row => row[0] == dish.name)
-    notes = flat.notes.filter(note => note.message.starts_with("\"{dish}\""))
-    is_refused = not model.is_sound(dish, []) or (details.in_cups and details.measure is none)
-    expect notes.any(note => note.topic is :refused) == is_refused
-    if is_refused {
-      expect rows.is_empty() and flat.has_faults()
-      continue
-    }
+  flat = menu.flatten(reader.read_book(model.sources()), model.places)
+  expected = model.outcome()
+  expect export.to_csv(flat.records, model.places) == expected.csv
+  expect flat.notes.map(note => "{note}").sorted() == expected.notes
+  expect flat.has_faults() == expected.has_faults
+}
 
-    serving = F64(details.serving) * (if details.in_cups { model.cup_of(:dish(dish)) } else { 1.0 })
-    var tally = Tally {}
-    model.tally(dish, serving, edit tally)
-    allergens = ["egg", "milk", "wheat"].filter(
-      allergen => tally.bought.any((food, _) => food.allergens.contains(allergen))
-    )
-    expect rows.size == tally.bought.size
-    for food, grams in tally.bought {
-      row = rows.first_where(row => row[4] == food.name) else panic("{food} has no row")
-      expect shows(row[2], serving) and shows(row[5], grams)
-      expect row[3] == (if allergens.is_empty() { "none" } else { allergens.join(";") })
-      expect (row[5] == "0.0")
-        == notes.any(note => note.topic is :too_small and note.message.ends_with("\"{food}\""))
-    }
+// Most generated books have a fault somewhere, so this turns one into a deep, sound book.
+pub fn Model.mended(self) -> Model {
+  var sound = self
+  spares = [Unit.cup, :dozen, :tin].map(unit => Measure {
+    of: Quantity { number: 7, unit },
+    grams: 90,
+    is_batch: unit != :tin,
+  })
 
-    expect notes.count(note => note.topic is :lost_step) == tally.recipes.size
+  for edit food in sound.foods { food.measures.extend(spares) }
+  for edit details in sound.details { details.measures.extend(spares) }
+  sound.lines.retain(line => match line.use.part {
+    :food(_) => true
+    :dish(inner) => Int(inner) > Int(line.owner) and not line.use.is_untrimmed
+    :unknown => false
+  })
+
+  for at in 1..Dish.all.size {
+    use = Use { quantity: Quantity { number: 3, unit: :lb }, part: :dish(Dish.all[at]) }
+    sound.lines.push(Line { owner: Dish.all[at - 1], use })
   }
+
+  sound
 }
 
 test "any book matches the model" (model: Model) { check(model) }
 
-// Most generated books have a fault somewhere, so this turns them into deep, sound ones.
 test "a sound book matches the model" (model: Model) {
-  var sound = model
-  for edit details in sound.details { details.measure = details.measure else :cups_per_batch(7) }
-  sound.lines.retain(line => match line.part {
-    :food(food) | :untrimmed(food) => line.unit != :cup or food.grams_per_cup is not none
-    :dish(inner) => Int(inner) > Int(line.owner)
-  })
+  sound = model.mended()
+  expect not sound.outcome().has_faults
+  check(sound)
+}
 
-  for at in 1..Dish.all.size {
-    sound.lines.push(Line {
-      owner: Dish.all[at - 1],
-      number: 3,
-      unit: :lb,
-      part: :dish(Dish.all[at]),
-    })
+test "a sound book with one more line matches the model" (model: Model, line: Line) {
+  var book = model.mended()
+  book.lines.push(line)
+  check(book)
+}
+
+// Generated books seldom have two cycles, or a recipe that lies between them.
+test "each way for three recipes to use one another matches the model" {
+  details = Details {
+    base: :leek,
+    has_step: true,
+    cooking: :raw,
+    measures: [],
+    servings: [Quantity { number: 90, unit: :g }, none, none],
   }
 
-  expect Dish.all.all(dish => sound.is_sound(dish, []))
-  check(sound)
+  food = Purchased { allergens: [], trim: none, measures: [] }
+  for arrows in 0..512 {
+    var lines = List<Line>()
+    for at in 0..9 {
+      use = Use { quantity: Quantity { number: 1, unit: :g }, part: :dish(Dish.all[at % 3]) }
+      if ((arrows >> at) & 1) == 1 { lines.push(Line { owner: Dish.all[at / 3], use }) }
+    }
+
+    check(Model { foods: [food; 4], details: [details; 4], lines, places: 1 })
+  }
 }
 
 const example: Str = embed "../examples/pie.txt"
@@ -189,7 +455,7 @@ test "a damaged book is either rejected or flattened" (at: u16, cut: u8, insert:
   var bytes = concat([pantry, example])
   start = Int(at) * 31 % bytes.size
   bytes = concat([bytes[..start], insert, bytes[min(start + cut % 40, bytes.size)..]])
-  book = reader.read_book([reader.Source { file: "book", text: bytes.utf8_lossy() }]) catch e {
+  book = reader.read_book([Source { file: "book", text: bytes.utf8_lossy() }]) catch e {
     expect not e.mistakes.is_empty()
     return
   }
