@@ -1,5 +1,6 @@
 // These tests run the real main on a simulated machine.
 import server/scenarios { CommandResult, check_all_or_nothing, read_file, run_command }
+import ./model { Model }
 
 const pantry: Str = embed "../examples/pantry.txt"
 const pie: Str = embed "../examples/pie.txt"
@@ -115,4 +116,23 @@ test "says when a file can't be read or written" with scenarios {
 
 test "whatever fails, the saved records are the old ones or the new ones" with scenarios {
   with_recipes(onions, () => check_all_or_nothing("pantry recipes -o old.csv"))
+}
+
+test "the command's output and exit code match the model's" (book: Model) with scenarios {
+  model = each(book, book.mended())
+  sources = model.sources()
+  files = sources.map(source => (source.file[..], source.text.bytes))
+  scenarios.run(main, autostart: false, files: files, () => {
+    names = sources.map(source => source.file).join(" ")
+    result = run_command("{names} --places {model.places}")
+    expected = model.outcome()
+    expect result.stdout == expected.csv
+    expect result.exit_code == if expected.has_faults { 1 } else { 0 }
+
+    report = result.stderr.lines().map(line => Text(line))
+    expect report[..report.size - 1].sorted() == expected.notes
+    written = expected.records.with_noun("record", "records")
+    refused = expected.notes.count(note => note.contains(": refused: ")).with_noun("dish", "dishes")
+    expect report.last() == "portions: wrote {written}, and refused {refused}"
+  })
 }

@@ -304,9 +304,10 @@ fn Model.buy(self, dish: Dish, grams: Exact, edit bought: Map<Food, Exact>) {
 
 // ## What the command should write
 // The notes are sorted, since the spec gives the report no order.
-pub data Outcome { csv: Text, notes: List<Text>, has_faults: Bool }
+pub data Outcome { csv: Text, records: Int = 0, notes: List<Text>, has_faults: Bool }
 
 fn Model.write_serving(self, dish: Dish, group: Group, size: Quantity, edit outcome: Outcome) {
+  outcome.records += 1
   serving = @grams(size, :dish(dish))
   var bought = Map<Food, Exact>()
   @buy(dish, serving, edit bought)
