@@ -2,24 +2,43 @@
 // no rounding error builds up through nested recipes, and no weight ever becomes zero.
 import big { Nat }
 import system
+import ./ratio { Ratio }
 
 // Always in lowest terms, so equal amounts are `==`.
 pub type Fraction { top: Nat, bottom: Nat } where not top.is_zero(), not bottom.is_zero()
 
+pub spec fn Fraction.value(self) -> Ratio {
+  claim result.top > 0
+
+  Ratio.of(@top.value(), @bottom.value())
+}
+
 pub fn Fraction.new(top: u64, bottom: u64 = 1) -> Fraction {
   require top > 0, bottom > 0
+  claim result.value() == Ratio.of(top, bottom)
 
   reduced(Nat.from_u64(top), Nat.from_u64(bottom))
 }
 
 fn reduced(top: Nat, bottom: Nat) -> Fraction {
+  require not top.is_zero(), not bottom.is_zero()
+  claim result.value() == Ratio.of(top.value(), bottom.value())
+
   common = top.gcd(bottom)
-  Fraction { top: quotient(top, common), bottom: quotient(bottom, common) }
+  (above, below) = (cancel(top, common), cancel(bottom, common))
+  proof ratio.equal_when_crossed(above.value(), below.value(), top.value(), bottom.value())
+  Fraction { top: above, bottom: below }
 }
 
-fn quotient(number: Nat, divisor: Nat) -> Nat {
-  division = number.div_rem(divisor) else panic("no part of a fraction is zero")
-  division.quotient
+// The library's gcd isn't proved, so this checks that it left nothing over.
+fn cancel(number: Nat, factor: Nat) -> Nat {
+  claim factor.value() > 0, result.value() * factor.value() == number.value()
+
+  if number.div_rem(factor) is some(division) and division.remainder.is_zero() {
+    return division.quotient
+  }
+
+  panic("a common factor divides both parts")
 }
 
 fn power_of_ten(exponent: Size) -> Nat { Nat.from_u64(10).pow(exponent) }
@@ -41,21 +60,38 @@ pub fn Fraction.parse(text: Str) -> Fraction? {
 }
 
 pub fn Fraction.plus(self, other: Fraction) -> Fraction {
+  claim result.value() == @value().plus(other.value())
+
+  proof ratio.sum_of(@top.value(), @bottom.value(), other.top.value(), other.bottom.value())
   reduced(@top.mul(other.bottom).add(other.top.mul(@bottom)), @bottom.mul(other.bottom))
 }
 
 pub fn Fraction.times(self, other: Fraction) -> Fraction {
+  claim result.value() == @value().times(other.value())
+
   // Canceling first is much quicker than reducing the product, if one of the two is short.
   left = reduced(@top, other.bottom)
   right = reduced(other.top, @bottom)
+  proof {
+    ratio.product_of(@top.value(), @bottom.value(), other.top.value(), other.bottom.value())
+    ratio.product_of(@top.value(), other.bottom.value(), other.top.value(), @bottom.value())
+    ratio.product_of(left.top.value(), left.bottom.value(), right.top.value(), right.bottom.value())
+  }
+
   Fraction { top: left.top.mul(right.top), bottom: left.bottom.mul(right.bottom) }
 }
 
 pub fn Fraction.over(self, other: Fraction) -> Fraction {
+  claim result.value() == @value().over(other.value())
+
+  proof ratio.inverse_of(other.top.value(), other.bottom.value())
   @times(Fraction { top: other.bottom, bottom: other.top })
 }
 
 pub fn Fraction.is_above(self, other: Fraction) -> Bool {
+  claim result == @value().is_above(other.value())
+
+  proof ratio.order_of(@top.value(), @bottom.value(), other.top.value(), other.bottom.value())
   @top.mul(other.bottom).compare(other.top.mul(@bottom)) > 0
 }
 
@@ -66,7 +102,9 @@ fn Fraction.nearest(self, parts_in_one: Nat) -> Nat {
   claim -@bottom.value() < 2 * error <= @bottom.value()
 
   scaled = @top.mul(parts_in_one)
-  quotient(scaled.add(scaled).add(@bottom), @bottom.add(@bottom))
+  division = scaled.add(scaled).add(@bottom).div_rem(@bottom.add(@bottom))
+    else panic("no part of a fraction is zero")
+  division.quotient
 }
 
 pub fn Fraction.rounds_to_zero(self, places: Size) -> Bool {
