@@ -47,6 +47,17 @@ fn parse_digits(digits: Str) -> Nat? { Nat.parse_decimal(digits, system.no_limit
 
 // Reads a number above zero that's written as 2, 2.5, .5 or 1/2.
 pub fn Fraction.parse(text: Str) -> Fraction? {
+  claim if result is some(number) {
+    number.value()
+      == if text.cut('/') is (above, some(below)) {
+        Ratio.of(value_of_digits(above, 10), value_of_digits(below, 10))
+      } else if text.cut('.') is (whole, some(places)) {
+        Ratio.of(value_of_digits(whole + places, 10), big.power(10, places.size))
+      } else {
+        Ratio.of(value_of_digits(text, 10), 1)
+      }
+  }
+
   (top, bottom) = if text.cut('/') is (above, some(below)) {
     (try parse_digits(above), try parse_digits(below))
   } else if text.cut('.') is (whole, some(places)) {
@@ -100,20 +111,54 @@ fn Fraction.nearest(self, parts_in_one: Nat) -> Nat {
   // The answer is within half a part of the exact amount.
   spec error = result.value() * @bottom.value() - @top.value() * parts_in_one.value()
   claim -@bottom.value() < 2 * error <= @bottom.value()
+  claim @value().rounds_to(result.value(), parts_in_one.value())
 
   scaled = @top.mul(parts_in_one)
   division = scaled.add(scaled).add(@bottom).div_rem(@bottom.add(@bottom))
     else panic("no part of a fraction is zero")
+  proof ratio.rounding_of(
+    @top.value(),
+    @bottom.value(),
+    division.quotient.value(),
+    parts_in_one.value(),
+  )
   division.quotient
 }
 
 pub fn Fraction.rounds_to_zero(self, places: Size) -> Bool {
+  claim result == @value().rounds_to(0, big.power(10, places))
+
+  proof ratio.rounding_of(@top.value(), @bottom.value(), 0, big.power(10, places))
   @nearest(power_of_ten(places)).is_zero()
+}
+
+// Whether the text is the nearest decimal to `exact` that has this many places.
+pub spec fn shows(text: [u8], exact: Ratio, places: Int) -> Bool {
+  point = text.size - places - 1
+  if places > 0 and not (point > 0 and text[point] == '.') { return false }
+  digits = if places > 0 { text[..point] + text[point + 1..] } else { text }
+  digits.size > 0
+    and every digit in digits { '0' <= digit <= '9' }
+    and exact.rounds_to(value_of_digits(digits, 10), big.power(10, places))
+}
+
+proof fn zeros_add_nothing(count: Int, digits: [u8]) {
+  claim value_of_digits(repeated_byte('0', count) + digits, 10) == value_of_digits(digits, 10)
 }
 
 // Writes the number with exactly this many decimal places.
 pub fn Fraction.to_fixed(self, places: Size) -> Text {
-  digits = @nearest(power_of_ten(places)).decimal().pad_start(places + 1, '0')
+  claim shows(result, @value(), places)
+
+  rounded = @nearest(power_of_ten(places))
+  digits = rounded.decimal().pad_start(places + 1, '0')
+  prove value_of_digits(digits, 10) == rounded.value() by {
+    decimal_back(rounded.value())
+    zeros_add_nothing(digits.size - decimal(rounded.value()).size, decimal(rounded.value()))
+  }
+
+  prove every digit in digits.bytes { '0' <= digit <= '9' }
+
   if places == 0 { return digits }
   point = digits.size - places
   "{digits[..point]}.{digits[point..]}"

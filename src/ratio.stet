@@ -72,6 +72,12 @@ pub spec fn Ratio.over(self, other: Ratio) -> Ratio { @times(Ratio.of(other.bott
 
 pub spec fn Ratio.is_above(self, other: Ratio) -> Bool { @top * other.bottom > other.top * @bottom }
 
+// Whether `count` is the nearest whole number of parts, where `parts_in_one` of them make 1. A tie
+// goes up.
+pub spec fn Ratio.rounds_to(self, count: Int, parts_in_one: Int) -> Bool {
+  -@bottom < 2 * (count * @bottom - @top * parts_in_one) <= @bottom
+}
+
 pub proof fn equal_when_crossed(a: Int, b: Int, c: Int, d: Int) {
   require a >= 0, b > 0, c >= 0, d > 0, a * d == c * b
   claim Ratio.of(a, b) == Ratio.of(c, d)
@@ -116,4 +122,20 @@ pub proof fn order_of(a: Int, b: Int, c: Int, d: Int) {
   multiply_both_sides(y.top * d, c * y.bottom, x.bottom * b)
   scaling_keeps_order(x.top * y.bottom, y.top * x.bottom, b * d)
   scaling_keeps_order(a * d, c * b, x.bottom * y.bottom)
+}
+
+pub proof fn rounding_of(a: Int, b: Int, count: Int, parts_in_one: Int) {
+  require a >= 0, b > 0
+  claim Ratio.of(a, b).rounds_to(count, parts_in_one)
+    == (-b < 2 * (count * b - a * parts_in_one) <= b)
+
+  x = Ratio.of(a, b)
+  (error, given) =
+    (2 * (count * x.bottom - x.top * parts_in_one), 2 * (count * b - a * parts_in_one))
+  multiply_both_sides(x.top * b, a * x.bottom, parts_in_one)
+  prove error * b == given * x.bottom
+  scaling_keeps_order(error, x.bottom, b)
+  scaling_keeps_order(error, -x.bottom, b)
+  scaling_keeps_order(given, b, x.bottom)
+  scaling_keeps_order(given, -b, x.bottom)
 }
