@@ -50,10 +50,10 @@ pub fn Book.uses_of(self, key: Str) -> [Use] {
 
 // Returns nothing for a recipe, which has allergens only through what it uses.
 pub fn Book.own_allergens(self, key: Str) -> [Text] {
-  claim every allergen in result {
-    @items.get(key) is some(item)
-      and item.kind is :ingredient(bought)
-      and bought.allergens.has(allergen)
+  claim if @items.get(key) is some(item) and item.kind is :ingredient(bought) {
+    result == bought.allergens[..]
+  } else {
+    result.is_empty()
   }
 
   if @items.get(key) is some(item) and item.kind is :ingredient(bought) {

@@ -23,6 +23,15 @@ pub fn weigh(amount: Amount, measures: Measures) -> Weight? {
   claim if amount is :grams(grams) { result is some(:grams(same)) and same == grams }
   claim if amount is :measured(_, base) { (result is not none) == measures.has(base) }
 
+  // It's the item's measure in that base unit, as many times as the amount has that unit.
+  claim if amount is :measured(size, base) and measures.get(base) is some(measure) {
+    match measure {
+      :grams(one) => result is some(:grams(all)) and all.value() == one.value().times(size.value())
+      :batches(one) =>
+        result is some(:batches(all)) and all.value() == one.value().times(size.value())
+    }
+  }
+
   match amount {
     :grams(grams) => Weight.grams(grams)
     :measured(size, base) => (try measures.get(base)).times(size)
@@ -55,6 +64,12 @@ pub table DefinitionError | message: Str {
 pub fn Units.new() -> Units { Units { sizes: Map(), bases: Set() } }
 
 pub fn Units.define(edit self, unit: Str, meaning: Amount) {
+  // A unit keeps the size that it was first given.
+  claim every other, size in old @sizes { @sizes.get(other) == size }
+  claim if succeeds {
+    meaning is :measured(size, base) and @sizes.get(unit) == (size, base)
+  }
+
   // With "1 cup = 240 g", a volume of anything would have a weight.
   :measured(size, base) = meaning else fail DefinitionError.is_weight
   if built_in(unit) is not none or @sizes.has(unit) { fail DefinitionError.already_defined }
