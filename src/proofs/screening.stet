@@ -1,0 +1,150 @@
+// From what a Screening knows of each item's own lines to the rules about whole dishes.
+part of screening
+
+// Whether an ingredient with the allergen is at most this many levels down.
+spec fn carries(book: Book, key: Text, allergen: Text, levels: Int) -> Bool {
+  decreases max(levels, 0)
+
+  book.own_allergens(key).has(allergen)
+    or (levels > 0
+      and any use in book.uses_of(key) { carries(book, use.key, allergen, levels - 1) })
+}
+
+// Whatever is in a dish that passed has passed too, and its allergens are among the dish's.
+proof fn contents_passed(screening: Screening, dish: Text, inner: Text, levels: Int) {
+  require screening.passed.has(dish), levels >= 0, contains(screening.book, dish, inner, levels)
+  claim screening.passed.has(inner)
+  claim screening.passed[inner].rank + levels <= screening.passed[dish].rank
+  claim every allergen in screening.passed[inner].allergens {
+    screening.passed[dish].allergens.has(allergen)
+  }
+
+  if levels > 0 {
+    uses = screening.book.uses_of(dish)
+    if uses.first_where(use => contains(screening.book, use.key, inner, levels - 1)) is some(use) {
+      contents_passed(screening, use.key, inner, levels - 1)
+    }
+  }
+}
+
+// No allergen is missed, however deep its ingredient is.
+pub proof fn misses_no_allergen(screening: Screening, dish: Text, inner: Text, levels: Int) {
+  require screening.passed.has(dish), levels >= 0, contains(screening.book, dish, inner, levels)
+  claim if screening.book.items.get(inner) is some(item) and item.kind is :ingredient(bought) {
+    every allergen in bought.allergens { screening.passed[dish].allergens.has(allergen) }
+  }
+
+  contents_passed(screening, dish, inner, levels)
+}
+
+// No allergen is listed without an ingredient that has it.
+pub proof fn invents_no_allergen(screening: Screening, dish: Text, allergen: Text, levels: Int) {
+  require screening.passed.has(dish), screening.passed[dish].allergens.has(allergen)
+  require levels >= screening.passed[dish].rank
+  claim carries(screening.book, dish, allergen, levels)
+  decreases levels
+
+  uses = screening.book.uses_of(dish)
+  passed = screening.passed
+  if uses.first_where(use => passed.has(use.key) and passed[use.key].allergens.has(allergen))
+      is some(use) {
+    invents_no_allergen(screening, use.key, allergen, levels - 1)
+  }
+}
+
+// A recipe that contains itself doesn't pass, and nor does any dish that uses it.
+pub proof fn refuses_cycles(
+  screening: Screening,
+  dish: Text,
+  recipe: Text,
+  levels: Int,
+  cycle_size: Int,
+) {
+  require levels >= 0, contains(screening.book, dish, recipe, levels)
+  require cycle_size >= 1, contains(screening.book, recipe, recipe, cycle_size)
+  claim not screening.passed.has(dish)
+
+  if screening.passed.has(dish) {
+    contents_passed(screening, dish, recipe, levels)
+    contents_passed(screening, recipe, recipe, cycle_size)
+  }
+}
+
+// At every level of a dish that passed, each name is known, and each volume has its item's measure.
+pub proof fn needs_measures(screening: Screening, dish: Text, recipe: Text, levels: Int) {
+  require screening.passed.has(dish), levels >= 0, contains(screening.book, dish, recipe, levels)
+  claim every use in screening.book.uses_of(recipe) {
+    screening.book.items.get(use.key) is some(item)
+      and (use.helping.amount is not :measured(_, base) or item.measures.has(base))
+  }
+
+  contents_passed(screening, dish, recipe, levels)
+}
+
+pub proof fn holds_passed(screening: Screening, dish: Text, inner: Text) {
+  require screening.passed.has(dish), holds(screening.book, dish, inner)
+  claim screening.passed.has(inner), screening.passed[inner].rank <= screening.passed[dish].rank
+
+  prove every depth: Depth {
+    if contains(screening.book, dish, inner, depth.levels) {
+      screening.passed.has(inner) and screening.passed[inner].rank <= screening.passed[dish].rank
+    }
+  } by {
+    contents_passed(screening, dish, inner, depth.levels)
+  }
+}
+
+// Whatever didn't pass uses something else that didn't. The book is finite, so following those
+// ends at a faulty line or comes round. `unseen` has at least the items that aren't above `key`.
+proof fn finds_a_fault(screening: Screening, dish: Text, key: Text, unseen: [Text]) {
+  require screening.book.items.has(key),
+    not screening.passed.has(key),
+    holds(screening.book, dish, key)
+  require every other, _ in screening.book.items {
+    unseen.has(other)
+      or any use in screening.book.uses_of(other) { holds(screening.book, use.key, key) }
+  }
+
+  claim not is_sound(screening.book, dish)
+  decreases unseen.size
+
+  book = screening.book
+  if unseen.find(key) is some(at)
+      and book.uses_of(key)
+          .first_where(use => is_usable(book, use) and not screening.passed.has(use.key))
+        is some(next) {
+    rules.holds_its_parts(book, key)
+    rules.holds_its_parts(book, next.key)
+    rules.holds_through(book, dish, key, next.key)
+    prove every outer: Text {
+      if holds(book, outer, key) { holds(book, outer, next.key) }
+    } by {
+      rules.holds_through(book, outer, key, next.key)
+    }
+
+    finds_a_fault(screening, dish, next.key, unseen.without(at))
+  }
+}
+
+// An item passes just if there's no fault in it, whatever is wrong with the rest of the book.
+pub proof fn passes_if_sound(screening: Screening, dish: Text) {
+  claim screening.passed.has(dish) == is_sound(screening.book, dish)
+
+  book = screening.book
+  if screening.passed.has(dish) {
+    prove every inner, _ in book.items {
+      if holds(book, dish, inner) { screening.passed.has(inner) }
+    } by {
+      holds_passed(screening, dish, inner)
+    }
+
+    prove every inner, _ in screening.passed {
+      every use in book.uses_of(inner) { not holds(book, use.key, inner) }
+    } by {
+      if holds(book, use.key, inner) { holds_passed(screening, use.key, inner) }
+    }
+  } else if book.items.has(dish) {
+    rules.holds_its_parts(book, dish)
+    finds_a_fault(screening, dish, dish, book.items.entry_list().map(entry => entry.key))
+  }
+}

@@ -1,0 +1,85 @@
+// What SPEC.md and NOTES.md ask, said about the book alone. Only claims use this module, and it
+// mustn't call the code that they judge.
+import ./book { Book, Item, Use }
+import ./units { Amount }
+
+// Whether `inner` is exactly this many levels down in `outer`.
+pub spec fn contains(book: Book, outer: Text, inner: Text, levels: Int) -> Bool {
+  decreases max(levels, 0)
+
+  if levels <= 0 { return outer == inner }
+  any use in book.uses_of(outer) { contains(book, use.key, inner, levels - 1) }
+}
+
+pub spec data Depth { levels: Int } where levels >= 0
+
+// Whether `inner` is `outer`, or is in it at any depth.
+pub spec fn holds(book: Book, outer: Text, inner: Text) -> Bool {
+  any depth: Depth { contains(book, outer, inner, depth.levels) }
+}
+
+pub spec fn contains_itself(book: Book, recipe: Text) -> Bool {
+  any use in book.uses_of(recipe) { holds(book, use.key, recipe) }
+}
+
+// A volume or a count needs a measure of that very item.
+pub spec fn can_weigh(item: Item, amount: Amount) -> Bool {
+  amount is not :measured(_, base) or item.measures.has(base)
+}
+
+pub spec fn is_usable(book: Book, use: Use) -> Bool {
+  book.items.get(use.key) is some(item)
+    and can_weigh(item, use.helping.amount)
+    and (item.kind is :ingredient(_) or not use.is_untrimmed)
+}
+
+// Whether there's no cycle and no faulty line anywhere in an item.
+pub spec fn is_sound(book: Book, outer: Text) -> Bool {
+  book.items.has(outer) and every inner, _ in book.items {
+    if holds(book, outer, inner) {
+      not contains_itself(book, inner) and every use in book.uses_of(inner) { is_usable(book, use) }
+    }
+  }
+}
+
+pub proof fn holds_at(book: Book, outer: Text, inner: Text, levels: Int) {
+  require levels >= 0, contains(book, outer, inner, levels)
+  claim holds(book, outer, inner)
+
+  prove contains(book, outer, inner, Depth { levels }.levels)
+}
+
+proof fn depths_add(book: Book, a: Text, b: Text, c: Text, upper: Int, lower: Int) {
+  require upper >= 0, lower >= 0, contains(book, a, b, upper), contains(book, b, c, lower)
+  claim contains(book, a, c, upper + lower)
+
+  if upper > 0
+      and book.uses_of(a).first_where(use => contains(book, use.key, b, upper - 1)) is some(use) {
+    depths_add(book, use.key, b, c, upper - 1, lower)
+  }
+}
+
+pub proof fn holds_through(book: Book, a: Text, b: Text, c: Text) {
+  require holds(book, a, b), holds(book, b, c)
+  claim holds(book, a, c)
+
+  prove every upper: Depth {
+    every lower: Depth {
+      if contains(book, a, b, upper.levels) and contains(book, b, c, lower.levels) {
+        holds(book, a, c)
+      }
+    }
+  } by {
+    depths_add(book, a, b, c, upper.levels, lower.levels)
+    holds_at(book, a, c, upper.levels + lower.levels)
+  }
+}
+
+pub proof fn holds_its_parts(book: Book, key: Text) {
+  claim holds(book, key, key)
+  claim every use in book.uses_of(key) { holds(book, key, use.key) } by {
+    holds_at(book, key, use.key, 1)
+  }
+
+  holds_at(book, key, key, 0)
+}
