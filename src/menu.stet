@@ -2,18 +2,37 @@
 import ./book { Book }
 import ./portions { Kitchen, Record }
 import ./report { Faults, Note }
+import ./rules
 
 pub data Menu { records: List<Record>, notes: List<Note> }
 
 pub fn flatten(take book: Book, places: Size) -> Menu {
+  // Each record is right for the dish that it names, and that dish has no fault in it.
+  claim every record in result.records {
+    any dish, _ in (old book).items {
+      rules.can_serve(old book, dish)
+        and any group, _ in (old book).groups { rules.is_record(old book, dish, group, record) }
+    }
+  }
+
+  // Every dish that has no fault in it is written, whatever is wrong with the others.
+  claim every dish, _ in (old book).items {
+    if rules.can_serve(old book, dish) { rules.is_written(old book, dish, result.records) }
+  }
+
   kitchen = Kitchen(book)
   screened = kitchen.screening
   faults = Faults(screened)
   var records = List<Record>(), losses = List<Note>(), refusals = List<Note>()
-  for dish in screened.book.dishes() {
+  dishes = screened.book.dishes()
+  for at, dish in dishes {
+    invariant every done in dishes[..at] {
+      if rules.can_serve(screened.book, done) { rules.is_written(screened.book, done, records) }
+    }
+
     if kitchen.records(dish) is some(servings) {
       losses.append(report.losses(screened.book, dish, servings, places))
-      records.extend(servings)
+      records.append(servings)
     } else {
       refusals.append(faults.refusal(screened.book, dish))
     }

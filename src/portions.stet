@@ -1,6 +1,7 @@
 // Works out how much of each purchased ingredient is in each serving of a dish.
 import ./book { Book, Item, Recipe }
 import ./fraction { Fraction }
+import ./rules
 import ./screening { Screening }
 import ./units { Amount }
 
@@ -103,16 +104,40 @@ pub fn Kitchen.records(self, dish: Text) -> List<Record>? {
       and every record in records { record.allergens == pass.allergens }
   }
 
+  claim (result is not none) == rules.can_serve(@screening.book, dish)
+  claim if result is some(records) {
+    rules.are_records(@screening.book, dish, records)
+      and rules.is_written(@screening.book, dish, records)
+  }
+
+  proof screening.passes_if_sound(@screening, dish)
   book = @screening.book
   pass = try @screening.passed.get(dish)
+  prove every allergen: Text {
+    pass.allergens.has(allergen) == rules.has_allergen(book, dish, allergen)
+  } by {
+    screening.has_just_its_allergens(@screening, dish, allergen)
+  }
+
   item = book.items[dish]
   per_gram = @purchases_per_gram(dish)
   var records = List<Record>()
   for group_key, group in book.groups {
+    invariant rules.are_records(book, dish, records)
+    invariant every record in records { record.allergens == pass.allergens }
+    invariant every done, _ in book.groups {
+      if not _rest.has(done) and rules.serving(book, dish, done) is some(size) {
+        rules.can_weigh(item, size.amount)
+          and any record in records { rules.is_record(book, dish, done, record) }
+      }
+    }
+
     serving = book.servings_of(dish).get(group_key) else continue
     grams = try grams_of(serving.amount, dish, item, @batches)
     purchases = per_gram.map(one => Purchase { name: one.name, grams: one.grams.times(grams) })
-    records.push(Record { dish: item.name, group, grams, allergens: pass.allergens, purchases })
+    record = Record { dish: item.name, group, grams, allergens: pass.allergens, purchases }
+    prove rules.is_record(book, dish, group_key, record)
+    records.push(record)
   }
 
   records

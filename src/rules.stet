@@ -1,6 +1,7 @@
 // What SPEC.md and NOTES.md ask, said about the book alone. Only claims use this module, and it
 // mustn't call the code that they judge.
-import ./book { Book, Item, Use }
+import ./book { Book, Helping, Item, Use }
+import ./portions { Record }
 import ./units { Amount }
 
 // Whether `inner` is exactly this many levels down in `outer`.
@@ -35,9 +36,62 @@ pub spec fn is_usable(book: Book, use: Use) -> Bool {
 
 // Whether there's no cycle and no faulty line anywhere in an item.
 pub spec fn is_sound(book: Book, outer: Text) -> Bool {
+  opaque
+
+  claim if result { book.items.has(outer) }
+
   book.items.has(outer) and every inner, _ in book.items {
     if holds(book, outer, inner) {
       not contains_itself(book, inner) and every use in book.uses_of(inner) { is_usable(book, use) }
+    }
+  }
+}
+
+pub spec fn has_allergen(book: Book, dish: Text, allergen: Text) -> Bool {
+  opaque
+
+  any key, item in book.items {
+    holds(book, dish, key) and item.kind is :ingredient(bought) and bought.allergens.has(allergen)
+  }
+}
+
+pub spec fn serving(book: Book, dish: Text, group: Text) -> Helping? {
+  :recipe(recipe) = (try book.items.get(dish)).kind else return none
+  recipe.servings.get(group)
+}
+
+// A dish is refused unless this is true of it.
+pub spec fn can_serve(book: Book, dish: Text) -> Bool {
+  is_sound(book, dish) and every group, _ in book.groups {
+    if serving(book, dish, group) is some(size) { can_weigh(book.items[dish], size.amount) }
+  }
+}
+
+// Whether this is the record of that dish for that age group.
+pub spec fn is_record(book: Book, dish: Text, group: Text, record: Record) -> Bool {
+  opaque
+
+  book.items.has(dish)
+    and serving(book, dish, group) is not none
+    and record.dish == book.items[dish].name
+    and book.groups.get(group) == record.group
+    and every allergen: Text {
+      record.allergens.has(allergen) == has_allergen(book, dish, allergen)
+    }
+}
+
+// Whether each of these is a record of the dish.
+pub spec fn are_records(book: Book, dish: Text, records: [Record]) -> Bool {
+  every record in records {
+    any group, _ in book.groups { is_record(book, dish, group, record) }
+  }
+}
+
+// Whether each of the dish's servings has its record among these.
+pub spec fn is_written(book: Book, dish: Text, records: [Record]) -> Bool {
+  every group, _ in book.groups {
+    if serving(book, dish, group) is not none {
+      any record in records { is_record(book, dish, group, record) }
     }
   }
 }

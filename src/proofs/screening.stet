@@ -148,3 +148,40 @@ pub proof fn passes_if_sound(screening: Screening, dish: Text) {
     finds_a_fault(screening, dish, dish, book.items.entry_list().map(entry => entry.key))
   }
 }
+
+proof fn finds_the_carrier(screening: Screening, dish: Text, key: Text, allergen: Text) {
+  require screening.passed.has(key), screening.passed[key].allergens.has(allergen)
+  require holds(screening.book, dish, key)
+  claim rules.has_allergen(screening.book, dish, allergen)
+  decreases screening.passed[key].rank
+
+  passed = screening.passed
+  if screening.book.uses_of(key)
+        .first_where(use => passed.has(use.key) and passed[use.key].allergens.has(allergen))
+      is some(use) {
+    rules.holds_its_parts(screening.book, key)
+    rules.holds_through(screening.book, dish, key, use.key)
+    finds_the_carrier(screening, dish, use.key, allergen)
+  }
+}
+
+pub proof fn has_just_its_allergens(screening: Screening, dish: Text, allergen: Text) {
+  require screening.passed.has(dish)
+  claim screening.passed[dish].allergens.has(allergen)
+    == rules.has_allergen(screening.book, dish, allergen)
+
+  if screening.passed[dish].allergens.has(allergen) {
+    rules.holds_its_parts(screening.book, dish)
+    finds_the_carrier(screening, dish, dish, allergen)
+  } else {
+    prove every inner, _ in screening.book.items {
+      every depth: Depth {
+        if contains(screening.book, dish, inner, depth.levels) {
+          not screening.book.own_allergens(inner).has(allergen)
+        }
+      }
+    } by {
+      misses_no_allergen(screening, dish, inner, depth.levels)
+    }
+  }
+}
