@@ -9,7 +9,21 @@ import ./units { Amount, Measures }
 pub fn key_of(name: Str) -> Text { unicode.name_key(name) }
 
 // Both are by key, and in the order that they were written.
-pub data Book { groups: Map<Text, Text>, items: Map<Text, Item> }
+pub type Book { pub groups: Map<Text, Text>, pub readonly items: Map<Text, Item> }
+  claim every key, item in @items {
+    if key_of(item.name) returns expected { key == expected }
+  }
+  // No two items have the same name, so a name in a record can only mean one.
+  claim every key, item in @items {
+    every other_key, other in @items { key == other_key or item.name != other.name }
+  }
+
+pub fn Book.new() -> Book { Book { groups: Map(), items: Map() } }
+
+pub fn Book.add(edit self, take item: Item) {
+  key = key_of(item.name)
+  @items[key] = item
+}
 
 pub data Item { name: Text, place: Place, measures: Measures, kind: Kind }
 pub type Kind = ingredient(Ingredient) | recipe(Recipe)

@@ -38,7 +38,7 @@ pub fn read_book(sources: [Source]) -> Book {
 }
 
 type Reader {
-  book: Book = Book { groups: Map(), items: Map() },
+  book: Book = Book(),
   units: Units = Units(),
   allergens: Map<Text, Text> = Map(),  // The declared spelling of each, by its key.
   mistakes: List<Mistake> = [],
@@ -110,12 +110,11 @@ fn Reader.add_item(edit self, entry: Entry) {
     @mistakes.push(head.mistake("\"{item.name}\" {fault}"))
   }
 
-  key = key_of(item.name)
-  if @book.items.get(key) is some(first) {
+  if @book.items.get(key_of(item.name)) is some(first) {
     fail head.mistake("\"{item.name}\" is already defined at {first.place}")
   }
 
-  @book.items[key] = item
+  @book.add(item)
 }
 
 // Says what's wrong with an entry of this kind whose lines have these keywords.
