@@ -2,6 +2,7 @@
 import graph
 import unicode
 import ./fraction { Fraction }
+import ./rules { holds }
 import ./syntax { Place }
 import ./units { Amount, Measures }
 
@@ -92,10 +93,34 @@ pub fn Book.dishes(self) -> List<Text> {
 
 // Returns `key` and all that's in it at any depth, nearest first. It leaves out unknown names.
 pub fn Book.contents(self, key: Text) -> List<Text> {
-  graph
-    .reachable([key], outer => @uses_of(outer).map(use => use.key))
-    .into_list()
-    .filter(inner => @items.has(inner))
+  claim every inner: Text {
+    result.has(inner) == (@items.has(inner) and holds(self, key, inner))
+  }
+
+  claim rules.has_no_repeats(result)
+
+  found = graph.reachable([key], outer => @uses_of(outer).map(use => use.key)).into_list()
+  prove every outer in found {
+    every use in @uses_of(outer) { found.has(use.key) }
+  }
+
+  prove every at, inner in found {
+    inner == key or any earlier in 0..at {
+      any use in @uses_of(found[earlier]) { use.key == inner }
+    }
+  }
+
+  prove every inner: Text {
+    if holds(self, key, inner) { found.has(inner) }
+  } by {
+    rules.stays_inside(self, found, key, inner)
+  }
+
+  prove every at in 0..found.size { holds(self, key, found[at]) } by {
+    rules.was_led_to(self, found, key, at)
+  }
+
+  found.filter(inner => @items.has(inner))
 }
 
 // Returns a dish's servings, by the key of their age group.

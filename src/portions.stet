@@ -73,25 +73,34 @@ fn grams_of(amount: Amount, key: Str, item: Item, batches: Map<Text, Batch>) -> 
   }
 }
 
-// Returns what's purchased for one gram of the finished dish, with the heaviest first.
-fn Kitchen.purchases_per_gram(self, dish: Text) -> List<Purchase> {
-  book = @screening.book
-
+// Returns what's purchased of each ingredient for one gram of the finished dish.
+fn Kitchen.expand(self, dish: Text, contents: [Text]) -> Map<Text, Fraction> {
   // A recipe comes after all that use it, so it's expanded just once, however many routes it has.
-  contents = book.contents(dish).sorted_by(key => -@screening.passed[key].rank)
-  var needed = Map.of_pairs([(dish, Fraction(1))]), purchases = List<Purchase>()
-  for key in contents {
+  order = contents.sorted_by(key => -@screening.passed[key].rank)
+  var needed = Map.of_pairs([(dish, Fraction(1))])
+  for key in order {
+    batch = @batches.get(key) else continue
     grams = needed.swap_remove(key) else panic("whatever uses an item has a higher rank")
-    if @batches.get(key) is some(batch) {
-      share = grams.over(batch.finished_grams)
-      for (part, part_grams) in batch.parts {
-        needed[part] = added(needed.get(part), part_grams.times(share))
-      }
-    } else {
-      purchases.push(Purchase { name: book.items[key].name, grams })
+    share = grams.over(batch.finished_grams)
+    for (part, part_grams) in batch.parts {
+      needed[part] = added(needed.get(part), part_grams.times(share))
     }
   }
 
+  needed
+}
+
+// Returns what's purchased for one gram of the finished dish, with the heaviest first.
+fn Kitchen.purchases_per_gram(self, dish: Text) -> List<Purchase> {
+  claim rules.lists_ingredients(@screening.book, dish, result)
+
+  book = @screening.book
+  contents = book.contents(dish)
+  needed = @expand(dish, contents)
+  ingredients = contents.filter(key => book.items[key].kind is :ingredient(_))
+  var purchases =
+    ingredients.map(key => Purchase { name: book.items[key].name, grams: needed[key] })
+  prove rules.lists_ingredients(book, dish, purchases)
   purchases.sort_by(purchase => purchase.name[..])
   purchases.sort_with((a, b) => a.grams.is_above(b.grams))
   purchases
@@ -135,6 +144,7 @@ pub fn Kitchen.records(self, dish: Text) -> List<Record>? {
     serving = book.servings_of(dish).get(group_key) else continue
     grams = try grams_of(serving.amount, dish, item, @batches)
     purchases = per_gram.map(one => Purchase { name: one.name, grams: one.grams.times(grams) })
+    prove rules.lists_ingredients(book, dish, purchases)
     record = Record { dish: item.name, group, grams, allergens: pass.allergens, purchases }
     prove rules.is_record(book, dish, group_key, record)
     records.push(record)

@@ -1,7 +1,7 @@
 // What SPEC.md and NOTES.md ask, said about the book alone. Only claims use this module, and it
 // mustn't call the code that they judge.
 import ./book { Book, Helping, Item, Use }
-import ./portions { Record }
+import ./portions { Purchase, Record }
 import ./units { Amount }
 
 // Whether `inner` is exactly this many levels down in `outer`.
@@ -67,6 +67,35 @@ pub spec fn can_serve(book: Book, dish: Text) -> Bool {
   }
 }
 
+pub spec fn has_no_repeats(keys: [Text]) -> Bool {
+  every later in 0..keys.size {
+    every earlier in 0..later { keys[earlier] != keys[later] }
+  }
+}
+
+pub spec fn is_ingredient_of(book: Book, dish: Text, key: Text) -> Bool {
+  book.items.get(key) is some(item) and item.kind is :ingredient(_) and holds(book, dish, key)
+}
+
+// Whether there's one purchase for each ingredient of the dish, and no other.
+pub spec fn lists_ingredients(book: Book, dish: Text, purchases: [Purchase]) -> Bool {
+  opaque
+
+  (every purchase in purchases {
+    any key, item in book.items {
+      is_ingredient_of(book, dish, key) and purchase.name == item.name
+    }
+  })
+    and (every key, item in book.items {
+      if is_ingredient_of(book, dish, key) {
+        any purchase in purchases { purchase.name == item.name }
+      }
+    })
+    and every later in 0..purchases.size {
+      every earlier in 0..later { purchases[earlier].name != purchases[later].name }
+    }
+}
+
 // Whether this is the record of that dish for that age group.
 pub spec fn is_record(book: Book, dish: Text, group: Text, record: Record) -> Bool {
   opaque
@@ -75,6 +104,7 @@ pub spec fn is_record(book: Book, dish: Text, group: Text, record: Record) -> Bo
     and serving(book, dish, group) is not none
     and record.dish == book.items[dish].name
     and book.groups.get(group) == record.group
+    and lists_ingredients(book, dish, record.purchases)
     and every allergen: Text {
       record.allergens.has(allergen) == has_allergen(book, dish, allergen)
     }
@@ -136,4 +166,57 @@ pub proof fn holds_its_parts(book: Book, key: Text) {
   }
 
   holds_at(book, key, key, 0)
+}
+
+// A search that has followed every line of all that it found has missed nothing.
+pub proof fn stays_inside(book: Book, found: [Text], start: Text, inner: Text) {
+  require every outer in found {
+    every use in book.uses_of(outer) { found.has(use.key) }
+  }
+
+  require found.has(start), holds(book, start, inner)
+  claim found.has(inner)
+
+  prove every depth: Depth {
+    if contains(book, start, inner, depth.levels) { found.has(inner) }
+  } by {
+    stays_inside_at(book, found, start, inner, depth.levels)
+  }
+}
+
+proof fn stays_inside_at(book: Book, found: [Text], start: Text, inner: Text, levels: Int) {
+  require every outer in found {
+    every use in book.uses_of(outer) { found.has(use.key) }
+  }
+
+  require found.has(start), levels >= 0, contains(book, start, inner, levels)
+  claim found.has(inner)
+
+  if levels > 0
+      and book.uses_of(start).first_where(use => contains(book, use.key, inner, levels - 1))
+        is some(use) {
+    stays_inside_at(book, found, use.key, inner, levels - 1)
+  }
+}
+
+// A search that only follows lines finds nothing that isn't in its start.
+pub proof fn was_led_to(book: Book, found: [Text], start: Text, at: Int) {
+  require every later, inner in found {
+    inner == start or any earlier in 0..later {
+      any use in book.uses_of(found[earlier]) { use.key == inner }
+    }
+  }
+
+  require 0 <= at < found.size
+  claim holds(book, start, found[at])
+  decreases at
+
+  holds_its_parts(book, start)
+  prove every earlier in 0..at {
+    every use in book.uses_of(found[earlier]) { holds(book, start, use.key) }
+  } by {
+    was_led_to(book, found, start, earlier)
+    holds_its_parts(book, found[earlier])
+    holds_through(book, start, found[earlier], use.key)
+  }
 }
