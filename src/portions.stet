@@ -1,9 +1,13 @@
 // Works out how much of each purchased ingredient is in each serving of a dish.
-import ./book { Book, Item, Recipe }
+part proofs/portions
+
+import ./book { Book, Recipe, Use }
 import ./fraction { Fraction }
+import ./ratio { Ratio, total }
 import ./rules
 import ./screening { Screening }
 import ./units { Amount }
+import ./weights { batch_grams, batch_within }
 
 // One age group's serving of a dish. Its purchases have the heaviest first.
 pub data Record {
@@ -23,6 +27,23 @@ data Batch { finished_grams: Fraction, parts: List<(Text, Fraction)> }
 
 // There's a batch for each recipe that passed.
 pub type Kitchen { pub readonly screening: Screening, batches: Map<Text, Batch> }
+  claim are_weighed(@screening.book, @batches)
+  claim every key, _ in @screening.passed {
+    @batches.has(key) == (@screening.book.items[key].kind is :recipe(_))
+  }
+
+spec fn are_weighed(book: Book, batches: Map<Text, Batch>) -> Bool {
+  every key, batch in batches {
+    batch.finished_grams.value() == batch_grams(book, key)
+      and are_taken(book, book.uses_of(key), batch.parts)
+  }
+}
+
+spec fn are_taken(book: Book, uses: [Use], parts: [(Text, Fraction)]) -> Bool {
+  parts.size == uses.size and every at, use in uses {
+    parts[at].0 == use.key and parts[at].1.value() == weights.taken(book, use)
+  }
+}
 
 pub fn Kitchen.new(take book: Book) -> Kitchen {
   claim identical(result.screening.book, old book)
@@ -30,6 +51,12 @@ pub fn Kitchen.new(take book: Book) -> Kitchen {
   screened = screening.screen(book)
   var batches = Map<Text, Batch>()
   for key, _ in screened.passed {
+    invariant are_weighed(screened.book, batches)
+    invariant every done, _ in screened.passed {
+      batches.has(done) == (not _rest.has(done) and screened.book.items[done].kind is :recipe(_))
+    }
+
+    proof batch_is_cooked(screened, key)
     if screened.book.items[key].kind is :recipe(recipe) {
       batches[key] = weigh_batch(screened.book, batches, recipe)
     }
@@ -39,10 +66,17 @@ pub fn Kitchen.new(take book: Book) -> Kitchen {
 }
 
 fn weigh_batch(book: Book, batches: Map<Text, Batch>, recipe: Recipe) -> Batch {
+  proved require are_weighed(book, batches)
+  claim result.finished_grams.value() == weights.cooked(recipe, into_pot_of(book, recipe.uses))
+  claim are_taken(book, recipe.uses, result.parts)
+
   var parts = List<(Text, Fraction)>(), into_pot: Fraction? = none
-  for use in recipe.uses {
+  for at, use in recipe.uses {
+    invariant are_taken(book, recipe.uses[..at], parts)
+    invariant amount_of(into_pot) == into_pot_of(book, recipe.uses[..at])
+
     item = book.items[use.key]
-    grams = grams_of(use.helping.amount, use.key, item, batches)
+    grams = grams_of(book, batches, use.key, use.helping.amount)
       else panic("screening found a measure for each line")
     (taken, prepared) = match item.kind {
       :recipe(_) => (grams, grams)
@@ -62,12 +96,25 @@ fn weigh_batch(book: Book, batches: Map<Text, Batch>, recipe: Recipe) -> Batch {
   Batch { finished_grams, parts }
 }
 
-fn added(total: Fraction?, more: Fraction) -> Fraction {
-  if total is some(so_far) { so_far.plus(more) } else { more }
+spec fn amount_of(so_far: Fraction?) -> Ratio {
+  if so_far is some(sum) { sum.value() } else { Ratio.zero() }
 }
 
-fn grams_of(amount: Amount, key: Str, item: Item, batches: Map<Text, Batch>) -> Fraction? {
-  match try units.weigh(amount, item.measures) {
+fn added(so_far: Fraction?, more: Fraction) -> Fraction {
+  claim result.value() == amount_of(so_far).plus(more.value())
+
+  proof ratio.zero_and_one(more.value())
+  if so_far is some(sum) { sum.plus(more) } else { more }
+}
+
+fn grams_of(book: Book, batches: Map<Text, Batch>, key: Text, amount: Amount) -> Fraction? {
+  proved require book.items.has(key), are_weighed(book, batches)
+  claim (result is not none) == rules.can_weigh(book.items[key], amount)
+  claim if result is some(grams) {
+    grams.value() == weights.grams_of(book.items[key], amount, batch_grams(book, key))
+  }
+
+  match try units.weigh(amount, book.items[key].measures) {
     :grams(grams) => grams
     :batches(share) => share.times(batches[key].finished_grams)
   }
@@ -142,7 +189,7 @@ pub fn Kitchen.records(self, dish: Text) -> List<Record>? {
     }
 
     serving = book.servings_of(dish).get(group_key) else continue
-    grams = try grams_of(serving.amount, dish, item, @batches)
+    grams = try grams_of(book, @batches, dish, serving.amount)
     purchases = per_gram.map(one => Purchase { name: one.name, grams: one.grams.times(grams) })
     prove rules.lists_ingredients(book, dish, purchases)
     record = Record { dish: item.name, group, grams, allergens: pass.allergens, purchases }

@@ -58,6 +58,9 @@ pub spec fn Ratio.of(top: Int, bottom: Int) -> Ratio {
   Ratio { top: above, bottom: below }
 }
 
+pub spec fn Ratio.zero() -> Ratio { Ratio.of(0, 1) }
+pub spec fn Ratio.one() -> Ratio { Ratio.of(1, 1) }
+
 pub spec fn Ratio.plus(self, other: Ratio) -> Ratio {
   opaque
   Ratio.of(@top * other.bottom + other.top * @bottom, @bottom * other.bottom)
@@ -76,6 +79,11 @@ pub spec fn Ratio.is_above(self, other: Ratio) -> Bool { @top * other.bottom > o
 // goes up.
 pub spec fn Ratio.rounds_to(self, count: Int, parts_in_one: Int) -> Bool {
   -@bottom < 2 * (count * @bottom - @top * parts_in_one) <= @bottom
+}
+
+pub spec fn total(terms: [Ratio]) -> Ratio {
+  last = terms.last() else return Ratio.zero()
+  total(terms[..terms.size - 1]).plus(last)
 }
 
 pub proof fn equal_when_crossed(a: Int, b: Int, c: Int, d: Int) {
@@ -138,4 +146,80 @@ pub proof fn rounding_of(a: Int, b: Int, count: Int, parts_in_one: Int) {
   scaling_keeps_order(error, -x.bottom, b)
   scaling_keeps_order(given, b, x.bottom)
   scaling_keeps_order(given, -b, x.bottom)
+}
+
+pub proof fn zero_and_one(x: Ratio) {
+  claim x.plus(Ratio.zero()) == x, Ratio.zero().plus(x) == x
+  claim x.times(Ratio.one()) == x, Ratio.one().times(x) == x
+  claim x.times(Ratio.zero()) == Ratio.zero(), Ratio.zero().times(x) == Ratio.zero()
+
+  prove x == Ratio.of(x.top, x.bottom)
+
+  sum_of(x.top, x.bottom, 0, 1)
+  product_of(x.top, x.bottom, 1, 1)
+  product_of(x.top, x.bottom, 0, 1)
+  equal_when_crossed(0, x.bottom, 0, 1)
+}
+
+pub proof fn sums_regroup(x: Ratio, y: Ratio, z: Ratio) {
+  claim x.plus(y).plus(z) == x.plus(y.plus(z)), x.plus(y) == y.plus(x)
+
+  prove x == Ratio.of(x.top, x.bottom), z == Ratio.of(z.top, z.bottom)
+
+  sum_of(x.top * y.bottom + y.top * x.bottom, x.bottom * y.bottom, z.top, z.bottom)
+  sum_of(x.top, x.bottom, y.top * z.bottom + z.top * y.bottom, y.bottom * z.bottom)
+}
+
+pub proof fn products_regroup(x: Ratio, y: Ratio, z: Ratio) {
+  claim x.times(y).times(z) == x.times(y.times(z)), x.times(y) == y.times(x)
+
+  prove x == Ratio.of(x.top, x.bottom), z == Ratio.of(z.top, z.bottom)
+
+  product_of(x.top * y.top, x.bottom * y.bottom, z.top, z.bottom)
+  product_of(x.top, x.bottom, y.top * z.top, y.bottom * z.bottom)
+}
+
+pub proof fn distributes(x: Ratio, y: Ratio, z: Ratio) {
+  claim x.times(y.plus(z)) == x.times(y).plus(x.times(z))
+
+  (top, bottom) = (y.top * z.bottom + z.top * y.bottom, y.bottom * z.bottom)
+  prove x == Ratio.of(x.top, x.bottom)
+  product_of(x.top, x.bottom, top, bottom)
+  sum_of(x.top * y.top, x.bottom * y.bottom, x.top * z.top, x.bottom * z.bottom)
+  equal_when_crossed(
+    x.top * top,
+    x.bottom * bottom,
+    x.top * top * x.bottom,
+    x.bottom * bottom * x.bottom,
+  )
+}
+
+// If one term grows, the total grows by as much.
+pub proof fn total_grows(before: [Ratio], after: [Ratio], at: Int, more: Ratio) {
+  require before.size == after.size, 0 <= at < before.size, after[at] == before[at].plus(more)
+  require every i in 0..before.size { i == at or after[i] == before[i] }
+  claim total(after) == total(before).plus(more)
+
+  last = before.size - 1
+  if at == last {
+    prove after[..last] == before[..last]
+    sums_regroup(total(before[..last]), before[last], more)
+  } else {
+    total_grows(before[..last], after[..last], at, more)
+    sums_regroup(total(before[..last]), more, before[last])
+    sums_regroup(total(before[..last]), before[last], more)
+    sums_regroup(more, before[last], more)
+  }
+}
+
+// If at most one term isn't zero, that's the total.
+pub proof fn total_of_one(terms: [Ratio], at: Int) {
+  require at >= 0, every i in 0..terms.size { i == at or terms[i] == Ratio.zero() }
+  claim total(terms) == if at < terms.size { terms[at] } else { Ratio.zero() }
+
+  if terms.last() is some(last) {
+    total_of_one(terms[..terms.size - 1], at)
+    zero_and_one(last)
+    zero_and_one(total(terms[..terms.size - 1]))
+  }
 }

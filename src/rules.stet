@@ -3,6 +3,7 @@
 import ./book { Book, Helping, Item, Use }
 import ./portions { Purchase, Record }
 import ./units { Amount }
+import ./weights
 
 // Whether `inner` is exactly this many levels down in `outer`.
 pub spec fn contains(book: Book, outer: Text, inner: Text, levels: Int) -> Bool {
@@ -101,7 +102,9 @@ pub spec fn is_record(book: Book, dish: Text, group: Text, record: Record) -> Bo
   opaque
 
   book.items.has(dish)
-    and serving(book, dish, group) is not none
+    and serving(book, dish, group) is some(size)
+    and record.grams.value()
+      == weights.grams_of(book.items[dish], size.amount, weights.batch_grams(book, dish))
     and record.dish == book.items[dish].name
     and book.groups.get(group) == record.group
     and lists_ingredients(book, dish, record.purchases)
