@@ -7,7 +7,7 @@ import ./ratio { Ratio, total }
 import ./rules
 import ./screening { Screening }
 import ./units { Amount }
-import ./weights { batch_grams, batch_within }
+import ./weights { batch_grams, batch_within, per_gram, per_gram_within }
 
 // One age group's serving of a dish. Its purchases have the heaviest first.
 pub data Record {
@@ -120,34 +120,73 @@ fn grams_of(book: Book, batches: Map<Text, Batch>, key: Text, amount: Amount) ->
   }
 }
 
+// How many grams are needed of each item, by its key.
+type Needs = Map<Text, Fraction>
+
+// Replaces what's needed of a recipe with what that takes of each thing that it uses.
+fn Kitchen.open_up(self, recipe: Text, edit needed: Needs, keys: ProofOnly<List<Text>>) {
+  spec book = @screening.book
+  proved require are_closed(@screening, keys), keys.has(recipe), @batches.has(recipe)
+  claim owe_the_same(book, keys, needed, old needed)
+  claim every key, _ in needed {
+    (key != recipe and (old needed).has(key)) or is_below(@screening, key, recipe)
+  }
+
+  batch = @batches[recipe]
+  grams = needed.swap_remove(recipe) else panic("whatever uses an item has a higher rank")
+  share = grams.over(batch.finished_grams)
+  spec start = Opening { keys, recipe, grams: grams.value(), rest: needed }
+  proof opens_no_lines(book, start)
+  proof ratio.zero_and_one(grams.value())
+  for at, (part, part_grams) in batch.parts {
+    invariant has_opened(book, start, at, needed)
+    invariant every key, _ in needed { start.rest.has(key) or is_below(@screening, key, recipe) }
+
+    spec before = needed
+    needed[part] = added(needed.get(part), part_grams.times(share))
+    proof opens_a_line(book, start, at, before, needed)
+  }
+
+  proof opens_every_line(@screening, start, old needed, needed)
+}
+
 // Returns what's purchased of each ingredient for one gram of the finished dish.
-fn Kitchen.expand(self, dish: Text, contents: [Text]) -> Map<Text, Fraction> {
+fn Kitchen.expand(self, dish: Text, contents: [Text]) -> Needs {
+  spec book = @screening.book
+  proved require are_closed(@screening, contents), contents.has(dish)
+  claim every food in contents {
+    book.items[food].kind is :recipe(_) or amount_of(result.get(food)) == per_gram(book, dish, food)
+  }
+
   // A recipe comes after all that use it, so it's expanded just once, however many routes it has.
   order = contents.sorted_by(key => -@screening.passed[key].rank)
   var needed = Map.of_pairs([(dish, Fraction(1))])
-  for key in order {
-    batch = @batches.get(key) else continue
-    grams = needed.swap_remove(key) else panic("whatever uses an item has a higher rank")
-    share = grams.over(batch.finished_grams)
-    for (part, part_grams) in batch.parts {
-      needed[part] = added(needed.get(part), part_grams.times(share))
-    }
+  spec start = needed
+  for at, key in order {
+    invariant owe_the_same(book, contents, needed, start)
+    invariant every done in order[..at] { not (@batches.has(done) and needed.has(done)) }
+
+    prove every done in order[..=at] { not is_below(@screening, done, key) }
+    if @batches.has(key) { @open_up(key, edit needed, proof_only(contents)) }
   }
 
+  proof leaves_the_purchases(@screening, contents, dish, start, needed)
   needed
 }
 
 // Returns what's purchased for one gram of the finished dish, with the heaviest first.
 fn Kitchen.purchases_per_gram(self, dish: Text) -> List<Purchase> {
-  claim rules.lists_ingredients(@screening.book, dish, result)
+  proved require @screening.passed.has(dish)
+  claim rules.lists_ingredients(@screening.book, dish, Ratio.one(), result)
 
   book = @screening.book
   contents = book.contents(dish)
+  proof contents_are_closed(@screening, dish, contents)
   needed = @expand(dish, contents)
   ingredients = contents.filter(key => book.items[key].kind is :ingredient(_))
   var purchases =
     ingredients.map(key => Purchase { name: book.items[key].name, grams: needed[key] })
-  prove rules.lists_ingredients(book, dish, purchases)
+  prove rules.lists_ingredients(book, dish, Ratio.one(), purchases)
   purchases.sort_by(purchase => purchase.name[..])
   purchases.sort_with((a, b) => a.grams.is_above(b.grams))
   purchases
@@ -176,7 +215,7 @@ pub fn Kitchen.records(self, dish: Text) -> List<Record>? {
   }
 
   item = book.items[dish]
-  per_gram = @purchases_per_gram(dish)
+  in_a_gram = @purchases_per_gram(dish)
   var records = List<Record>()
   for group_key, group in book.groups {
     invariant rules.are_records(book, dish, records)
@@ -190,8 +229,8 @@ pub fn Kitchen.records(self, dish: Text) -> List<Record>? {
 
     serving = book.servings_of(dish).get(group_key) else continue
     grams = try grams_of(book, @batches, dish, serving.amount)
-    purchases = per_gram.map(one => Purchase { name: one.name, grams: one.grams.times(grams) })
-    prove rules.lists_ingredients(book, dish, purchases)
+    purchases = in_a_gram.map(one => Purchase { name: one.name, grams: one.grams.times(grams) })
+    prove rules.lists_ingredients(book, dish, grams.value(), purchases)
     record = Record { dish: item.name, group, grams, allergens: pass.allergens, purchases }
     prove rules.is_record(book, dish, group_key, record)
     records.push(record)

@@ -223,3 +223,10 @@ pub proof fn total_of_one(terms: [Ratio], at: Int) {
     zero_and_one(total(terms[..terms.size - 1]))
   }
 }
+
+proof fn one_changes_nothing(x: Ratio) {
+  about x.times(Ratio.one())
+  claim x.times(Ratio.one()) == x
+
+  zero_and_one(x)
+}

@@ -2,6 +2,7 @@
 // mustn't call the code that they judge.
 import ./book { Book, Helping, Item, Use }
 import ./portions { Purchase, Record }
+import ./ratio { Ratio }
 import ./units { Amount }
 import ./weights
 
@@ -78,13 +79,16 @@ pub spec fn is_ingredient_of(book: Book, dish: Text, key: Text) -> Bool {
   book.items.get(key) is some(item) and item.kind is :ingredient(_) and holds(book, dish, key)
 }
 
-// Whether there's one purchase for each ingredient of the dish, and no other.
-pub spec fn lists_ingredients(book: Book, dish: Text, purchases: [Purchase]) -> Bool {
+// Whether there's one purchase for each ingredient of the dish and no other, and each is what it
+// takes to make this many grams.
+pub spec fn lists_ingredients(book: Book, dish: Text, grams: Ratio, purchases: [Purchase]) -> Bool {
   opaque
 
   (every purchase in purchases {
     any key, item in book.items {
-      is_ingredient_of(book, dish, key) and purchase.name == item.name
+      is_ingredient_of(book, dish, key)
+        and purchase.name == item.name
+        and purchase.grams.value() == weights.per_gram(book, dish, key).times(grams)
     }
   })
     and (every key, item in book.items {
@@ -107,7 +111,7 @@ pub spec fn is_record(book: Book, dish: Text, group: Text, record: Record) -> Bo
       == weights.grams_of(book.items[dish], size.amount, weights.batch_grams(book, dish))
     and record.dish == book.items[dish].name
     and book.groups.get(group) == record.group
-    and lists_ingredients(book, dish, record.purchases)
+    and lists_ingredients(book, dish, record.grams.value(), record.purchases)
     and every allergen: Text {
       record.allergens.has(allergen) == has_allergen(book, dish, allergen)
     }

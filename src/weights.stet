@@ -63,3 +63,25 @@ pub spec fn cooked(recipe: Recipe, into_pot: Ratio) -> Ratio {
     :grams(grams) => grams.value()
   }
 }
+
+// How much of an ingredient is purchased for one gram of an item, by all routes together.
+pub spec fn per_gram(book: Book, key: Text, ingredient: Text) -> Ratio {
+  opaque
+
+  per_gram_within(book, key, ingredient, book.items.size)
+}
+
+pub spec fn per_gram_within(book: Book, key: Text, ingredient: Text, levels: Int) -> Ratio {
+  decreases max(levels, 0)
+
+  if levels <= 0 { return Ratio.zero() }
+  some(:recipe(recipe)) = book.items.get(key)?.kind
+    else return if key == ingredient { Ratio.one() } else { Ratio.zero() }
+  total(
+    recipe.uses.map(
+      use => taken(book, use)
+        .over(batch_grams(book, key))
+        .times(per_gram_within(book, use.key, ingredient, levels - 1))
+    )
+  )
+}
