@@ -79,12 +79,7 @@ pub fn Book.own_allergens(self, key: Str) -> [Text] {
 }
 
 pub fn Book.dishes(self) -> List<Text> {
-  claim every key: Text {
-    result.has(key)
-      == (@items.get(key) is some(item)
-        and item.kind is :recipe(recipe)
-        and not recipe.servings.is_empty())
-  }
+  claim every key: Text { result.has(key) == rules.is_dish(self, key) }
 
   @items.filter_map((key, item) => {
     if item.kind is :recipe(recipe) and not recipe.servings.is_empty() { key } else { none }

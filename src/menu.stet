@@ -2,6 +2,7 @@
 import ./book { Book }
 import ./portions { Kitchen, Record }
 import ./report { Faults, Note }
+import ./reported
 import ./rules
 
 pub data Menu { records: List<Record>, notes: List<Note> }
@@ -20,6 +21,14 @@ pub fn flatten(take book: Book, places: Size) -> Menu {
     if rules.can_serve(old book, dish) { rules.is_written(old book, dish, result.records) }
   }
 
+  // Every faulty line and every refused dish is reported.
+  claim reported.has_faulty_lines(old book, result.notes)
+  claim every dish, _ in (old book).items {
+    if rules.is_dish(old book, dish) and not rules.can_serve(old book, dish) {
+      reported.has_refusal(old book, dish, result.notes)
+    }
+  }
+
   kitchen = Kitchen(book)
   screened = kitchen.screening
   faults = Faults(screened)
@@ -28,6 +37,10 @@ pub fn flatten(take book: Book, places: Size) -> Menu {
   for at, dish in dishes {
     invariant every done in dishes[..at] {
       if rules.can_serve(screened.book, done) { rules.is_written(screened.book, done, records) }
+    }
+
+    invariant every done in dishes[..at] {
+      rules.can_serve(screened.book, done) or reported.has_refusal(screened.book, done, refusals)
     }
 
     if kitchen.records(dish) is some(servings) {
@@ -42,7 +55,11 @@ pub fn flatten(take book: Book, places: Size) -> Menu {
   Menu { records, notes: losses + faults.notes() + refusals }
 }
 
-pub fn Menu.has_faults(self) -> Bool { @notes.any(note => note.topic.is_fault) }
+pub fn Menu.has_faults(self) -> Bool {
+  claim result == any note in @notes { note.topic is not :lost_step | :too_small | :not_served }
+
+  @notes.any(note => note.topic.is_fault)
+}
 
 pub fn Menu.summary(self) -> Text {
   written = @records.size.with_noun("record", "records")

@@ -1,6 +1,7 @@
 // Tells the kitchen what the records leave out, and why any dish is refused.
 import ./book { Book, Helping, Item, Use }
 import ./portions { Record }
+import ./reported
 import ./screening { Screening }
 import ./syntax { Place }
 import ./units
@@ -76,26 +77,58 @@ fn unserved(book: Book, dish: Text) -> List<Note> {
 // The faults in each recipe's own `use` lines, whether or not a dish uses it.
 pub type Faults { by_recipe: Map<Text, List<Note>> }
 
+pub spec fn Faults.cover(self, book: Book) -> Bool {
+  every key, _ in book.items {
+    are_listed(book, book.uses_of(key), notes_of(@by_recipe, key))
+  }
+}
+
+spec fn notes_of(by_recipe: Map<Text, List<Note>>, key: Text) -> [Note] {
+  if by_recipe.get(key) is some(notes) { notes } else { [] }
+}
+
+spec fn are_listed(book: Book, uses: [Use], notes: [Note]) -> Bool {
+  every use in uses { reported.has_fault_of(book, use, notes) }
+}
+
 pub fn Faults.new(screened: Screening) -> Faults {
+  claim result.cover(screened.book)
+
   var cycle_of = Map<Text, Int>()
   for number, cycle in screened.cycles {
     for key in cycle { cycle_of[key] = number }
   }
 
   var by_recipe = Map<Text, List<Note>>()
-  for key, item in screened.book.items {
-    for use in screened.book.uses_of(key) {
-      if cycle_of.has(key) and cycle_of.get(key) == cycle_of.get(use.key) {
-        message = "\"{item.name}\" contains itself, by using \"{use.name}\""
-        by_recipe.get_or_insert(key, [])
-          .push(Note { place: use.helping.place, topic: :cycle, message })
-      }
-
-      if use_note(screened.book, use) is some(note) { by_recipe.get_or_insert(key, []).push(note) }
+  for key, _ in screened.book.items {
+    invariant every done, _ in screened.book.items {
+      _rest.has(done)
+        or are_listed(screened.book, screened.book.uses_of(done), notes_of(by_recipe, done))
     }
+
+    notes = line_faults(screened.book, key, cycle_of)
+    if not notes.is_empty() { by_recipe[key] = notes }
   }
 
   Faults { by_recipe }
+}
+
+fn line_faults(book: Book, key: Text, cycle_of: Map<Text, Int>) -> List<Note> {
+  claim are_listed(book, book.uses_of(key), result)
+
+  var notes = List<Note>()
+  for at, use in book.uses_of(key) {
+    invariant are_listed(book, book.uses_of(key)[..at], notes)
+
+    if cycle_of.has(key) and cycle_of.get(key) == cycle_of.get(use.key) {
+      message = "\"{book.items[key].name}\" contains itself, by using \"{use.name}\""
+      notes.push(Note { place: use.helping.place, topic: :cycle, message })
+    }
+
+    if use_note(book, use) is some(note) { notes.push(note) }
+  }
+
+  notes
 }
 
 fn use_note(book: Book, use: Use) -> Note? {
@@ -120,11 +153,19 @@ fn missing_conversion(name: Str, helping: Helping) -> Note {
   Note { place: helping.place, topic: :missing_conversion, message }
 }
 
-pub fn Faults.notes(self) -> List<Note> { @by_recipe.values().flat_map(notes => notes) }
+pub fn Faults.notes(self) -> List<Note> {
+  claim every book: Book {
+    if @cover(book) { reported.has_faulty_lines(book, result) }
+  }
+
+  @by_recipe.values().flat_map(notes => notes)
+}
 
 // Returns the notes for a refused dish. A serving's fault is its own, and doesn't affect another
 // dish that uses this one.
 pub fn Faults.refusal(self, book: Book, dish: Text) -> List<Note> {
+  claim reported.has_refusal(book, dish, result)
+
   item = book.items[dish]
   var notes = book.servings_of(dish).filter_map((_, serving) => {
     if units.weigh(serving.amount, item.measures) is not none { return none }

@@ -57,6 +57,12 @@ pub spec fn has_allergen(book: Book, dish: Text, allergen: Text) -> Bool {
   }
 }
 
+pub spec fn is_dish(book: Book, key: Text) -> Bool {
+  book.items.get(key) is some(item)
+    and item.kind is :recipe(recipe)
+    and not recipe.servings.is_empty()
+}
+
 pub spec fn serving(book: Book, dish: Text, group: Text) -> Helping? {
   :recipe(recipe) = (try book.items.get(dish)).kind else return none
   recipe.servings.get(group)
