@@ -29,6 +29,15 @@ pub fn flatten(take book: Book, places: Size) -> Menu {
     }
   }
 
+  // So is every step that a written dish loses, and every weight that rounds to zero.
+  claim every dish, _ in (old book).items {
+    if rules.is_dish(old book, dish) and rules.can_serve(old book, dish) {
+      reported.has_lost_steps(old book, dish, result.notes)
+    }
+  }
+
+  claim every record in result.records { reported.has_tiny_amounts(record, places, result.notes) }
+
   kitchen = Kitchen(book)
   screened = kitchen.screening
   faults = Faults(screened)
@@ -42,6 +51,13 @@ pub fn flatten(take book: Book, places: Size) -> Menu {
     invariant every done in dishes[..at] {
       rules.can_serve(screened.book, done) or reported.has_refusal(screened.book, done, refusals)
     }
+
+    invariant every done in dishes[..at] {
+      not rules.can_serve(screened.book, done)
+        or reported.has_lost_steps(screened.book, done, losses)
+    }
+
+    invariant every record in records { reported.has_tiny_amounts(record, places, losses) }
 
     if kitchen.records(dish) is some(servings) {
       losses.append(report.losses(screened.book, dish, servings, places))

@@ -1,5 +1,5 @@
 // Tells the kitchen what the records leave out, and why any dish is refused.
-import ./book { Book, Helping, Item, Use }
+import ./book { Book, Helping, Use }
 import ./portions { Record }
 import ./reported
 import ./screening { Screening }
@@ -26,40 +26,60 @@ pub Note is Shown {
 
 // Returns what's lost from a dish that was written as these records.
 pub fn losses(book: Book, dish: Text, records: [Record], places: Size) -> List<Note> {
-  lost_steps(book, dish) + tiny_amounts(book.items[dish], records, places) + unserved(book, dish)
+  claim reported.has_lost_steps(book, dish, result)
+  claim every record in records { reported.has_tiny_amounts(record, places, result) }
+
+  place = book.items[dish].place
+  lost_steps(book, dish)
+    + records.flat_map(record => tiny_amounts(place, record, places))
+    + unserved(book, dish)
 }
 
 fn lost_steps(book: Book, dish: Text) -> List<Note> {
+  claim reported.has_lost_steps(book, dish, result)
+
   name = book.items[dish].name
   var notes = List<Note>()
-  for key in book.contents(dish) {
+  contents = book.contents(dish)
+  for at, key in contents {
+    invariant every done in contents[..at] { reported.has_steps_of(book, name, done, notes) }
+
     item = book.items[key]
     :recipe(recipe) = item.kind else continue
     owner = if key == dish { "\"{name}\"" } else { "\"{name}\", in \"{item.name}\"" }
-    for step in recipe.steps {
-      notes.push(Note { place: step.place, topic: :lost_step, message: "{owner}: {step.text}" })
-    }
+    notes.append(recipe.steps.map(step => Note {
+      place: step.place,
+      topic: :lost_step,
+      message: "{owner}: {step.text}",
+    }))
   }
 
   notes
 }
 
-fn tiny_amounts(dish: Item, records: [Record], places: Size) -> List<Note> {
-  var messages = List<Text>()
-  for record in records {
-    serving = "\"{dish.name}\" for {record.group}"
-    if record.grams.rounds_to_zero(places) {
-      messages.push("{serving} weighs {record.grams.to_significant()} g")
+fn tiny_amounts(place: Place, record: Record, places: Size) -> List<Note> {
+  claim reported.has_tiny_amounts(record, places, result)
+
+  serving = "\"{record.dish}\" for {record.group}"
+  var notes = List<Note>()
+  if record.grams.rounds_to_zero(places) {
+    message = "{serving} weighs {record.grams.to_significant()} g"
+    notes.push(Note { place, topic: :too_small, message })
+  }
+
+  for at, purchase in record.purchases {
+    invariant reported.has_if_tiny(record.grams, places, "{serving} weighs ", " g", notes)
+    invariant every done in record.purchases[..at] {
+      reported.has_if_tiny(done.grams, places, "{serving} has ", " g of \"{done.name}\"", notes)
     }
 
-    for purchase in record.purchases {
-      if purchase.grams.rounds_to_zero(places) {
-        messages.push("{serving} has {purchase.grams.to_significant()} g of \"{purchase.name}\"")
-      }
+    if purchase.grams.rounds_to_zero(places) {
+      message = "{serving} has {purchase.grams.to_significant()} g of \"{purchase.name}\""
+      notes.push(Note { place, topic: :too_small, message })
     }
   }
 
-  messages.map(message => Note { place: dish.place, topic: :too_small, message })
+  notes
 }
 
 fn unserved(book: Book, dish: Text) -> List<Note> {

@@ -1,8 +1,11 @@
 // What the report has to say, given the book and its records. Only claims use this module, and it
 // mustn't call the code that they judge.
-import ./book { Book, Use }
+import big
+import ./book { Book, Step, Use }
+import ./fraction { Fraction }
+import ./portions { Record }
 import ./report { Note, Topic }
-import ./rules { can_weigh }
+import ./rules { can_weigh, holds }
 import ./syntax { Place }
 
 pub spec fn has_note(notes: [Note], topic: Topic, place: Place) -> Bool {
@@ -32,5 +35,52 @@ pub spec fn has_refusal(book: Book, dish: Text, notes: [Note]) -> Bool {
     and has_note(notes, :refused, item.place)
     and every _, size in recipe.servings {
       can_weigh(item, size.amount) or has_note(notes, :missing_conversion, size.place)
+    }
+}
+
+// Whether the note is on this topic, and its message starts and ends in these ways.
+pub spec fn says(note: Note, topic: Topic, start: [u8], end: [u8]) -> Bool {
+  note.topic == topic and note.message.starts_with(start) and note.message.ends_with(end)
+}
+
+pub spec fn has_step(name: Text, step: Step, notes: [Note]) -> Bool {
+  any note in notes {
+    note.place == step.place and says(note, :lost_step, "\"{name}\"", step.text)
+  }
+}
+
+pub spec fn has_steps_of(book: Book, name: Text, key: Text, notes: [Note]) -> Bool {
+  if book.items.get(key) is some(item) and item.kind is :recipe(recipe) {
+    every step in recipe.steps { has_step(name, step, notes) }
+  } else {
+    true
+  }
+}
+
+// Each step of each recipe in the dish is reported, with the dish's name.
+pub spec fn has_lost_steps(book: Book, dish: Text, notes: [Note]) -> Bool {
+  book.items.get(dish) is some(item) and every key, _ in book.items {
+    if holds(book, dish, key) { has_steps_of(book, item.name, key, notes) }
+  }
+}
+
+// If these grams round to zero, a note that starts and ends in these ways says so.
+pub spec fn has_if_tiny(
+  grams: Fraction,
+  places: Int,
+  start: [u8],
+  end: [u8],
+  notes: [Note],
+) -> Bool {
+  not grams.value().rounds_to(0, big.power(10, places))
+    or any note in notes { says(note, :too_small, start, end) }
+}
+
+// Each weight in the record that rounds to zero is reported, with its dish and its age group.
+pub spec fn has_tiny_amounts(record: Record, places: Int, notes: [Note]) -> Bool {
+  serving = "\"{record.dish}\" for {record.group}"
+  has_if_tiny(record.grams, places, "{serving} weighs ", " g", notes)
+    and every purchase in record.purchases {
+      has_if_tiny(purchase.grams, places, "{serving} has ", " g of \"{purchase.name}\"", notes)
     }
 }
