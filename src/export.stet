@@ -1,9 +1,41 @@
 // Writes records as the CSV that the menu system imports.
 import csv
-import ./portions { Record }
+import ./fraction { shows }
+import ./portions { Purchase, Record }
+
+// Whether these are the cells of that purchase's row.
+spec fn is_row(cells: [Text], record: Record, purchase: Purchase, places: Int) -> Bool {
+  cells is [dish, group, serving, allergens, ingredient, purchased]
+    and dish == record.dish
+    and group == record.group
+    and shows(serving, record.grams.value(), places)
+    and lists(allergens, record.allergens)
+    and ingredient == purchase.name
+    and shows(purchased, purchase.grams.value(), places)
+}
+
+spec fn lists(cell: Text, allergens: Set<Text>) -> Bool {
+  if allergens.is_empty() { return cell == "none" }
+  any names: List<Text> {
+    is_permutation(names, allergens.keys()) and cell == names.join(";")
+  }
+}
 
 // The rest of a record is repeated on the row of each of its ingredients.
 pub fn to_csv(records: [Record], places: Size) -> Text {
+  // After the header, the writer is given a row for each purchase, and no other.
+  claim before csv.Writer.write_row(_, cells) {
+    csv.Writer.write_row never called or any record in records {
+      any purchase in record.purchases { is_row(cells, record, purchase, places) }
+    }
+  }
+
+  claim every record in records {
+    every purchase in record.purchases {
+      any csv.Writer.write_row(_, cells) returned _ { is_row(cells, record, purchase, places) }
+    }
+  }
+
   var out = csv.Writer.for_programs(',', line_ending: :lf)
   out.write_row(["dish", "age_group", "serving_g", "allergens", "ingredient", "purchased_g"])
   for record in records {
@@ -20,5 +52,7 @@ pub fn to_csv(records: [Record], places: Size) -> Text {
 
 // An empty cell could be taken to mean that nobody knows.
 fn allergen_cell(allergens: Set<Text>) -> Text {
+  claim lists(result, allergens)
+
   if allergens.is_empty() { "none" } else { allergens.keys().sorted().join(";") }
 }
