@@ -14,6 +14,7 @@ pub type Book { pub groups: Map<Text, Text>, pub readonly items: Map<Text, Item>
   claim every key, item in @items {
     if key_of(item.name) returns expected { key == expected }
   }
+  claim every _, item in @items { item.has_fitting_measures() and not item.is_empty_recipe() }
   // No two items have the same name, so a name in a record can only mean one.
   claim every key, item in @items {
     every other_key, other in @items { key == other_key or item.name != other.name }
@@ -22,12 +23,23 @@ pub type Book { pub groups: Map<Text, Text>, pub readonly items: Map<Text, Item>
 pub fn Book.new() -> Book { Book { groups: Map(), items: Map() } }
 
 pub fn Book.add(edit self, take item: Item) {
+  proved require item.has_fitting_measures(), not item.is_empty_recipe()
+
   key = key_of(item.name)
   @items[key] = item
 }
 
 pub data Item { name: Text, place: Place, measures: Measures, kind: Kind }
 pub type Kind = ingredient(Ingredient) | recipe(Recipe)
+
+// Only a recipe has a batch to be measured by.
+pub spec fn Item.has_fitting_measures(self) -> Bool {
+  @kind is :recipe(_) or every _, weight in @measures { weight is :grams(_) }
+}
+
+pub spec fn Item.is_empty_recipe(self) -> Bool {
+  @kind is :recipe(recipe) and recipe.uses.is_empty()
+}
 
 // Something that's purchased. `trim_yield` is the share of it that's left after trimming.
 pub data Ingredient { allergens: List<Text>, trim_yield: Fraction }
@@ -93,6 +105,9 @@ pub fn Book.contents(self, key: Text) -> List<Text> {
   }
 
   claim rules.has_no_repeats(result)
+  claim every inner in result {
+    inner == key or any outer in result { rules.has_line_for(self, outer, inner) }
+  }
 
   found = graph.reachable([key], outer => @uses_of(outer).map(use => use.key)).into_list()
   prove every outer in found {
@@ -120,6 +135,8 @@ pub fn Book.contents(self, key: Text) -> List<Text> {
 
 // Returns a dish's servings, by the key of their age group.
 pub fn Book.servings_of(self, dish: Str) -> read Map<Text, Helping> {
+  proved require rules.is_dish(self, dish)
+
   :recipe(recipe) = @items[dish].kind else panic("a dish is a recipe")
   recipe.servings
 }

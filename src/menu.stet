@@ -1,5 +1,7 @@
 // Flattens a whole book. It uses no ports.
+import graph
 import ./book { Book }
+import ./fraction
 import ./portions { Kitchen, Record }
 import ./report { Faults, Note }
 import ./reported
@@ -37,6 +39,18 @@ pub fn flatten(take book: Book, places: Size) -> Menu {
   }
 
   claim every record in result.records { reported.has_tiny_amounts(record, places, result.notes) }
+
+  // It doesn't crash, unless a library's gcd or its search for cycles goes wrong. The recursion is
+  // in the library's long multiplication and division.
+  claim never panics except [
+    fraction.cancel,
+    report.cycle_was_missed,
+    graph.NamedGraph.of,
+    graph.Graph.strongly_connected_components,
+    graph.Graph.checked,
+    graph.components_of,
+    "deep recursion",
+  ]
 
   kitchen = Kitchen(book)
   screened = kitchen.screening

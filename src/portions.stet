@@ -39,6 +39,10 @@ spec fn are_weighed(book: Book, batches: Map<Text, Batch>) -> Bool {
   }
 }
 
+spec fn has_batch(book: Book, batches: Map<Text, Batch>, key: Text) -> Bool {
+  book.items.get(key) is some(item) and (item.kind is :ingredient(_) or batches.has(key))
+}
+
 spec fn are_taken(book: Book, uses: [Use], parts: [(Text, Fraction)]) -> Bool {
   parts.size == uses.size and every at, use in uses {
     parts[at].0 == use.key and parts[at].1.value() == weights.taken(book, use)
@@ -50,10 +54,10 @@ pub fn Kitchen.new(take book: Book) -> Kitchen {
 
   screened = screening.screen(book)
   var batches = Map<Text, Batch>()
-  for key, _ in screened.passed {
+  for at, key in screened.passed.keys() {
     invariant are_weighed(screened.book, batches)
-    invariant every done, _ in screened.passed {
-      batches.has(done) == (not _rest.has(done) and screened.book.items[done].kind is :recipe(_))
+    invariant every done, pass in screened.passed {
+      batches.has(done) == (pass.rank < at and screened.book.items[done].kind is :recipe(_))
     }
 
     proof batch_is_cooked(screened, key)
@@ -66,13 +70,18 @@ pub fn Kitchen.new(take book: Book) -> Kitchen {
 }
 
 fn weigh_batch(book: Book, batches: Map<Text, Batch>, recipe: Recipe) -> Batch {
-  proved require are_weighed(book, batches)
+  proved require are_weighed(book, batches), not recipe.uses.is_empty()
+  proved require every use in recipe.uses {
+    rules.is_usable(book, use) and has_batch(book, batches, use.key)
+  }
+
   claim result.finished_grams.value() == weights.cooked(recipe, into_pot_of(book, recipe.uses))
   claim are_taken(book, recipe.uses, result.parts)
 
   var parts = List<(Text, Fraction)>(), into_pot: Fraction? = none
   for at, use in recipe.uses {
     invariant are_taken(book, recipe.uses[..at], parts)
+    invariant at == 0 or into_pot is not none
     invariant amount_of(into_pot) == into_pot_of(book, recipe.uses[..at])
 
     item = book.items[use.key]
@@ -108,7 +117,7 @@ fn added(so_far: Fraction?, more: Fraction) -> Fraction {
 }
 
 fn grams_of(book: Book, batches: Map<Text, Batch>, key: Text, amount: Amount) -> Fraction? {
-  proved require book.items.has(key), are_weighed(book, batches)
+  proved require has_batch(book, batches, key), are_weighed(book, batches)
   claim (result is not none) == rules.can_weigh(book.items[key], amount)
   claim if result is some(grams) {
     grams.value() == weights.grams_of(book.items[key], amount, batch_grams(book, key))
@@ -126,7 +135,12 @@ type Needs = Map<Text, Fraction>
 // Replaces what's needed of a recipe with what that takes of each thing that it uses.
 fn Kitchen.open_up(self, recipe: Text, edit needed: Needs, keys: ProofOnly<List<Text>>) {
   spec book = @screening.book
-  proved require are_closed(@screening, keys), keys.has(recipe), @batches.has(recipe)
+  proved require are_closed(@screening, keys),
+    keys.has(recipe),
+    @batches.has(recipe),
+    needed.has(recipe)
+  claim every key, _ in old needed { key == recipe or needed.has(key) }
+  claim every use in book.uses_of(recipe) { needed.has(use.key) }
   claim owe_the_same(book, keys, needed, old needed)
   claim every key, _ in needed {
     (key != recipe and (old needed).has(key)) or is_below(@screening, key, recipe)
@@ -140,6 +154,8 @@ fn Kitchen.open_up(self, recipe: Text, edit needed: Needs, keys: ProofOnly<List<
   proof ratio.zero_and_one(grams.value())
   for at, (part, part_grams) in batch.parts {
     invariant has_opened(book, start, at, needed)
+    invariant every key, _ in start.rest { needed.has(key) }
+    invariant every use in book.uses_of(recipe)[..at] { needed.has(use.key) }
     invariant every key, _ in needed { start.rest.has(key) or is_below(@screening, key, recipe) }
 
     spec before = needed
@@ -154,6 +170,11 @@ fn Kitchen.open_up(self, recipe: Text, edit needed: Needs, keys: ProofOnly<List<
 fn Kitchen.expand(self, dish: Text, contents: [Text]) -> Needs {
   spec book = @screening.book
   proved require are_closed(@screening, contents), contents.has(dish)
+  proved require every inner in contents {
+    inner == dish or any outer in contents { rules.has_line_for(book, outer, inner) }
+  }
+
+  claim every food in contents { book.items[food].kind is :recipe(_) or result.has(food) }
   claim every food in contents {
     book.items[food].kind is :recipe(_) or amount_of(result.get(food)) == per_gram(book, dish, food)
   }
@@ -162,8 +183,21 @@ fn Kitchen.expand(self, dish: Text, contents: [Text]) -> Needs {
   order = contents.sorted_by(key => -@screening.passed[key].rank)
   var needed = Map.of_pairs([(dish, Fraction(1))])
   spec start = needed
+  prove rules.has_no_repeats(order)
+  prove every key: Text { order.has(key) == contents.has(key) }
+  prove every later in 0..order.size {
+    every earlier in 0..=later { not is_below(@screening, order[earlier], order[later]) }
+  }
+
+  proof users_come_first(@screening, dish, contents, order)
   for at, key in order {
     invariant owe_the_same(book, contents, needed, start)
+    invariant every later, inner in order {
+      if inner == dish or any earlier in 0..at { rules.has_line_for(book, order[earlier], inner) } {
+        needed.has(inner) or (later < at and @batches.has(inner))
+      }
+    }
+
     invariant every done in order[..at] { not (@batches.has(done) and needed.has(done)) }
 
     prove every done in order[..=at] { not is_below(@screening, done, key) }
@@ -184,6 +218,7 @@ fn Kitchen.purchases_per_gram(self, dish: Text) -> List<Purchase> {
   proof contents_are_closed(@screening, dish, contents)
   needed = @expand(dish, contents)
   ingredients = contents.filter(key => book.items[key].kind is :ingredient(_))
+  prove every key in ingredients { book.items.has(key) and needed.has(key) }
   var purchases =
     ingredients.map(key => Purchase { name: book.items[key].name, grams: needed[key] })
   prove rules.lists_ingredients(book, dish, Ratio.one(), purchases)
@@ -194,6 +229,7 @@ fn Kitchen.purchases_per_gram(self, dish: Text) -> List<Purchase> {
 
 // Returns a record for each of the dish's servings, or none if the dish is refused.
 pub fn Kitchen.records(self, dish: Text) -> List<Record>? {
+  proved require rules.is_dish(@screening.book, dish)
   claim if result is some(records) {
     @screening.passed.get(dish) is some(pass)
       and every record in records { record.allergens == pass.allergens }

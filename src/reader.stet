@@ -1,7 +1,7 @@
 // Reads a recipe book. README.md describes the format.
 import ./book { Book, Helping, Ingredient, Item, Kind, Recipe, Step, Use, Yield, key_of }
 import ./fraction { Fraction }
-import ./syntax { Entry, Line, Mistake }
+import ./syntax { Entry, Line, Mistake, Place }
 import ./units { Amount, Measures, Units, Weight }
 
 pub data Source { file: Text, text: Text }
@@ -41,6 +41,7 @@ type Reader {
   book: Book = Book(),
   units: Units = Units(),
   allergens: Map<Text, Text> = Map(),  // The declared spelling of each, by its key.
+  places: Map<Text, Place> = Map(),  // Where each item is defined, even if it has a mistake in it.
   mistakes: List<Mistake> = [],
 }
 
@@ -98,6 +99,12 @@ fn Reader.add_item(edit self, entry: Entry) {
 
   var keywords = Set<Text>()
   for line in entry.body {
+    invariant (item.kind is :ingredient(_)) == (head.keyword == "ingredient"),
+      item.has_fitting_measures()
+    invariant if @mistakes.is_empty() and (keywords.has("use") or keywords.has("use-untrimmed")) {
+      not item.is_empty_recipe()
+    }
+
     is_repeat = not keywords.add(line.keyword)
     if is_repeat and line.keyword is "allergens" | "trim-yield" | "cooking-yield" {
       @mistakes.push(line.mistake("\"{item.name}\" already has its `{line.keyword}` line"))
@@ -110,11 +117,13 @@ fn Reader.add_item(edit self, entry: Entry) {
     @mistakes.push(head.mistake("\"{item.name}\" {fault}"))
   }
 
-  if @book.items.get(key_of(item.name)) is some(first) {
-    fail head.mistake("\"{item.name}\" is already defined at {first.place}")
+  key = key_of(item.name)
+  if @places.get(key) is some(first) {
+    fail head.mistake("\"{item.name}\" is already defined at {first}")
   }
 
-  @book.add(item)
+  @places[key] = head.place
+  if @mistakes.is_empty() { @book.add(item) }
 }
 
 // Says what's wrong with an entry of this kind whose lines have these keywords.

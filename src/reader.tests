@@ -128,3 +128,8 @@ test "a name can't look like another name and its preparation" {
   expect mistakes_in("ingredient flour; almond\n  allergens none")
     == ["1: a name can't have a semicolon in it"]
 }
+
+test "a name is defined just once, even if its first entry has a mistake in it" {
+  expect mistakes_in("recipe air\n  step Wait.\nrecipe Air\n  use 1 g leek")
+    == ["1: \"air\" needs a `use` line", `3: "Air" is already defined at book:1`]
+}

@@ -2,6 +2,7 @@
 import ./book { Book, Helping, Use }
 import ./portions { Record }
 import ./reported
+import ./rules
 import ./screening { Screening }
 import ./syntax { Place }
 import ./units
@@ -26,6 +27,7 @@ pub Note is Shown {
 
 // Returns what's lost from a dish that was written as these records.
 pub fn losses(book: Book, dish: Text, records: [Record], places: Size) -> List<Note> {
+  proved require rules.is_dish(book, dish)
   claim reported.has_lost_steps(book, dish, result)
   claim every record in records { reported.has_tiny_amounts(record, places, result) }
 
@@ -36,6 +38,7 @@ pub fn losses(book: Book, dish: Text, records: [Record], places: Size) -> List<N
 }
 
 fn lost_steps(book: Book, dish: Text) -> List<Note> {
+  proved require rules.is_dish(book, dish)
   claim reported.has_lost_steps(book, dish, result)
 
   name = book.items[dish].name
@@ -83,6 +86,8 @@ fn tiny_amounts(place: Place, record: Record, places: Size) -> List<Note> {
 }
 
 fn unserved(book: Book, dish: Text) -> List<Note> {
+  proved require rules.is_dish(book, dish)
+
   item = book.items[dish]
   book.groups.filter_map((key, group) => {
     if book.servings_of(dish).has(key) { return none }
@@ -184,6 +189,7 @@ pub fn Faults.notes(self) -> List<Note> {
 // Returns the notes for a refused dish. A serving's fault is its own, and doesn't affect another
 // dish that uses this one.
 pub fn Faults.refusal(self, book: Book, dish: Text) -> List<Note> {
+  proved require rules.is_dish(book, dish)
   claim reported.has_refusal(book, dish, result)
 
   item = book.items[dish]
@@ -195,9 +201,11 @@ pub fn Faults.refusal(self, book: Book, dish: Text) -> List<Note> {
   culprits = book.contents(dish)
     .filter(key => @by_recipe.has(key) or (key == dish and not notes.is_empty()))
     .map(key => if key == dish { "its own lines" } else { "\"{book.items[key].name}\"" })
-  if culprits.is_empty() { panic("a dish is only refused for a fault") }
+  if culprits.is_empty() { cycle_was_missed() }
 
   message = "\"{item.name}\", for what's wrong in {culprits.join(", ")}"
   notes.push(Note { place: item.place, topic: :refused, message })
   notes
 }
+
+fn cycle_was_missed() -> never { panic("a dish is only refused for a fault") }

@@ -21,6 +21,10 @@ pub spec fn holds(book: Book, outer: Text, inner: Text) -> Bool {
   any depth: Depth { contains(book, outer, inner, depth.levels) }
 }
 
+pub spec fn has_line_for(book: Book, outer: Text, inner: Text) -> Bool {
+  any use in book.uses_of(outer) { use.key == inner }
+}
+
 pub spec fn contains_itself(book: Book, recipe: Text) -> Bool {
   any use in book.uses_of(recipe) { holds(book, use.key, recipe) }
 }

@@ -23,10 +23,11 @@ pub data Pass { rank: Size, allergens: Set<Text> }
 
 pub type Screening {
   pub readonly book: Book,
-  pub readonly passed: Map<Text, Pass>,   // In order of rank.
+  pub readonly passed: Map<Text, Pass>,
   pub readonly cycles: List<List<Text>>,  // Each lists recipes that all contain one another.
 }
   claim every key, pass in @passed { is_earned(@book, @passed, key, pass) }
+  claim are_in_order(@passed)
   // Nothing is held back once all that it uses has passed.
   claim every key, _ in @book.items { not is_ready(@book, @passed, key) }
 
@@ -37,6 +38,10 @@ spec fn is_earned(book: Book, passed: Map<Text, Pass>, key: Text, pass: Pass) ->
     and every use in book.uses_of(key) {
       is_usable(book, use) and passed.has(use.key) and passed[use.key].rank < pass.rank
     }
+}
+
+spec fn are_in_order(passed: Map<Text, Pass>) -> Bool {
+  every at, entry in passed.entry_list() { entry.value.rank == at }
 }
 
 spec fn is_ready(book: Book, passed: Map<Text, Pass>, key: Text) -> Bool {
@@ -61,13 +66,12 @@ pub fn screen(take book: Book) -> Screening {
   // An item passes only after all that it uses has, so one that contains itself never does.
   var passed = Map<Text, Pass>(), cycles = List<List<Text>>()
   for group in parts_first(book) {
-    invariant every key, pass in passed { is_earned(book, passed, key, pass) }
+    invariant are_in_order(passed), every key, pass in passed { is_earned(book, passed, key, pass) }
 
-    key = group.first() else panic("a group has a member")
-    if group.size > 1 or book.uses_of(key).any(use => use.key == key) {
+    if group is [key] and not book.uses_of(key).any(use => use.key == key) {
+      if can_pass(book, passed, key) { admit(book, edit passed, key) }
+    } else {
       cycles.push(group)
-    } else if can_pass(book, passed, key) {
-      admit(book, edit passed, key)
     }
   }
 
@@ -75,7 +79,7 @@ pub fn screen(take book: Book) -> Screening {
   // nothing, but with it no sound dish depends on that.
   keys = book.items.keys()
   while keys.first_where(key => can_pass(book, passed, key)) is some(missed) {
-    invariant every key, pass in passed { is_earned(book, passed, key, pass) }
+    invariant are_in_order(passed), every key, pass in passed { is_earned(book, passed, key, pass) }
 
     admit(book, edit passed, missed)
   }
@@ -105,8 +109,9 @@ fn can_pass(book: Book, passed: Map<Text, Pass>, key: Text) -> Bool {
 
 fn admit(book: Book, edit passed: Map<Text, Pass>, ready: Text) {
   proved require is_ready(book, passed, ready)
-  proved require every key, pass in passed { is_earned(book, passed, key, pass) }
-  claim every key, pass in passed { is_earned(book, passed, key, pass) }
+  proved require are_in_order(passed),
+    every key, pass in passed { is_earned(book, passed, key, pass) }
+  claim are_in_order(passed), every key, pass in passed { is_earned(book, passed, key, pass) }
 
   passed[ready] = Pass { rank: passed.size, allergens: gather_allergens(book, passed, ready) }
 }

@@ -177,6 +177,7 @@ proof fn contents_are_closed(screened: Screening, dish: Text, contents: [Text]) 
   claim are_closed(screened, contents), contents.has(dish)
 
   rules.holds_its_parts(screened.book, dish)
+  prove every key in contents { rules.holds(screened.book, dish, key) }
   prove every key in contents { screened.passed.has(key) } by {
     screening.holds_passed(screened, dish, key)
   }
@@ -185,7 +186,6 @@ proof fn contents_are_closed(screened: Screening, dish: Text, contents: [Text]) 
     every use in screened.book.uses_of(key) { contents.has(use.key) }
   } by {
     rules.holds_its_parts(screened.book, key)
-    prove screened.book.items.has(use.key) by { screening.holds_passed(screened, dish, key) }
     rules.holds_through(screened.book, dish, key, use.key)
   }
 }
@@ -307,5 +307,29 @@ proof fn leaves_the_purchases(
     per_gram_adds_up(screened, food, food)
     ratio.zero_and_one(per_gram(book, dish, food))
     ratio.zero_and_one(amount_of(end.get(food)))
+  }
+}
+
+// In order of falling rank, whatever is in a dish comes after a recipe that uses it.
+proof fn users_come_first(screened: Screening, dish: Text, keys: [Text], order: [Text]) {
+  spec book = screened.book
+
+  require every key: Text { order.has(key) == keys.has(key) }
+  require every key in keys {
+    screened.passed.has(key)
+      and (key == dish or any outer in keys { rules.has_line_for(book, outer, key) })
+  }
+
+  require every later in 0..order.size {
+    every earlier in 0..=later { not is_below(screened, order[earlier], order[later]) }
+  }
+
+  claim every later, inner in order {
+    inner == dish or any earlier in 0..later { rules.has_line_for(book, order[earlier], inner) }
+  } by {
+    prove keys.has(inner)
+    if keys.first_where(outer => rules.has_line_for(book, outer, inner)) is some(outer) {
+      prove order.has(outer), is_below(screened, inner, outer)
+    }
   }
 }
