@@ -426,6 +426,31 @@ test "a sound book with one more line matches the model" (model: Model, line: Li
   check(book)
 }
 
+// This doesn't use the model's weights, which could share a misreading of the spec with the code.
+test "a kitchen buys what it serves, and more if there's trimming or loss" (
+  model: Model,
+  has_waste: Bool,
+) {
+  var book = model.mended()
+  for edit food in book.foods {
+    food.trim = if has_waste { min(food.trim else 99, 99) } else { none }
+  }
+
+  for edit details in book.details {
+    details.cooking = if has_waste and details.cooking is :percent(n) {
+      :percent(min(n, 100))
+    } else {
+      :raw
+    }
+  }
+
+  for record in menu.flatten(reader.read_book(book.sources()), 1).records {
+    var bought = record.purchases[0].grams
+    for purchase in record.purchases[1..] { bought = bought.plus(purchase.grams) }
+    expect if has_waste { bought.is_above(record.grams) } else { bought == record.grams }
+  }
+}
+
 // Generated books seldom have two cycles, or a recipe that lies between them.
 test "each way for three recipes to use one another matches the model" {
   details = Details {
