@@ -85,6 +85,8 @@ pub fn Fraction.times(self, other: Fraction) -> Fraction {
   right = reduced(other.top, @bottom)
   proof {
     ratio.product_of(@top.value(), @bottom.value(), other.top.value(), other.bottom.value())
+
+    // Swapping the two bottoms leaves the product as it was.
     ratio.product_of(@top.value(), other.bottom.value(), other.top.value(), @bottom.value())
     ratio.product_of(left.top.value(), left.bottom.value(), right.top.value(), right.bottom.value())
   }
@@ -116,19 +118,12 @@ fn Fraction.nearest(self, parts_in_one: Nat) -> Nat {
   scaled = @top.mul(parts_in_one)
   division = scaled.add(scaled).add(@bottom).div_rem(@bottom.add(@bottom))
     else panic("no part of a fraction is zero")
-  proof ratio.rounding_of(
-    @top.value(),
-    @bottom.value(),
-    division.quotient.value(),
-    parts_in_one.value(),
-  )
   division.quotient
 }
 
 pub fn Fraction.rounds_to_zero(self, places: Size) -> Bool {
   claim result == @value().rounds_to(0, big.power(10, places))
 
-  proof ratio.rounding_of(@top.value(), @bottom.value(), 0, big.power(10, places))
   @nearest(power_of_ten(places)).is_zero()
 }
 
@@ -153,11 +148,8 @@ pub fn Fraction.to_fixed(self, places: Size) -> Text {
   rounded = @nearest(power_of_ten(places))
   digits = rounded.decimal().pad_start(places + 1, '0')
   prove value_of_digits(digits, 10) == rounded.value() by {
-    decimal_back(rounded.value())
     zeros_add_nothing(digits.size - decimal(rounded.value()).size, decimal(rounded.value()))
   }
-
-  prove every digit in digits.bytes { '0' <= digit <= '9' }
 
   if places == 0 { return digits }
   point = digits.size - places

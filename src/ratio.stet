@@ -29,11 +29,7 @@ proof fn factor_cancels(top: Int, bottom: Int, factor: Int) {
   claim lowest_terms(top * factor, bottom * factor) == lowest_terms(top, bottom)
   decreases bottom
 
-  if bottom > 0 {
-    scaling_keeps_order(top % bottom, bottom, factor)
-    division_is_unique(top * factor, bottom * factor, top / bottom, top % bottom * factor)
-    factor_cancels(bottom, top % bottom, factor)
-  }
+  if bottom > 0 { factor_cancels(bottom, top % bottom, factor) }
 }
 
 proof fn has_one_form(a: Int, b: Int, c: Int, d: Int) {
@@ -99,8 +95,6 @@ pub proof fn sum_of(a: Int, b: Int, c: Int, d: Int) {
   claim Ratio.of(a, b).plus(Ratio.of(c, d)) == Ratio.of(a * d + c * b, b * d)
 
   (x, y) = (Ratio.of(a, b), Ratio.of(c, d))
-  multiply_both_sides(x.top * b, a * x.bottom, y.bottom * d)
-  multiply_both_sides(y.top * d, c * y.bottom, x.bottom * b)
   equal_when_crossed(x.top * y.bottom + y.top * x.bottom, x.bottom * y.bottom, a * d + c * b, b * d)
 }
 
@@ -109,8 +103,6 @@ pub proof fn product_of(a: Int, b: Int, c: Int, d: Int) {
   claim Ratio.of(a, b).times(Ratio.of(c, d)) == Ratio.of(a * c, b * d)
 
   (x, y) = (Ratio.of(a, b), Ratio.of(c, d))
-  multiply_both_sides(x.top * b, a * x.bottom, y.top * d)
-  multiply_both_sides(y.top * d, c * y.bottom, a * x.bottom)
   equal_when_crossed(x.top * y.top, x.bottom * y.bottom, a * c, b * d)
 }
 
@@ -124,28 +116,6 @@ pub proof fn inverse_of(a: Int, b: Int) {
 pub proof fn order_of(a: Int, b: Int, c: Int, d: Int) {
   require a >= 0, b > 0, c >= 0, d > 0
   claim Ratio.of(a, b).is_above(Ratio.of(c, d)) == (a * d > c * b)
-
-  (x, y) = (Ratio.of(a, b), Ratio.of(c, d))
-  multiply_both_sides(x.top * b, a * x.bottom, y.bottom * d)
-  multiply_both_sides(y.top * d, c * y.bottom, x.bottom * b)
-  scaling_keeps_order(x.top * y.bottom, y.top * x.bottom, b * d)
-  scaling_keeps_order(a * d, c * b, x.bottom * y.bottom)
-}
-
-pub proof fn rounding_of(a: Int, b: Int, count: Int, parts_in_one: Int) {
-  require a >= 0, b > 0
-  claim Ratio.of(a, b).rounds_to(count, parts_in_one)
-    == (-b < 2 * (count * b - a * parts_in_one) <= b)
-
-  x = Ratio.of(a, b)
-  (error, given) =
-    (2 * (count * x.bottom - x.top * parts_in_one), 2 * (count * b - a * parts_in_one))
-  multiply_both_sides(x.top * b, a * x.bottom, parts_in_one)
-  prove error * b == given * x.bottom
-  scaling_keeps_order(error, x.bottom, b)
-  scaling_keeps_order(error, -x.bottom, b)
-  scaling_keeps_order(given, b, x.bottom)
-  scaling_keeps_order(given, -b, x.bottom)
 }
 
 pub proof fn zero_and_one(x: Ratio) {
@@ -156,7 +126,6 @@ pub proof fn zero_and_one(x: Ratio) {
   prove x == Ratio.of(x.top, x.bottom)
 
   sum_of(x.top, x.bottom, 0, 1)
-  product_of(x.top, x.bottom, 1, 1)
   product_of(x.top, x.bottom, 0, 1)
   equal_when_crossed(0, x.bottom, 0, 1)
 }
@@ -202,13 +171,11 @@ pub proof fn total_grows(before: [Ratio], after: [Ratio], at: Int, more: Ratio) 
 
   last = before.size - 1
   if at == last {
-    prove after[..last] == before[..last]
     sums_regroup(total(before[..last]), before[last], more)
   } else {
     total_grows(before[..last], after[..last], at, more)
     sums_regroup(total(before[..last]), more, before[last])
     sums_regroup(total(before[..last]), before[last], more)
-    sums_regroup(more, before[last], more)
   }
 }
 
@@ -227,6 +194,4 @@ pub proof fn total_of_one(terms: [Ratio], at: Int) {
 proof fn one_changes_nothing(x: Ratio) {
   about x.times(Ratio.one())
   claim x.times(Ratio.one()) == x
-
-  zero_and_one(x)
 }

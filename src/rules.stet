@@ -146,8 +146,6 @@ pub spec fn is_written(book: Book, dish: Text, records: [Record]) -> Bool {
 pub proof fn holds_at(book: Book, outer: Text, inner: Text, levels: Int) {
   require levels >= 0, contains(book, outer, inner, levels)
   claim holds(book, outer, inner)
-
-  prove contains(book, outer, inner, Depth { levels }.levels)
 }
 
 proof fn depths_add(book: Book, a: Text, b: Text, c: Text, upper: Int, lower: Int) {
@@ -172,7 +170,6 @@ pub proof fn holds_through(book: Book, a: Text, b: Text, c: Text) {
     }
   } by {
     depths_add(book, a, b, c, upper.levels, lower.levels)
-    holds_at(book, a, c, upper.levels + lower.levels)
   }
 }
 
@@ -181,8 +178,6 @@ pub proof fn holds_its_parts(book: Book, key: Text) {
   claim every use in book.uses_of(key) { holds(book, key, use.key) } by {
     holds_at(book, key, use.key, 1)
   }
-
-  holds_at(book, key, key, 0)
 }
 
 // A search that has followed every line of all that it found has missed nothing.
@@ -228,7 +223,6 @@ pub proof fn was_led_to(book: Book, found: [Text], start: Text, at: Int) {
   claim holds(book, start, found[at])
   decreases at
 
-  holds_its_parts(book, start)
   prove every earlier in 0..at {
     every use in book.uses_of(found[earlier]) { holds(book, start, use.key) }
   } by {

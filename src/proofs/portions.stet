@@ -131,13 +131,6 @@ proof fn owes_one(book: Book, keys: [Text], needed: Needs, key: Text, food: Text
   claim total(owed(book, keys, needed, food))
     == amount_of(needed.get(key)).times(per_gram(book, key, food))
 
-  prove every other in keys {
-    other == key or amount_of(needed.get(other)).times(per_gram(book, other, food)) == Ratio.zero()
-  } by {
-    ratio.zero_and_one(amount_of(needed.get(other)))
-    ratio.zero_and_one(per_gram(book, other, food))
-  }
-
   if keys.find(key) is some(at) { ratio.total_of_one(owed(book, keys, needed, food), at) }
 }
 
@@ -177,7 +170,6 @@ proof fn contents_are_closed(screened: Screening, dish: Text, contents: [Text]) 
   claim are_closed(screened, contents), contents.has(dish)
 
   rules.holds_its_parts(screened.book, dish)
-  prove every key in contents { rules.holds(screened.book, dish, key) }
   prove every key in contents { screened.passed.has(key) } by {
     screening.holds_passed(screened, dish, key)
   }
@@ -296,12 +288,6 @@ proof fn leaves_the_purchases(
   claim every food in keys {
     book.items[food].kind is :recipe(_) or amount_of(end.get(food)) == per_gram(book, dish, food)
   } by {
-    prove every other in keys {
-      other == food or not end.has(other) or per_gram(book, other, food) == Ratio.zero()
-    } by {
-      per_gram_adds_up(screened, other, food)
-    }
-
     owes_one(book, keys, start, dish, food)
     owes_one(book, keys, end, food, food)
     per_gram_adds_up(screened, food, food)

@@ -114,8 +114,9 @@ proof fn finds_a_fault(screening: Screening, dish: Text, key: Text, unseen: [Tex
           .first_where(use => is_usable(book, use) and not screening.passed.has(use.key))
         is some(next) {
     rules.holds_its_parts(book, key)
-    rules.holds_its_parts(book, next.key)
     rules.holds_through(book, dish, key, next.key)
+
+    // Whatever is above this item is above the next one too.
     prove every outer: Text {
       if holds(book, outer, key) { holds(book, outer, next.key) }
     } by {
@@ -140,8 +141,6 @@ pub proof fn passes_if_sound(screening: Screening, dish: Text) {
 
     prove every inner, _ in screening.passed {
       every use in book.uses_of(inner) { not holds(book, use.key, inner) }
-    } by {
-      if holds(book, use.key, inner) { holds_passed(screening, use.key, inner) }
     }
   } else if book.items.has(dish) {
     rules.holds_its_parts(book, dish)
