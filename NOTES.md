@@ -19,12 +19,14 @@
 - A recipe with an unknown name in it, or with `use-untrimmed` of another recipe, is refused like one with a missing conversion.
 - A serving that can't be weighed refuses all of that dish's servings, but not other dishes that use it.
 - A dish with no serving for a declared age group is written for the others, and reported.
+- A `use` line that has no measure and is also `use-untrimmed` of a recipe is reported just for the measure.
+- An amount that's too small to display is reported to two significant digits.
 - A refused dish's steps and tiny amounts aren't reported until it's mended.
 - Ingredients, recipes and dishes share one set of names. Names ignore case and spacing, and can't have a semicolon. No age group or allergen can be called "none".
 - Units keep their case, since cooks tell `T` from `t`, and a plural is another unit. `oz` is always a weight.
 - A unit's size has to come before any unit that's defined by it. Otherwise entries can be in any order, in any of the files.
 - An item has at most one measure of each kind, so two can't disagree. A recipe never inherits its ingredients' measures.
-- Dishes and age groups are written in the book's order, ingredients with the heaviest first, and allergens sorted.
+- Dishes and age groups are written in the book's order, ingredients with the heaviest first and then by name, and allergens sorted.
 - An ingredient that's reached by several routes has one row, with the total.
 - Names are written to the CSV as they are, with no marks added for spreadsheets.
 - `--out` can't be one of the book's files.
