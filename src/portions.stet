@@ -219,11 +219,14 @@ fn Kitchen.purchases_per_gram(self, dish: Text) -> List<Purchase> {
   needed = @expand(dish, contents)
   ingredients = contents.filter(key => book.items[key].kind is :ingredient(_))
   prove every key in ingredients { book.items.has(key) and needed.has(key) }
+
   var purchases =
     ingredients.map(key => Purchase { name: book.items[key].name, grams: needed[key] })
-  prove rules.lists_ingredients(book, dish, Ratio.one(), purchases)
+  proof lists_each_once(book, dish, ingredients, purchases)
+  spec unsorted = purchases
   purchases.sort_by(purchase => purchase.name[..])
   purchases.sort_with((a, b) => a.grams.is_above(b.grams))
+  proof any_order_lists_them(book, dish, unsorted, purchases)
   purchases
 }
 

@@ -163,8 +163,9 @@ spec fn are_closed(screened: Screening, keys: [Text]) -> Bool {
 
 proof fn contents_are_closed(screened: Screening, dish: Text, contents: [Text]) {
   require screened.passed.has(dish), rules.has_no_repeats(contents)
-  require every key: Text {
-    contents.has(key) == (screened.book.items.has(key) and rules.holds(screened.book, dish, key))
+  require every key in contents { rules.holds(screened.book, dish, key) }
+  require every key, _ in screened.book.items {
+    not rules.holds(screened.book, dish, key) or contents.has(key)
   }
 
   claim are_closed(screened, contents), contents.has(dish)
@@ -317,5 +318,34 @@ proof fn users_come_first(screened: Screening, dish: Text, keys: [Text], order: 
     if keys.first_where(outer => rules.has_line_for(book, outer, inner)) is some(outer) {
       prove order.has(outer), is_below(screened, inner, outer)
     }
+  }
+}
+
+// A purchase for each ingredient's key is a right list, since different keys have different names.
+proof fn lists_each_once(book: Book, dish: Text, keys: [Text], purchases: [Purchase]) {
+  require rules.has_no_repeats(keys), purchases.size == keys.size
+  require every key, _ in book.items {
+    not rules.is_ingredient_of(book, dish, key) or keys.has(key)
+  }
+
+  require every at, key in keys {
+    rules.is_ingredient_of(book, dish, key)
+      and purchases[at].name == book.items[key].name
+      and purchases[at].grams.value() == per_gram(book, dish, key)
+  }
+
+  claim rules.lists_ingredients(book, dish, Ratio.one(), purchases)
+}
+
+proof fn any_order_lists_them(book: Book, dish: Text, before: [Purchase], after: [Purchase]) {
+  require rules.lists_ingredients(book, dish, Ratio.one(), before), is_permutation(before, after)
+  claim rules.lists_ingredients(book, dish, Ratio.one(), after)
+
+  // Both lists have the same purchases, and reordering can't make two names the same.
+  proof {
+    prove every purchase in after { before.has(purchase) }
+    prove every purchase in before { after.has(purchase) }
+    prove before.all_distinct(purchase => purchase.name)
+    prove after.all_distinct(purchase => purchase.name)
   }
 }
