@@ -119,8 +119,6 @@ proof fn finds_a_fault(screening: Screening, dish: Text, key: Text, unseen: [Tex
     // Whatever is above this item is above the next one too.
     prove every outer: Text {
       if holds(book, outer, key) { holds(book, outer, next.key) }
-    } by {
-      rules.holds_through(book, outer, key, next.key)
     }
 
     finds_a_fault(screening, dish, next.key, unseen.without(at))
