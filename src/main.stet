@@ -2,6 +2,7 @@
 import cli
 import io
 import system
+import unix { Stderr }
 import ./export
 import ./menu { Menu }
 import ./reader { Source }
@@ -35,6 +36,8 @@ fn overwrites_input(options: Options) -> Bool {
 }
 
 fn stop(exit: Exit, message: Str) -> Exit {
+  claim result == exit
+
   Log.line("portions: {system.unquoted_line(message)}")
   exit
 }
@@ -57,6 +60,11 @@ fn run(options: Options) -> Exit {
 }
 
 fn write_menu(flat: Menu, options: Options) -> Exit {
+  // Any other exit code means that nothing was lost, of the report or of the records.
+  claim if result is not :not_written {
+    Stderr.write never returned :failed(_) and io.save_or_print returned _
+  }
+
   for note in flat.notes { io.print_error("{note}") }
   text = export.to_csv(flat.records, options.places)
   io.save_or_print(options.out?.path(), add => add(text)) catch e {
