@@ -30,3 +30,4 @@
 - An ingredient that's reached by several routes has one row, with the total.
 - Names are written to the CSV as they are, with no marks added for spreadsheets.
 - `--out` can't be one of the book's files.
+- If the report can't be written, the records still are, and the exit code is 3.

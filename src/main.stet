@@ -1,11 +1,13 @@
 // The command: reads the book's files, and writes its records and a report.
 import cli
 import io
+import printf
 import system
 import unix { Stderr }
 import ./export
 import ./menu { Menu }
 import ./reader { Source }
+import ./report { Note }
 
 // Flattens nested batch recipes into purchased ingredients by weight per portion, as CSV.
 data Options {
@@ -65,13 +67,24 @@ fn write_menu(flat: Menu, options: Options) -> Exit {
     Stderr.write never returned :failed(_) and io.save_or_print returned _
   }
 
-  for note in flat.notes { io.print_error("{note}") }
+  is_reported = write_report(flat.notes)
   text = export.to_csv(flat.records, options.places)
   io.save_or_print(options.out?.path(), add => add(text)) catch e {
     return stop(:not_written, "couldn't write the records: {e}")
   }
 
+  if not is_reported { return stop(:not_written, "couldn't write the report") }
   stop(if flat.has_faults() { :refusals } else { :done }, flat.summary())
+}
+
+// Returns false if a note was lost, which `io.print_error` wouldn't tell.
+fn write_report(notes: [Note]) -> Bool {
+  for note in notes {
+    line = printf.replace_control_chars("{note}")  // A file's name may have some.
+    if Stderr.write("{line}\n") is :failed(_) { return false }
+  }
+
+  true
 }
 
 fn main() -> u8 {

@@ -1,6 +1,8 @@
 // These tests run the real main on a simulated machine.
+import unix { FakeStderr }
 import server/scenarios { CommandResult, check_all_or_nothing, read_file, run_command }
 import ./model { Model }
+import ./syntax { Place }
 
 const pantry: Str = embed "../examples/pantry.txt"
 const pie: Str = embed "../examples/pie.txt"
@@ -112,6 +114,12 @@ test "says when a file can't be read or written" with scenarios {
     expect run_command("").exit_code == 2
     expect run_command("pantry recipes -o missing/out.csv").exit_code == 3
   })
+}
+
+test "a file's name can't put a control character in the report" with Stderr = FakeStderr.new() {
+  note = Note { place: Place { file: "a\u{1b}\nb", line: 1 }, topic: :lost_step, message: "Boil." }
+  expect write_report([note])
+  expect Stderr.bytes.utf8() == "a\u{fffd}\u{fffd}b:1: lost step: Boil.\n"
 }
 
 test "whatever fails, the saved records are the old ones or the new ones" with scenarios {
