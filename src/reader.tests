@@ -133,3 +133,22 @@ test "a name is defined just once, even if its first entry has a mistake in it" 
   expect mistakes_in("recipe air\n  step Wait.\nrecipe Air\n  use 1 g leek")
     == ["1: \"air\" needs a `use` line", `3: "Air" is already defined at book:1`]
 }
+
+test "a name that's declared again doesn't take the rest of its line with it" {
+  expect mistakes_in("""
+    allergen milk
+    allergen milk, celery
+    ingredient stock
+      allergens celery
+    """)
+    == [`2: "milk" is already declared`]
+}
+
+test "a mistake in an entry's first line doesn't hide those below it" {
+  (first, rest) = each(
+    ("ingredient leek; baby", "allergens mlik\n  trim-yield 200%"),
+    ("recipe", "use salt\n  step"),
+    ("unit cup", "allergens none\n  trim-yield 90%"),
+  )
+  expect mistakes_in("{first}\n  {rest}").map(mistake => Text(mistake[..1])) == ["1", "2", "3"]
+}
