@@ -489,3 +489,40 @@ test "a damaged book is either rejected or flattened" (at: u16, cut: u8, insert:
   flat = menu.flatten(book, 1)
   expect flat.records.all(record => not record.purchases.is_empty())
 }
+
+// What goes wrong at one line. None of it takes away anything that another line needs.
+type Strays = Int where 0 <= it <= 2
+data Slip { is_spoiled: Bool, keeps_name: Bool, strays: Strays }
+
+fn Slip.spoil(self, line: Str, keyword: Str) -> Text {
+  (indent, rest) = line.cut_text(keyword)
+  match keyword {
+    "group" | "allergen" => "{keyword} none,{rest else ""}"
+    "ingredient" | "recipe" | "dish" if @keeps_name => "{line}; fresh"
+    else => "{indent}{keyword}"
+  }
+}
+
+test "whichever lines of a book are spoiled, just those are listed" (slips: [Slip; 64]) {
+  var lines = List<Text>(), spoiled = List<Int>()
+  for at, line in "{pantry}{example}".lines() {
+    keyword = line.words().first() else continue
+    if keyword == "#" { continue }
+
+    slip = slips[at]
+    lines.push(if slip.is_spoiled { slip.spoil(line, keyword) } else { line })
+    if slip.is_spoiled { spoiled.push(lines.size) }
+    if keyword is not "group" | "allergen" | "unit" { continue }
+    for _ in 0..slip.strays {
+      lines.push("  allergens none")
+      spoiled.push(lines.size)
+    }
+  }
+
+  var listed = List<Int>()
+  _ = reader.read_book([Source { file: "book", text: lines.join("\n") }]) catch e {
+    listed = e.mistakes.map(mistake => mistake.place.line)
+  }
+
+  expect listed == spoiled
+}
