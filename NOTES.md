@@ -15,7 +15,8 @@
 6. A fault in one recipe doesn't hold back the dishes that don't use it.
 
 ## Other rules
-- One line that can't be read rejects the whole book, since it might have named an allergen or an ingredient. Every such line is listed, and an earlier output file is left alone.
+- One line that can't be read rejects the whole book, since it might have named an allergen or an ingredient. Every such line is listed, apart from those under an entry of no known kind, whose meaning depends on it. An earlier output file is left alone.
+- An age group, an allergen or a unit is declared just once, even across files.
 - A recipe with an unknown name in it, or with `use-untrimmed` of another recipe, is refused like one with a missing conversion.
 - A serving that can't be weighed refuses all of that dish's servings, but not other dishes that use it.
 - A dish with no serving for a declared age group is written for the others, and reported.

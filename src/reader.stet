@@ -18,9 +18,7 @@ pub fn read_book(sources: [Source]) -> Book {
 
   // Declarations are read first, so that they can be anywhere in any of the files.
   for entry in entries {
-    if is_declaration(entry) {
-      reader.declare(entry) catch e { reader.mistakes.push(e) }
-    }
+    if is_declaration(entry) { reader.declare(entry) }
   }
 
   for entry in entries {
@@ -50,30 +48,33 @@ fn is_declaration(entry: Entry) -> Bool { entry.head.keyword is "group" | "aller
 fn Reader.declare(edit self, entry: Entry) {
   line = entry.head
   match line.keyword {
-    "group" => declare_names(edit @book.groups, line)
-    "allergen" => declare_names(edit @allergens, line)
-    else => @define_unit(line)
+    "group" => declare_names(edit @book.groups, line, edit @mistakes)
+    "allergen" => declare_names(edit @allergens, line, edit @mistakes)
+    else => @define_unit(line) catch e { @mistakes.push(e) }
   }
 
-  if entry.body.first() is some(indented) {
-    fail indented.mistake("an indented line has to be under an ingredient, recipe or dish")
-  }
+  for indented in entry.body { @mistakes.push(indented.stray()) }
 }
 
 fn listed_names(line: Line) -> List<Text> { line.rest.split(',').map(name => Text(name.trim())) }
 
-fn declare_names(edit declared: Map<Text, Text>, line: Line) {
+// The good names are declared even beside a bad one, or each line that used them would be blamed.
+fn declare_names(edit declared: Map<Text, Text>, line: Line, edit mistakes: List<Mistake>) {
   for name in listed_names(line) {
-    key = key_of(name)
-    if key.is_empty() {
-      fail line.mistake("expected names, with commas between them")
-    }
-
-    // A record writes its allergens as "none", or with semicolons between them.
-    if key == "none" or key.has(';') { fail line.mistake("\"{name}\" can't be used as a name") }
-    if declared.has(key) { fail line.mistake("\"{name}\" is already declared") }
-    declared[key] = name
+    declare_name(edit declared, name, line) catch e { mistakes.push(e) }
   }
+}
+
+fn declare_name(edit declared: Map<Text, Text>, name: Str, line: Line) {
+  key = key_of(name)
+  if key.is_empty() {
+    fail line.mistake("expected names, with commas between them")
+  }
+
+  // A record writes its allergens as "none", or with semicolons between them.
+  if key == "none" or key.has(';') { fail line.mistake("\"{name}\" can't be used as a name") }
+  if declared.has(key) { fail line.mistake("\"{name}\" is already declared") }
+  declared[key] = name
 }
 
 fn Reader.amount(self, text: Str) -> Amount? {
@@ -92,11 +93,6 @@ fn Reader.define_unit(edit self, line: Line) {
 fn Reader.add_item(edit self, entry: Entry) {
   head = entry.head
   var item = Item { name: head.rest, place: head.place, measures: Map(), kind: new_kind(head) }
-  if item.name.is_empty() { fail head.mistake("this {head.keyword} needs a name") }
-
-  // A `use` line would read "flour; almond" as plain flour, which has other allergens.
-  if item.name.has(';') { fail head.mistake("a name can't have a semicolon in it") }
-
   var keywords = Set<Text>()
   for line in entry.body {
     invariant (item.kind is :ingredient(_)) == (head.keyword == "ingredient"),
@@ -112,6 +108,12 @@ fn Reader.add_item(edit self, entry: Entry) {
 
     @read_line(edit item, line) catch e { @mistakes.push(e) }
   }
+
+  // The name is checked after the lines, so that a bad one doesn't hide their mistakes.
+  if item.name.is_empty() { fail head.mistake("this {head.keyword} needs a name") }
+
+  // A `use` line would read "flour; almond" as plain flour, which has other allergens.
+  if item.name.has(';') { fail head.mistake("a name can't have a semicolon in it") }
 
   if shape_fault(head.keyword, keywords) is some(fault) {
     @mistakes.push(head.mistake("\"{item.name}\" {fault}"))

@@ -16,6 +16,10 @@ pub data Line { place: Place, keyword: Text, rest: Text }
 
 pub fn Line.mistake(self, message: Str) -> Mistake { Mistake { place: @place, message } }
 
+pub fn Line.stray(self) -> Mistake {
+  @mistake("an indented line has to be under an ingredient, recipe or dish")
+}
+
 // A line that starts at the margin, and the indented lines below it.
 pub data Entry { head: Line, body: List<Line> = [] }
 
@@ -37,7 +41,7 @@ pub fn entries(file: Str, text: Str, edit mistakes: List<Mistake>) -> List<Entry
     } else if edit found.last() is some(entry) {
       entry.body.push(line)
     } else {
-      mistakes.push(line.mistake("an indented line has to be under an ingredient, recipe or dish"))
+      mistakes.push(line.stray())
     }
   }
 
