@@ -37,3 +37,8 @@ test "reads a percentage" {
   expect percentage(each("87.5%", "87.5 %")) == Fraction(7, 8)
   expect percentage(each("85", "0%", "%", "-5%")) is none
 }
+
+test "a percentage may be a whole number and a fraction" {
+  expect percentage(each("66 2/3%", "66 2/3 %")) == Fraction(2, 3)
+  expect percentage(each("66 3/2%", "66.5 1/2%", "66 2%", "66 2/3 g%")) is none
+}
