@@ -152,3 +152,45 @@ test "a mistake in an entry's first line doesn't hide those below it" {
   )
   expect mistakes_in("{first}\n  {rest}").map(mistake => Text(mistake[..1])) == ["1", "2", "3"]
 }
+
+type Whole = u64 where 1 <= it <= 99
+type Hundredths = u64 where 1 <= it <= 99
+
+test "a number means the same in each notation, wherever it's written" (
+  whole: Whole,
+  part: Hundredths,
+) {
+  top = whole * 100 + part
+  (written, number) = each(
+    ("{whole}", Fraction(whole)),
+    ("{whole}.{Int(part).zero_pad(2)}", Fraction(top, 100)),
+    ("{top}/100", Fraction(top, 100)),
+    ("{whole} {part}/100", Fraction(top, 100)),
+  )
+  book = book_of("""
+    group K
+    unit scoop = {written} ml
+    ingredient leek
+      allergens none
+      trim-yield {written}%
+      measure {written} ml = 1 g
+      measure 1 each = {written} g
+    recipe stock
+      use-untrimmed 1 scoop leek
+      cooking-yield {written} g
+    dish soup
+      use {written} g stock
+      cooking-yield {written}%
+      serve K = {written} g
+    """)
+  :ingredient(leek) = book.items["leek"].kind else panic("it's an ingredient")
+  :recipe(stock) = book.items["stock"].kind else panic("it's a recipe")
+  :recipe(soup) = book.items["soup"].kind else panic("a dish is a recipe")
+  share = number.over(Fraction(100))
+  expect leek.trim_yield == share and soup.cooking_yield == :share(share)
+  expect book.items["leek"].measures.values() == [:grams(Fraction(1).over(number)), :grams(number)]
+  expect stock.uses[0].helping.amount == :measured(number, "ml")
+  expect stock.cooking_yield == :grams(number)
+  expect soup.uses[0].helping.amount == :grams(number)
+  expect soup.servings["k"].amount == :grams(number)
+}
