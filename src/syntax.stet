@@ -48,6 +48,15 @@ pub fn entries(file: Str, text: Str, edit mistakes: List<Mistake>) -> List<Entry
   found
 }
 
+// Reads a number that's written as 2, 2.5, 1/2 or 1 1/2.
+fn parse_number(text: Str) -> Fraction? {
+  (whole, some(rest)) = text.cut(' ') else return Fraction.parse(text)
+  if not whole.bytes.all(b => b.is_digit()) or not rest.has('/') { return none }
+  part = try Fraction.parse(rest)
+  if not Fraction(1).is_above(part) { return none }
+  (try Fraction.parse(whole)).plus(part)
+}
+
 // A number and a unit. `text` is how they were written.
 pub data Quantity { number: Fraction, unit: Text, text: Text }
 
@@ -58,15 +67,13 @@ pub fn is_unit(word: Str) -> Bool {
 // Reads a quantity such as "2.5 kg" or "1 1/2 cup" from the start, and returns what follows it too.
 pub fn leading_quantity(text: Str) -> (Quantity, Text)? {
   words = text.split(' ').list()
-  first = try words.first()
-  var number = try Fraction.parse(first), unit_at = 1
-  if first.bytes.all(b => b.is_digit()) and words.get(1) is some(second) and second.has('/') {
-    part = try Fraction.parse(second)
-    if not Fraction(1).is_above(part) { return none }
-    number = number.plus(part)
-    unit_at = 2
+  unit_at = if (try words.get(1)).has('/') and words[0].bytes.all(b => b.is_digit()) {
+    2
+  } else {
+    1
   }
 
+  number = try parse_number(words[..unit_at].join(" "))
   unit = try words.get(unit_at)
   if not is_unit(unit) { return none }
   (Quantity { number, unit, text: words[..unit_at + 1].join(" ") }, words[unit_at + 1..].join(" "))
@@ -80,7 +87,7 @@ pub fn quantity(text: Str) -> Quantity? {
 // Reads "85%" as 0.85.
 pub fn percentage(text: Str) -> Fraction? {
   number = try text.strip_suffix("%")
-  (try Fraction.parse(number.trim())).over(Fraction(100))
+  (try parse_number(number.trim())).over(Fraction(100))
 }
 
 // Splits "a = b" at its sign.
