@@ -42,3 +42,8 @@ test "a percentage may be a whole number and a fraction" {
   expect percentage(each("66 2/3%", "66 2/3 %")) == Fraction(2, 3)
   expect percentage(each("66 3/2%", "66.5 1/2%", "66 2%", "66 2/3 g%")) is none
 }
+
+test "a unit with a slash in it isn't taken for a fraction" {
+  expect leading_quantity("2 c/s tomato")
+    == (Quantity { number: Fraction(2), unit: "c/s", text: "2 c/s" }, "tomato")
+}
