@@ -194,3 +194,27 @@ test "a number means the same in each notation, wherever it's written" (
   expect soup.uses[0].helping.amount == :grams(number)
   expect soup.servings["k"].amount == :grams(number)
 }
+
+test "a word is a unit on every kind of line, or else on none" {
+  mark = Char(u8(each(33..127)))
+  unit = each("{mark}", "a{mark}", "{mark}b", "a{mark}b")
+  amount = "{each("2", "2.5", "1/2", "2 1/2")} {unit}"
+  book = "group K\ndish soup\n  use 1 g leek"
+  are_read = [
+    "unit {unit} = 5 ladle",
+    "unit scoop = {amount}",
+    "{book}\n  serve K = {amount}",
+    "{book}\n  serve K = 1 g\n  measure {amount} = batch",
+  ].map(text => mistakes_in(text).is_empty())
+
+  // A `use` line could be read with just a part of the word for its unit.
+  uses = book_of("recipe soup\n  use {amount} leek")
+      .uses_of("soup")
+      .map(use => use.helping.text) catch _ {
+    []
+  }
+
+  is_used = uses == [amount]
+  if unit is not "g" | "l" | "L" { expect are_read.all(is_read => is_read == is_used) }
+  if mark is 'a'..='z' | '#' | '-' | '.' | '/' { expect is_used }
+}
