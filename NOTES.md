@@ -25,6 +25,7 @@
 - A refused dish's steps and tiny amounts aren't reported until it's mended.
 - Ingredients, recipes and dishes share one set of names. Names ignore case and spacing, and can't have a semicolon. No age group or allergen can be called "none".
 - Units keep their case, since cooks tell `T` from `t`, and a plural is another unit. `oz` is always a weight.
+- A unit is one word. It can't start with a digit, or have `;` or `=` in it.
 - A unit's size has to come before any unit that's defined by it. Otherwise entries can be in any order, in any of the files.
 - An item has at most one measure of each kind, so two can't disagree. A recipe never inherits its ingredients' measures.
 - Dishes and age groups are written in the book's order, ingredients with the heaviest first and then by name, and allergens sorted.

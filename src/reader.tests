@@ -195,9 +195,14 @@ test "a number means the same in each notation, wherever it's written" (
   expect soup.servings["k"].amount == :grams(number)
 }
 
+fn amount_used_by(line: Str) -> Text? {
+  book = book_of("recipe soup\n  {line}") catch _ { return none }
+  book.uses_of("soup")[0].helping.text
+}
+
 test "a word is a unit on every kind of line, or else on none" {
   mark = Char(u8(each(33..127)))
-  unit = each("{mark}", "a{mark}", "{mark}b", "a{mark}b")
+  unit = each("{mark}", "a{mark}", "{mark}x", "a{mark}x")
   amount = "{each("2", "2.5", "1/2", "2 1/2")} {unit}"
   book = "group K\ndish soup\n  use 1 g leek"
   are_read = [
@@ -207,14 +212,8 @@ test "a word is a unit on every kind of line, or else on none" {
     "{book}\n  serve K = 1 g\n  measure {amount} = batch",
   ].map(text => mistakes_in(text).is_empty())
 
-  // A `use` line could be read with just a part of the word for its unit.
-  uses = book_of("recipe soup\n  use {amount} leek")
-      .uses_of("soup")
-      .map(use => use.helping.text) catch _ {
-    []
-  }
-
-  is_used = uses == [amount]
-  if unit is not "g" | "l" | "L" { expect are_read.all(is_read => is_read == is_used) }
+  is_used = amount_used_by("use {amount} leek") == amount
+  is_built_in = unit is "g" | "l" | "L"
+  expect is_built_in or are_read.all(is_read => is_read == is_used)
   if mark is 'a'..='z' | '#' | '-' | '.' | '/' { expect is_used }
 }

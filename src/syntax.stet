@@ -60,19 +60,15 @@ fn parse_number(text: Str) -> Fraction? {
 // A number and a unit. `text` is how they were written.
 pub data Quantity { number: Fraction, unit: Text, text: Text }
 
+// A semicolon or an equals sign would split the line that the unit is on.
 pub fn is_unit(word: Str) -> Bool {
-  not word.is_empty() and not word[0].is_digit() and not word.contains(" ")
+  not word.is_empty() and not word[0].is_digit() and not word.bytes.any(b => b is ' ' | ';' | '=')
 }
 
 // Reads a quantity such as "2.5 kg" or "1 1/2 cup" from the start, and returns what follows it too.
 pub fn leading_quantity(text: Str) -> (Quantity, Text)? {
   words = text.split(' ').list()
-  unit_at = if (try words.get(1)).has('/') and words[0].bytes.all(b => b.is_digit()) {
-    2
-  } else {
-    1
-  }
-
+  unit_at = if is_unit(try words.get(1)) { 1 } else { 2 }
   number = try parse_number(words[..unit_at].join(" "))
   unit = try words.get(unit_at)
   if not is_unit(unit) { return none }
