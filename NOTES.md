@@ -5,6 +5,12 @@
 2. **Is a weight taken before or after trimming?** "Purchased ingredients by weight" is read as the weight that's bought, peel and all. If the menu system works out nutrition from it, it would want the trimmed weight instead.
 3. **How small is too small to display?** Weights have one decimal place unless the user asks for another number. An ingredient that rounds to zero stays in the record, with a weight of zero.
 4. **Is a dish with a missing conversion written in part?** No. It's refused, since all of its other weights could be wrong too.
+5. **Is a measure of the trimmed food, or of the food as it's bought?** One measure serves for both. With `1 each = 150 g` and a yield of 88%, `use 10 each onion` buys 1,705 g, and `use-untrimmed 10 each onion` buys 1,500 g. A measure could say which it is, and refuse the other.
+6. **Does the kitchen write `oz` for fluid ounces?** It's always a weight, so `use 8 oz milk` is 227 g, with no measure and no warning. It could be refused for an item that has a measure of volume.
+7. **Should a food that's named only in a step count?** `step Top with peanuts.` and `use 1 kg onion; fried in butter` add no allergen, and are reported only as lost steps. The report could warn of an ingredient's name in a step.
+8. **Should a comment at the margin end an entry?** It doesn't, so if just a recipe's first line is commented out, its `use` lines join the recipe above without a warning. Ending the entry would catch that, but would also reject a `#` at the margin among a recipe's lines.
+9. **Should an unlikely book be refused?** A yield of 950 kg from 1 kg is accepted. So is a file that's empty or cut off between lines, and the shorter records replace the old ones. The spec gives no limits, and the format has no mark for its end.
+10. **Will anyone open the CSV in a spreadsheet?** Names are written as they are, for the menu system, so a spreadsheet would run one that starts with `=` as a formula.
 
 ## Rules that must always hold
 1. A dish lists exactly the allergens of all its ingredients, at any depth, even those whose weight rounds to zero.
@@ -21,7 +27,7 @@
 - A serving that can't be weighed refuses all of that dish's servings, but not other dishes that use it.
 - A dish with no serving for a declared age group is written for the others, and reported.
 - A `use` line that has no measure and is also `use-untrimmed` of a recipe is reported just for the measure.
-- An amount that's too small to display is reported to two significant digits.
+- An amount that's too small to display is reported rounded at its second significant digit, so 0.00996 g is shown as 0.0100 g.
 - A refused dish's steps and tiny amounts aren't reported until it's mended.
 - Ingredients, recipes and dishes share one set of names. Names ignore case and spacing, and can't have a semicolon. No age group or allergen can be called "none".
 - Units keep their case, since cooks tell `T` from `t`, and a plural is another unit. `oz` is always a weight.
@@ -30,6 +36,5 @@
 - An item has at most one measure of each kind, so two can't disagree. A recipe never inherits its ingredients' measures.
 - Dishes and age groups are written in the book's order, ingredients with the heaviest first and then by name, and allergens sorted.
 - An ingredient that's reached by several routes has one row, with the total.
-- Names are written to the CSV as they are, with no marks added for spreadsheets.
 - `--out` can't be one of the book's files.
 - If the report can't be written, the records still are, and the exit code is 3.
