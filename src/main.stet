@@ -38,8 +38,6 @@ fn overwrites_input(options: Options) -> Bool {
 }
 
 fn stop(exit: Exit, message: Str) -> Exit {
-  claim result == exit
-
   Log.line("portions: {system.unquoted_line(message)}")
   exit
 }
