@@ -144,3 +144,75 @@ test "the command's output and exit code match the model's" (book: Model) with s
     expect report.last() == "portions: wrote {written}, and refused {refused}"
   })
 }
+
+// ## Slips in the book
+const small_pantry = """
+  group K-5
+  allergen milk, peanuts, egg, tree nuts
+  ingredient rice
+    allergens none
+  ingredient butter
+    allergens milk
+  ingredient satay paste
+    allergens peanuts
+  ingredient onion
+    allergens none
+    trim-yield 80%
+
+  """
+
+fn with_book(book: Str, scene: fn()) {
+  files: List<(Str, Str)> = [("pantry.txt", small_pantry), ("book.txt", book), ("old.csv", "old")]
+  scenarios.run(main, autostart: false, files: files.map(x => (x.0, x.1.bytes)), scene)
+}
+
+test "a recipe whose first line is commented out doesn't join the one above" with scenarios {
+  book = """
+    dish Plain rice
+      use 1 kg rice
+      serve K-5 = 100 g
+
+    # recipe satay sauce
+      use 1 kg satay paste
+    """
+  with_book(book, () => {
+    expect run_command("pantry.txt book.txt") == CommandResult {
+      exit_code: 2,
+      stderr: """
+        book.txt:6: mistake: this line follows a comment at the margin, which ends an entry; a comment inside an entry has to be indented
+        portions: nothing was written, since the book has 1 mistake
+
+        """,
+    }
+  })
+}
+
+test "indented comments and blank lines end nothing" with scenarios {
+  book = """
+    dish Plain rice
+      use 1 kg rice
+      # use 50 g butter
+
+      step Steam it with the eggplant, and no buttermilk.
+      serve K-5 = 100 g
+    # recipe satay sauce
+    #   use 1 kg satay paste
+      # Not this term.
+    dish Buttered rice
+      use 900 g rice
+      use 100 g butter; melted
+      step Stir in the butter, and no more milk.
+      serve K-5 = 100 g
+    """
+  with_book(book, () => {
+    result = run_command("pantry.txt book.txt")
+    expect result.exit_code == 0
+    expect result.stderr.ends_with("wrote 2 records, and refused 0 dishes\n")
+    expect result.stdout == header + """
+      Plain rice,K-5,100.0,none,rice,100.0
+      Buttered rice,K-5,100.0,milk,rice,90.0
+      Buttered rice,K-5,100.0,milk,butter,10.0
+
+      """
+  })
+}
