@@ -23,7 +23,18 @@ pub fn Line.stray(self) -> Mistake {
 // A line that starts at the margin, and the indented lines below it.
 pub data Entry { head: Line, body: List<Line> = [] }
 
+// Whether no comment is at the margin between the entry's first line and any of its others.
+spec fn is_unbroken(entry: Entry, lines: [Str]) -> Bool {
+  every line in entry.body {
+    every index, written in lines {
+      if entry.head.place.line <= index < line.place.line { not written.starts_with("#") }
+    }
+  }
+}
+
 pub fn entries(file: Str, text: Str, edit mistakes: List<Mistake>) -> List<Entry> {
+  claim every entry in result { is_unbroken(entry, text.lines()) }
+
   var found = List<Entry>()
   for index, written in text.lines() {
     words = unicode.words(written)

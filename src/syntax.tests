@@ -47,3 +47,35 @@ test "a unit with a slash in it isn't taken for a fraction" {
   expect leading_quantity("2 c/s tomato")
     == (Quantity { number: Fraction(2), unit: "c/s", text: "2 c/s" }, "tomato")
 }
+
+table Shape        | written: Str {
+  head             | "recipe soup"
+  indented         | "  use 1 g salt"
+  tabbed           | "\tstep Stir."
+  comment          | "# recipe soup"
+  bare_comment     | "#"
+  indented_comment | "  # use 1 g salt"
+  blank            | ""
+  spaces           | " \t"
+}
+
+test "an indented line is in the entry that's last at the margin, or else is listed" (
+  shapes: List<Shape>,
+) {
+  // Each pair has the numbers of an entry's first line and of a line in it.
+  var owned = List<(Int, Int)>(), listed = List<(Int, Bool)>()
+  for at, shape in shapes {
+    if shape is not :indented | :tabbed { continue }
+    match shapes[..at].find_last_where(above => above is :head | :comment | :bare_comment) {
+      some(above) if shapes[above] is :head => owned.push((above + 1, at + 1))
+      margin => listed.push((at + 1, margin is not none))
+    }
+  }
+
+  var mistakes = List<Mistake>()
+  found = entries("book", shapes.map(shape => shape.written).join("\n"), edit mistakes)
+  expect found.flat_map(entry => entry.body.map(line => (entry.head.place.line, line.place.line)))
+    == owned
+  expect mistakes.map(mistake => (mistake.place.line, mistake.message.contains("a comment")))
+    == listed
+}
