@@ -20,7 +20,10 @@ pub fn Line.stray(self) -> Mistake {
   @mistake("an indented line has to be under an ingredient, recipe or dish")
 }
 
-// A line that starts at the margin, and the indented lines below it.
+const cut_off = "this line follows a comment at the margin, which ends an entry; "
+  + "a comment inside an entry has to be indented"
+
+// A line that starts at the margin, and the indented lines below it, up to a comment at the margin.
 pub data Entry { head: Line, body: List<Line> = [] }
 
 // Whether no comment is at the margin between the entry's first line and any of its others.
@@ -35,8 +38,18 @@ spec fn is_unbroken(entry: Entry, lines: [Str]) -> Bool {
 pub fn entries(file: Str, text: Str, edit mistakes: List<Mistake>) -> List<Entry> {
   claim every entry in result { is_unbroken(entry, text.lines()) }
 
-  var found = List<Entry>()
+  var found = List<Entry>(), is_after_comment = false
   for index, written in text.lines() {
+    invariant every entry in found { is_unbroken(entry, text.lines()) }
+    invariant if not is_after_comment and found.last() is some(entry) {
+      every earlier in 0..index {
+        earlier < entry.head.place.line or not text.lines()[earlier].starts_with("#")
+      }
+    }
+
+    // It may be an entry's first line, whose other lines would otherwise join the entry above.
+    if written.starts_with("#") { is_after_comment = true }
+
     words = unicode.words(written)
     keyword = words.first() else continue
     line = Line { place: Place { file, line: index + 1 }, keyword, rest: words[1..].join(" ") }
@@ -49,6 +62,9 @@ pub fn entries(file: Str, text: Str, edit mistakes: List<Mistake>) -> List<Entry
     if keyword.starts_with("#") { continue }
     if written.starts_with(keyword) {
       found.push(Entry { head: line })
+      is_after_comment = false
+    } else if is_after_comment {
+      mistakes.push(line.mistake(cut_off))
     } else if edit found.last() is some(entry) {
       entry.body.push(line)
     } else {

@@ -1,6 +1,6 @@
 test "indented lines belong to the entry above, whatever the spacing and line endings" {
   var mistakes = List<Mistake>()
-  text = "\u{feff}recipe  white\u{a0}sauce \r\n\n# A comment\n\tuse 1 #10-can  milk\r\ngroup K-5"
+  text = "\u{feff}recipe  white\u{a0}sauce \r\n\n # A comment\n\tuse 1 #10-can  milk\r\ngroup K-5"
   found = entries("book", text, edit mistakes)
   expect mistakes.is_empty()
   expect found.map(entry => "{entry.head.keyword}|{entry.head.rest}|{entry.body.size}")
