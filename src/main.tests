@@ -216,3 +216,64 @@ test "indented comments and blank lines end nothing" with scenarios {
       """
   })
 }
+
+test "warns of an allergen that's named only in a step, or after a semicolon" with scenarios {
+  book = """
+    dish Pilaf
+      use 1 kg rice
+      use 1 kg onion; fried in butter
+      step Top with peanuts.
+      serve K-5 = 100 g
+    """
+  with_book(book, () => {
+    expect run_command("pantry.txt book.txt") == CommandResult {
+      exit_code: 0,
+      stdout: header + "Pilaf,K-5,100.0,none,onion,62.5\nPilaf,K-5,100.0,none,rice,50.0\n",
+      stderr: """
+        book.txt:3: lost step: "Pilaf": onion: fried in butter
+        book.txt:4: lost step: "Pilaf": Top with peanuts.
+        book.txt:3: unlisted allergen: "Pilaf" may have milk
+        book.txt:4: unlisted allergen: "Pilaf" may have peanuts
+        portions: wrote 1 record, and refused 0 dishes, with 2 warnings
+
+        """,
+    }
+  })
+}
+
+test "warns once for each written dish, line and allergen that it doesn't list" with scenarios {
+  book = """
+    recipe base
+      use 1 kg rice
+      step Add BUTTER or milk, Satay  Paste and tree nuts.
+    dish Pilaf
+      use 1 kg base
+      serve K-5 = 100 g
+    dish Buttered pilaf
+      use 3 kg base
+      use 1 kg butter
+      serve K-5 = 100 g
+    dish Onion pilaf
+      use 1 kg base
+      use 2 each onion
+      serve K-5 = 100 g
+    """
+  with_book(book, () => {
+    result = run_command("pantry.txt book.txt")
+    expect result.exit_code == 1
+    expect result.stdout == header + """
+      Pilaf,K-5,100.0,none,rice,100.0
+      Buttered pilaf,K-5,100.0,milk,rice,75.0
+      Buttered pilaf,K-5,100.0,milk,butter,25.0
+
+      """
+    expect result.stderr.lines().filter(line => line.contains("unlisted allergen")) == [
+      `book.txt:3: unlisted allergen: "Pilaf" may have milk`,
+      `book.txt:3: unlisted allergen: "Pilaf" may have peanuts`,
+      `book.txt:3: unlisted allergen: "Pilaf" may have tree nuts`,
+      `book.txt:3: unlisted allergen: "Buttered pilaf" may have peanuts`,
+      `book.txt:3: unlisted allergen: "Buttered pilaf" may have tree nuts`,
+    ]
+    expect result.stderr.ends_with("wrote 2 records, and refused 1 dish, with 5 warnings\n")
+  })
+}
