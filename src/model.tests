@@ -48,14 +48,30 @@ data Measure { of: Quantity, grams: Number, is_batch: Bool }
 data Purchased { allergens: List<Allergen>, trim: Percent?, measures: List<Measure> }
 
 type Part = food(Food) | dish(Dish) | unknown
-data Use { quantity: Quantity, part: Part, is_untrimmed: Bool = false, is_diced: Bool = false }
+
+// A step is made of names, each with something on either side that may make it another word.
+table Edge | written: Str | joins: Bool {
+  space    | ""           | false
+  hyphen   | "-"          | false
+  mark     | ";"          | false
+  quote    | "’"          | false
+  letter   | "s"          | true
+  accented | "é"          | true
+  digit    | "2"          | true
+}
+
+type Named = allergen(Allergen) | part(Part)
+data Word { before: Edge, named: Named, is_capitals: Bool, after: Edge }
+type Words = List<Word>
+
+data Use { quantity: Quantity, part: Part, is_untrimmed: Bool = false, how: Words? = none }
 data Line { owner: Dish, use: Use }
 type Cooking = raw | percent(Number) | ounces(Number)
 
 // Every recipe has some of its base, so that none is empty. It's a dish if it has a serving.
 data Details {
   base: Food,
-  has_step: Bool,
+  step: Words?,
   cooking: Cooking,
   measures: List<Measure>,
   servings: [Quantity?; 3],
@@ -130,13 +146,27 @@ fn Quantity.size(self) -> Exact {
 }
 
 // A use line spells a name in another case than its entry does.
-fn Use.name(self) -> Text {
-  match @part {
+fn Use.name(self) -> Text { name_of(@part) }
+
+fn name_of(part: Part) -> Text {
+  match part {
     :food(food) => food.name.upper_ascii()
     :dish(dish) => dish.name.upper_ascii()
     :unknown => "moon dust"
   }
 }
+
+fn Word.written(self) -> Text {
+  name = match @named {
+    :allergen(allergen) => Text(allergen.name)
+    :part(part) => name_of(part)
+  }
+
+  cased = if @is_capitals { name.upper_ascii() } else { name.lower_ascii() }
+  "{@before.written}{cased}{@after.written}"
+}
+
+fn sentence(words: Words) -> Text { "Stir" + words.map(word => " {word.written()}").join("") }
 
 fn Model.uses(self, dish: Dish) -> List<Use> {
   base = Use { quantity: Quantity { number: 50, unit: :g }, part: :food(@details[Int(dish)].base) }
@@ -175,11 +205,12 @@ fn Model.recipe_text(self, dish: Dish) -> Text {
   var text = "{if @servings(dish).is_empty() { "recipe" } else { "dish" }} {dish}\n"
   for use in @uses(dish) {
     text += if use.is_untrimmed { " use-untrimmed" } else { " use" }
-    text += " {use.quantity.written()} {use.name()}{if use.is_diced { "; diced" } else { "" }}\n"
+    text += " {use.quantity.written()} {use.name()}"
+    text += if use.how is some(words) { "; {sentence(words)}\n" } else { "\n" }
   }
 
   for (group, size) in @servings(dish).reversed() { text += " serve {group} = {size.written()}\n" }
-  if details.has_step { text += " step Stir.\n" }
+  if details.step is some(words) { text += " step {sentence(words)}\n" }
   if details.cooking is :percent(n) { text += " cooking-yield {n}%\n" }
   if details.cooking is :ounces(n) { text += " cooking-yield {n} oz\n" }
   text + @measure_lines(:dish(dish))
@@ -329,23 +360,54 @@ fn Model.write_serving(self, dish: Dish, group: Group, size: Quantity, edit outc
   }
 }
 
+data Step { place: Text, prefix: Text, words: Words }
+
+fn Model.steps(self, dish: Dish) -> List<Step> {
+  var steps = List<Step>()
+  for at, use in @uses(dish) {
+    if use.how is some(words) {
+      steps.push(Step { place: "{dish}:{at + 2}", prefix: "{use.name()}: ", words })
+    }
+  }
+
+  if @details[Int(dish)].step is some(words) {
+    line = @uses(dish).size + @servings(dish).size + 2
+    steps.push(Step { place: "{dish}:{line}", prefix: "", words })
+  }
+
+  steps
+}
+
 fn Model.lost_steps(self, dish: Dish) -> List<Text> {
   var notes = List<Text>()
   for inner in @recipes_in(dish) {
     owner = if inner == dish { "\"{dish}\"" } else { "\"{dish}\", in \"{inner}\"" }
-    for at, use in @uses(inner) {
-      if use.is_diced {
-        notes.push("{inner}:{at + 2}: lost step: {owner}: {use.name()}: diced")
-      }
-    }
-
-    if @details[Int(inner)].has_step {
-      line = @uses(inner).size + @servings(inner).size + 2
-      notes.push("{inner}:{line}: lost step: {owner}: Stir.")
+    for step in @steps(inner) {
+      notes.push("{step.place}: lost step: {owner}: {step.prefix}{sentence(step.words)}")
     }
   }
 
   notes
+}
+
+// A recipe's name stands for no allergen.
+fn Model.stands_for(self, word: Word, allergen: Allergen) -> Bool {
+  if word.before.joins or word.after.joins { return false }
+  word.named == :allergen(allergen)
+    or (word.named is :part(:food(food)) and @foods[Int(food)].allergens.has(allergen))
+}
+
+fn Model.unlisted_allergens(self, dish: Dish) -> List<Text> {
+  uses = @recipes_in(dish).flat_map(inner => @uses(inner))
+  unlisted = Allergen.all.filter(allergen => {
+    not uses.any(use => use.part is :food(food) and @foods[Int(food)].allergens.has(allergen))
+  })
+
+  @recipes_in(dish).flat_map(inner => @steps(inner)).flat_map(step => {
+    unlisted
+      .filter(allergen => step.words.any(word => @stands_for(word, allergen)))
+      .map(allergen => "{step.place}: unlisted allergen: \"{dish}\" may have {allergen}")
+  })
 }
 
 pub fn Model.outcome(self) -> Outcome {
@@ -364,7 +426,7 @@ pub fn Model.outcome(self) -> Outcome {
       continue
     }
 
-    outcome.notes.append(@lost_steps(dish))
+    outcome.notes.append(@lost_steps(dish) + @unlisted_allergens(dish))
     for group in Group.all {
       if @details[Int(dish)].servings[Int(group)] is some(size) {
         @write_serving(dish, group, size, edit outcome)
@@ -455,7 +517,7 @@ test "a kitchen buys what it serves, and more if there's trimming or loss" (
 test "each way for three recipes to use one another matches the model" {
   details = Details {
     base: :leek,
-    has_step: true,
+    step: some([]),
     cooking: :raw,
     measures: [],
     servings: [Quantity { number: 90, unit: :g }, none, none],
