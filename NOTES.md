@@ -7,7 +7,6 @@
 4. **Is a dish with a missing conversion written in part?** No. It's refused, since all of its other weights could be wrong too.
 5. **Is a measure of the trimmed food, or of the food as it's bought?** One measure serves for both. With `1 each = 150 g` and a yield of 88%, `use 10 each onion` buys 1,705 g, and `use-untrimmed 10 each onion` buys 1,500 g. A measure could say which it is, and refuse the other.
 6. **Does the kitchen write `oz` for fluid ounces?** It's always a weight, so `use 8 oz milk` is 227 g, with no measure and no warning. It could be refused for an item that has a measure of volume.
-7. **Should a food that's named only in a step count?** `step Top with peanuts.` and `use 1 kg onion; fried in butter` add no allergen, and are reported only as lost steps. The report could warn of an ingredient's name in a step.
 9. **Should an unlikely book be refused?** A yield of 950 kg from 1 kg is accepted. So is a file that's empty or cut off between lines, and the shorter records replace the old ones. The spec gives no limits, and the format has no mark for its end.
 10. **Will anyone open the CSV in a spreadsheet?** Names are written as they are, for the menu system, so a spreadsheet would run one that starts with `=` as a formula.
 
@@ -19,6 +18,8 @@
 5. Nothing is dropped in silence: every lost step, missing conversion, amount that rounds to zero and refused dish is reported.
 6. A fault in one recipe doesn't hold back the dishes that don't use it.
 7. No line that follows a comment at the margin ever counts toward the entry above that comment.
+8. A written dish whose steps name an allergen that it doesn't list always gets a warning, and still lists exactly its ingredients' allergens.
+9. A warning never changes a record or the exit code.
 
 ## Other rules
 - One line that can't be read rejects the whole book, since it might have named an allergen or an ingredient. Every such line is listed, apart from those under an entry of no known kind, whose meaning depends on it. An earlier output file is left alone.
@@ -29,8 +30,9 @@
 - A dish with no serving for a declared age group is written for the others, and reported.
 - A `use` line that has no measure and is also `use-untrimmed` of a recipe is reported just for the measure.
 - An amount that's too small to display is reported rounded at its second significant digit, so 0.00996 g is shown as 0.0100 g.
-- A refused dish's steps and tiny amounts aren't reported until it's mended.
-- Ingredients, recipes and dishes share one set of names. Names ignore case and spacing, and can't have a semicolon. No age group or allergen can be called "none".
+- A refused dish's steps, tiny amounts and warnings aren't reported until it's mended.
+- Names are found in a step even where they overlap, so "peanut butter" also matches "butter". The name before a `use` line's `;` isn't searched, and a recipe's name isn't looked for.
+- Ingredients, recipes and dishes share one set of names. Names ignore case and how much space is between their words, and can't have a semicolon. No age group or allergen can be called "none".
 - Units keep their case, since cooks tell `T` from `t`, and a plural is another unit. `oz` is always a weight.
 - A unit is one word. It can't start with a digit, or have `;` or `=` in it.
 - A unit's size has to come before any unit that's defined by it. Otherwise entries can be in any order, in any of the files.
@@ -38,4 +40,4 @@
 - Dishes and age groups are written in the book's order, ingredients with the heaviest first and then by name, and allergens sorted.
 - An ingredient that's reached by several routes has one row, with the total.
 - `--out` can't be one of the book's files.
-- If the report can't be written, the records still are, and the exit code is 3.
+- If the report can't be written, the records still are, and the exit code is 3, even if all that was lost is a warning.

@@ -9,8 +9,12 @@ import ./units { Amount, Measures }
 // The form of a name that it's looked up by.
 pub fn key_of(name: Str) -> Text { unicode.name_key(name) }
 
-// Both are by key, and in the order that they were written.
-pub type Book { pub groups: Map<Text, Text>, pub readonly items: Map<Text, Item> }
+// All are by key, and in the order that they were written.
+pub type Book {
+  pub groups: Map<Text, Text>,
+  pub allergens: Map<Text, Text>,
+  pub readonly items: Map<Text, Item>,
+}
   claim every key, item in @items {
     if key_of(item.name) returns expected { key == expected }
   }
@@ -20,7 +24,7 @@ pub type Book { pub groups: Map<Text, Text>, pub readonly items: Map<Text, Item>
     every other_key, other in @items { key == other_key or item.name != other.name }
   }
 
-pub fn Book.new() -> Book { Book { groups: Map(), items: Map() } }
+pub fn Book.new() -> Book { Book { groups: Map(), allergens: Map(), items: Map() } }
 
 pub fn Book.add(edit self, take item: Item) {
   proved require item.has_fitting_measures(), not item.is_empty_recipe()
@@ -58,7 +62,9 @@ pub data Helping { amount: Amount, text: Text, place: Place }
 // A line of a recipe. The book may have no item with this key.
 pub data Use { key: Text, name: Text, helping: Helping, is_untrimmed: Bool }
 
-pub data Step { text: Text, place: Place }
+// `text` is for reports. `key` has just the step's own words, in the form of a name's key, so it
+// leaves out the name on a `use` line.
+pub data Step { text: Text, key: Text, place: Place }
 
 // What a finished batch weighs: a share of all that goes into it, or a weight from the scales.
 pub type Yield = share(Fraction) | grams(Fraction)

@@ -2,6 +2,7 @@
 import graph
 import ./book { Book }
 import ./fraction
+import ./mentions { Mentions }
 import ./portions { Kitchen, Record }
 import ./report { Faults, Note }
 import ./reported
@@ -55,7 +56,9 @@ pub fn flatten(take book: Book, places: Size) -> Menu {
   kitchen = Kitchen(book)
   screened = kitchen.screening
   faults = Faults(screened)
-  var records = List<Record>(), losses = List<Note>(), refusals = List<Note>()
+  mentions = Mentions(screened.book)
+  var records = List<Record>()
+  var losses = List<Note>(), warnings = List<Note>(), refusals = List<Note>()
   dishes = screened.book.dishes()
   for at, dish in dishes {
     invariant every done in dishes[..at] {
@@ -75,6 +78,7 @@ pub fn flatten(take book: Book, places: Size) -> Menu {
 
     if kitchen.records(dish) is some(servings) {
       losses.append(report.losses(screened.book, dish, servings, places))
+      warnings.append(report.unlisted_allergens(screened, mentions, dish))
       records.append(servings)
     } else {
       refusals.append(faults.refusal(screened.book, dish))
@@ -82,17 +86,21 @@ pub fn flatten(take book: Book, places: Size) -> Menu {
   }
 
   // What matters most comes last, where it stays on the screen.
-  Menu { records, notes: losses + faults.notes() + refusals }
+  Menu { records, notes: losses + warnings + faults.notes() + refusals }
 }
 
 pub fn Menu.has_faults(self) -> Bool {
-  claim result == any note in @notes { note.topic is not :lost_step | :too_small | :not_served }
+  claim result == any note in @notes {
+    note.topic is not :lost_step | :too_small | :not_served | :unlisted_allergen
+  }
 
-  @notes.any(note => note.topic.is_fault)
+  @notes.any(note => note.topic.severity is :fault)
 }
 
 pub fn Menu.summary(self) -> Text {
   written = @records.size.with_noun("record", "records")
   refused = @notes.count(note => note.topic is :refused).with_noun("dish", "dishes")
-  "wrote {written}, and refused {refused}"
+  warnings = @notes.count(note => note.topic.severity is :warning)
+  ending = if warnings == 0 { "" } else { ", with {warnings.with_noun("warning", "warnings")}" }
+  "wrote {written}, and refused {refused}{ending}"
 }

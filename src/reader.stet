@@ -38,7 +38,6 @@ pub fn read_book(sources: [Source]) -> Book {
 type Reader {
   book: Book = Book(),
   units: Units = Units(),
-  allergens: Map<Text, Text> = Map(),  // The declared spelling of each, by its key.
   places: Map<Text, Place> = Map(),  // Where each item is defined, even if it has a mistake in it.
   mistakes: List<Mistake> = [],
 }
@@ -49,7 +48,7 @@ fn Reader.declare(edit self, entry: Entry) {
   line = entry.head
   match line.keyword {
     "group" => declare_names(edit @book.groups, line, edit @mistakes)
-    "allergen" => declare_names(edit @allergens, line, edit @mistakes)
+    "allergen" => declare_names(edit @book.allergens, line, edit @mistakes)
     else => @define_unit(line) catch e { @mistakes.push(e) }
   }
 
@@ -192,7 +191,7 @@ fn Reader.read_ingredient_line(self, edit ingredient: Ingredient, line: Line) {
 fn Reader.read_allergens(self, line: Line) -> List<Text> {
   if key_of(line.rest) == "none" { return [] }
   listed_names(line).map(name => {
-    @allergens.get(key_of(name))
+    @book.allergens.get(key_of(name))
       else fail line.mistake("\"{name}\" isn't declared by an `allergen` line")
   })
 }
@@ -202,7 +201,7 @@ fn Reader.read_recipe_line(self, edit recipe: Recipe, line: Line) {
     "use" | "use-untrimmed" => @read_use(edit recipe, line)
     "step" => {
       if line.rest.is_empty() { fail line.mistake("this step is empty") }
-      recipe.steps.push(Step { text: line.rest, place: line.place })
+      recipe.steps.push(Step { text: line.rest, key: key_of(line.rest), place: line.place })
     }
     "cooking-yield" => recipe.cooking_yield = @read_yield(line)
     "serve" => @read_serving(edit recipe, line)
@@ -226,7 +225,7 @@ fn Reader.read_use(self, edit recipe: Recipe, line: Line) {
 
   // A record has no more room for "diced" than for a step.
   if preparation is some(how) and not how.is_blank() {
-    recipe.steps.push(Step { text: "{name}: {how.trim()}", place: line.place })
+    recipe.steps.push(Step { text: "{name}: {how.trim()}", key: key_of(how), place: line.place })
   }
 }
 

@@ -1,5 +1,7 @@
-// Tells the kitchen what the records leave out, and why any dish is refused.
+// Tells the kitchen what the records leave out, what looks like a slip, and why any dish is
+// refused.
 import ./book { Book, Helping, Use }
+import ./mentions { Mentions }
 import ./portions { Record }
 import ./reported
 import ./rules
@@ -7,16 +9,20 @@ import ./screening { Screening }
 import ./syntax { Place }
 import ./units
 
-// A fault means that something was refused. The other kinds are about dishes that were written.
-pub table Topic      | label: Str             | is_fault: Bool {
-  lost_step          | "lost step"            | false
-  too_small          | "too small to display" | false
-  not_served         | "not served"           | false
-  missing_conversion | "missing conversion"   | true
-  unknown_name       | "unknown name"         | true
-  not_trimmed        | "not trimmed"          | true
-  cycle              | "cycle"                | true
-  refused            | "refused"              | true
+// A loss is something that a dish's records have no room for, and a warning is a likely slip in the
+// book. Both are about dishes that were written. A fault means that something was refused.
+pub type Severity = loss | warning | fault
+
+pub table Topic      | label: Str             | severity: Severity {
+  lost_step          | "lost step"            | :loss
+  too_small          | "too small to display" | :loss
+  not_served         | "not served"           | :loss
+  unlisted_allergen  | "unlisted allergen"    | :warning
+  missing_conversion | "missing conversion"   | :fault
+  unknown_name       | "unknown name"         | :fault
+  not_trimmed        | "not trimmed"          | :fault
+  cycle              | "cycle"                | :fault
+  refused            | "refused"              | :fault
 }
 
 pub data Note { place: Place, topic: Topic, message: Text }
@@ -97,6 +103,23 @@ fn unserved(book: Book, dish: Text) -> List<Note> {
       message: "\"{item.name}\" has no serving for {group}",
     }
   })
+}
+
+// Warns of each allergen that a step in the dish names, and that the dish doesn't list.
+pub fn unlisted_allergens(screened: Screening, mentions: Mentions, dish: Text) -> List<Note> {
+  name = screened.book.items[dish].name
+  listed = screened.passed[dish].allergens
+  var notes = List<Note>()
+  for key in screened.book.contents(dish) {
+    for mention in mentions.of(key) {
+      if not listed.has(mention.allergen) {
+        message = "\"{name}\" may have {mention.allergen}"
+        notes.push(Note { place: mention.place, topic: :unlisted_allergen, message })
+      }
+    }
+  }
+
+  notes
 }
 
 // The faults in each recipe's own `use` lines, whether or not a dish uses it.
