@@ -279,3 +279,70 @@ test "warns once for each written dish, line and allergen that it doesn't list" 
     expect result.stderr.ends_with("wrote 2 records, and refused 1 dish, with 5 warnings\n")
   })
 }
+
+test "warns once of an unlikely yield, however many dishes use its recipe" with scenarios {
+  book = """
+    recipe ghee
+      use 10 kg butter
+      cooking-yield 9.5 g
+    dish Ghee cup
+      use 1 kg ghee
+      serve K-5 = 95 g
+    dish Ghee rice
+      use 10 g ghee
+      use 940 g rice
+      serve K-5 = 95 g
+    """
+  with_book(book, () => {
+    expect run_command("pantry.txt book.txt") == CommandResult {
+      exit_code: 0,
+      stdout: header + """
+        Ghee cup,K-5,95.0,milk,butter,100000.0
+        Ghee rice,K-5,95.0,milk,butter,1052.6
+        Ghee rice,K-5,95.0,milk,rice,94.0
+
+        """,
+      stderr: """
+        book.txt:3: unlikely yield: "ghee" finishes at under 10% of what goes into it
+        portions: wrote 2 records, and refused 0 dishes, with 1 warning
+
+        """,
+    }
+  })
+}
+
+test "a yield of just 10% or 1000% passes, and so does one that no dish uses" with scenarios {
+  book = """
+    recipe unused
+      use 1 kg rice
+      cooking-yield 1%
+    dish Onion crisps
+      use-untrimmed 1 kg onion
+      cooking-yield 80 g
+      serve K-5 = 8 g
+    dish Congee
+      use 1 kg rice
+      cooking-yield 1000%
+      serve K-5 = 200 g
+    dish Thin congee
+      use 1 kg rice
+      cooking-yield 10.01 kg
+      serve K-5 = 200 g
+    """
+  with_book(book, () => {
+    expect run_command("pantry.txt book.txt") == CommandResult {
+      exit_code: 0,
+      stdout: header + """
+        Onion crisps,K-5,8.0,none,onion,100.0
+        Congee,K-5,200.0,none,rice,20.0
+        Thin congee,K-5,200.0,none,rice,20.0
+
+        """,
+      stderr: """
+        book.txt:14: unlikely yield: "Thin congee" finishes at over 1000% of what goes into it
+        portions: wrote 3 records, and refused 0 dishes, with 1 warning
+
+        """,
+    }
+  })
+}
