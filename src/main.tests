@@ -141,7 +141,9 @@ test "the command's output and exit code match the model's" (book: Model) with s
     expect report[..report.size - 1].sorted() == expected.notes
     written = expected.records.with_noun("record", "records")
     refused = expected.notes.count(note => note.contains(": refused: ")).with_noun("dish", "dishes")
-    warnings = expected.notes.count(note => note.contains(": unlisted allergen: "))
+    warnings = expected.notes.count(
+      note => note.contains(": unlisted allergen: ") or note.contains(": unlikely yield: ")
+    )
     ending = if warnings == 0 { "" } else { ", with {warnings.with_noun("warning", "warnings")}" }
     expect report.last() == "portions: wrote {written}, and refused {refused}{ending}"
   })

@@ -39,6 +39,7 @@ const declarations = """
 
 type Number = Int where 1 <= it <= 400
 type Percent = Int where 1 <= it <= 100
+type CookingPercent = Int where 1 <= it <= 1200
 type Places = Int where 0 <= it <= 3
 type Notation = whole | tenths | thirds | and_a_half
 data Quantity { number: Number, notation: Notation = :whole, unit: Unit }
@@ -66,7 +67,7 @@ type Words = List<Word>
 
 data Use { quantity: Quantity, part: Part, is_untrimmed: Bool = false, how: Words? = none }
 data Line { owner: Dish, use: Use }
-type Cooking = raw | percent(Number) | ounces(Number)
+type Cooking = raw | percent(CookingPercent) | ounces(Number)
 
 // Every recipe has some of its base, so that none is empty. It's a dish if it has a serving.
 data Details {
@@ -310,9 +311,14 @@ fn Model.prepared(self, use: Use) -> Exact {
   if use.is_untrimmed and use.part is :food(food) { grams.times(@kept(food)) } else { grams }
 }
 
-fn Model.batch(self, dish: Dish) -> Exact {
+fn Model.raw(self, dish: Dish) -> Exact {
   var raw = exact(0)
   for use in @uses(dish) { raw = raw.plus(@prepared(use)) }
+  raw
+}
+
+fn Model.batch(self, dish: Dish) -> Exact {
+  raw = @raw(dish)
   match @details[Int(dish)].cooking {
     :raw => raw
     :percent(percent) => raw.times(exact(percent, 100))
@@ -410,11 +416,27 @@ fn Model.unlisted_allergens(self, dish: Dish) -> List<Text> {
   })
 }
 
+fn Model.unlikely_yield(self, recipe: Dish) -> Text? {
+  is_written = Dish.all.any(dish => {
+    not @servings(dish).is_empty() and @refusal(dish).is_empty() and @recipes_in(dish).has(recipe)
+  })
+
+  if not is_written { return none }
+  percent = @batch(recipe).over(@raw(recipe)).times(exact(100))
+  is_low = percent.versus(exact(10)) < 0
+  if not is_low and percent.versus(exact(1000)) <= 0 { return none }
+
+  lines = @recipe_text(recipe).lines().map(line => Text(line))
+  at = lines.find_where(line => line.starts_with(" cooking-yield")) else panic("it isn't 100%")
+  limit = if is_low { "under 10%" } else { "over 1000%" }
+  "{recipe}:{at + 1}: unlikely yield: \"{recipe}\" finishes at {limit} of what goes into it"
+}
+
 pub fn Model.outcome(self) -> Outcome {
   faults = Dish.all.flat_map(dish => @use_faults(dish))
   var outcome = Outcome {
     csv: "dish,age_group,serving_g,allergens,ingredient,purchased_g\n",
-    notes: faults,
+    notes: faults + Dish.all.filter_map(recipe => @unlikely_yield(recipe)),
     has_faults: not faults.is_empty(),
   }
 
