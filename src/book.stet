@@ -53,6 +53,7 @@ pub data Recipe {
   uses: List<Use> = [],
   steps: List<Step> = [],
   cooking_yield: Yield = :share(Fraction(1)),
+  yield_place: Place,  // The `cooking-yield` line, or the entry's first if it has none.
   servings: Map<Text, Helping> = Map(),
 }
 

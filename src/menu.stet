@@ -57,7 +57,7 @@ pub fn flatten(take book: Book, places: Size) -> Menu {
   screened = kitchen.screening
   faults = Faults(screened)
   mentions = Mentions(screened.book)
-  var records = List<Record>()
+  var records = List<Record>(), in_written_dishes = Set<Text>()
   var losses = List<Note>(), warnings = List<Note>(), refusals = List<Note>()
   dishes = screened.book.dishes()
   for at, dish in dishes {
@@ -78,12 +78,16 @@ pub fn flatten(take book: Book, places: Size) -> Menu {
 
     if kitchen.records(dish) is some(servings) {
       losses.append(report.losses(screened.book, dish, servings, places))
-      warnings.append(report.unlisted_allergens(screened, mentions, dish))
+      contents = screened.book.contents(dish)
+      warnings.append(report.unlisted_allergens(screened, mentions, dish, contents))
+      in_written_dishes.extend(contents)
       records.append(servings)
     } else {
       refusals.append(faults.refusal(screened.book, dish))
     }
   }
+
+  warnings.append(in_written_dishes.filter_map(key => report.unlikely_yield(kitchen, key)))
 
   // What matters most comes last, where it stays on the screen.
   Menu { records, notes: losses + warnings + faults.notes() + refusals }
@@ -91,7 +95,7 @@ pub fn flatten(take book: Book, places: Size) -> Menu {
 
 pub fn Menu.has_faults(self) -> Bool {
   claim result == any note in @notes {
-    note.topic is not :lost_step | :too_small | :not_served | :unlisted_allergen
+    note.topic is not :lost_step | :too_small | :not_served | :unlisted_allergen | :unlikely_yield
   }
 
   @notes.any(note => note.topic.severity is :fault)

@@ -23,7 +23,7 @@ pub data Purchase { name: Text, grams: Fraction }
 
 // What a recipe makes, and what it takes of each thing that it uses. That's a purchased weight for
 // an ingredient, and a finished weight for another recipe.
-data Batch { finished_grams: Fraction, parts: List<(Text, Fraction)> }
+data Batch { finished_grams: Fraction, yield_share: Fraction, parts: List<(Text, Fraction)> }
 
 // There's a batch for each recipe that passed.
 pub type Kitchen { pub readonly screening: Screening, batches: Map<Text, Batch> }
@@ -97,13 +97,17 @@ fn weigh_batch(book: Book, batches: Map<Text, Batch>, recipe: Recipe) -> Batch {
     into_pot = added(into_pot, prepared)
   }
 
-  finished_grams = match recipe.cooking_yield {
-    :share(share) => share.times(into_pot else panic("a recipe uses something"))
-    :grams(grams) => grams
+  raw_grams = into_pot else panic("a recipe uses something")
+  (finished_grams, yield_share) = match recipe.cooking_yield {
+    :share(share) => (share.times(raw_grams), share)
+    :grams(grams) => (grams, grams.over(raw_grams))
   }
 
-  Batch { finished_grams, parts }
+  Batch { finished_grams, yield_share, parts }
 }
+
+// Returns what a recipe finishes at, as a share of all that goes into it after trimming.
+pub fn Kitchen.yield_share(self, key: Text) -> Fraction { @batches[key].yield_share }
 
 spec fn amount_of(so_far: Fraction?) -> Ratio {
   if so_far is some(sum) { sum.value() } else { Ratio.zero() }

@@ -143,7 +143,7 @@ fn shape_fault(kind: Str, keywords: Set<Text>) -> Text? {
 fn new_kind(head: Line) -> Kind {
   match head.keyword {
     "ingredient" => :ingredient(Ingredient { allergens: [], trim_yield: Fraction(1) })
-    "recipe" | "dish" => :recipe(Recipe {})
+    "recipe" | "dish" => :recipe(Recipe { yield_place: head.place })
     else => fail head.mistake(
       "expected group, allergen, unit, ingredient, recipe or dish, or else an indented line"
     )
@@ -203,7 +203,10 @@ fn Reader.read_recipe_line(self, edit recipe: Recipe, line: Line) {
       if line.rest.is_empty() { fail line.mistake("this step is empty") }
       recipe.steps.push(Step { text: line.rest, key: key_of(line.rest), place: line.place })
     }
-    "cooking-yield" => recipe.cooking_yield = @read_yield(line)
+    "cooking-yield" => {
+      recipe.cooking_yield = @read_yield(line)
+      recipe.yield_place = line.place
+    }
     "serve" => @read_serving(edit recipe, line)
     else => fail line.mistake("expected use, use-untrimmed, step, cooking-yield, measure or serve")
   }

@@ -1,8 +1,9 @@
 // Tells the kitchen what the records leave out, what looks like a slip, and why any dish is
 // refused.
 import ./book { Book, Helping, Use }
+import ./fraction { Fraction }
 import ./mentions { Mentions }
-import ./portions { Record }
+import ./portions { Kitchen, Record }
 import ./reported
 import ./rules
 import ./screening { Screening }
@@ -18,6 +19,7 @@ pub table Topic      | label: Str             | severity: Severity {
   too_small          | "too small to display" | :loss
   not_served         | "not served"           | :loss
   unlisted_allergen  | "unlisted allergen"    | :warning
+  unlikely_yield     | "unlikely yield"       | :warning
   missing_conversion | "missing conversion"   | :fault
   unknown_name       | "unknown name"         | :fault
   not_trimmed        | "not trimmed"          | :fault
@@ -106,11 +108,16 @@ fn unserved(book: Book, dish: Text) -> List<Note> {
 }
 
 // Warns of each allergen that a step in the dish names, and that the dish doesn't list.
-pub fn unlisted_allergens(screened: Screening, mentions: Mentions, dish: Text) -> List<Note> {
+pub fn unlisted_allergens(
+  screened: Screening,
+  mentions: Mentions,
+  dish: Text,
+  contents: [Text],
+) -> List<Note> {
   name = screened.book.items[dish].name
   listed = screened.passed[dish].allergens
   var notes = List<Note>()
-  for key in screened.book.contents(dish) {
+  for key in contents {
     for mention in mentions.of(key) {
       if not listed.has(mention.allergen) {
         message = "\"{name}\" may have {mention.allergen}"
@@ -120,6 +127,19 @@ pub fn unlisted_allergens(screened: Screening, mentions: Mentions, dish: Text) -
   }
 
   notes
+}
+
+// Returns a warning if the item is a recipe whose cooking yield looks like a slip.
+pub fn unlikely_yield(kitchen: Kitchen, key: Text) -> Note? {
+  item = kitchen.screening.book.items[key]
+  :recipe(recipe) = item.kind else return none
+  share = kitchen.yield_share(key)
+  is_low = Fraction(1, 10).is_above(share)
+  if not is_low and not share.is_above(Fraction(10)) { return none }
+
+  limit = if is_low { "under 10%" } else { "over 1000%" }
+  message = "\"{item.name}\" finishes at {limit} of what goes into it"
+  Note { place: recipe.yield_place, topic: :unlikely_yield, message }
 }
 
 // The faults in each recipe's own `use` lines, whether or not a dish uses it.
