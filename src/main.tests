@@ -348,3 +348,16 @@ test "a yield of just 10% or 1000% passes, and so does one that no dish uses" wi
     }
   })
 }
+
+const no_dish = CommandResult {
+  exit_code: 2,
+  stderr: "portions: nothing was written, since the book has no dish\n",
+}
+
+test "an empty book leaves the old records alone" with scenarios {
+  with_book("", () => {
+    expect run_command("pantry.txt book.txt") == no_dish
+    expect run_command("book.txt -o old.csv") == no_dish
+    expect read_file("old.csv") == "old"
+  })
+}
