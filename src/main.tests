@@ -133,6 +133,11 @@ test "the command's output and exit code match the model's" (book: Model) with s
   scenarios.run(main, autostart: false, files: files, () => {
     names = sources.map(source => source.file).join(" ")
     result = run_command("{names} --places {model.places}")
+    if not model.has_dish() {
+      expect result == no_dish
+      return
+    }
+
     expected = model.outcome()
     expect result.stdout == expected.csv
     expect result.exit_code == if expected.has_faults { 1 } else { 0 }
@@ -359,5 +364,31 @@ test "an empty book leaves the old records alone" with scenarios {
     expect run_command("pantry.txt book.txt") == no_dish
     expect run_command("book.txt -o old.csv") == no_dish
     expect read_file("old.csv") == "old"
+  })
+}
+
+test "wherever a book is cut off, it gives some records or leaves the old ones" with scenarios {
+  lines = "{pantry}{pie}".lines().map(line => Text(line))
+  kept = lines[..each(0..=lines.size)]
+  with_book(kept.join("\n"), () => {
+    result = run_command("book.txt -o old.csv")
+    saved = read_file("old.csv") else panic("the file is never removed")
+    if kept.any(line => line.contains("serve K-5")) {
+      expect result.exit_code == 0 and saved.starts_with("{header}Chicken pie,K-5,")
+    } else {
+      expect result.exit_code == 2 and saved == "old"
+    }
+  })
+}
+
+test "a book whose one dish can't be read isn't said to have none" with scenarios {
+  with_book("dsh Rice\n  use 1 kg rice\n  serve K-5 = 100 g", () => {
+    expect run_command("pantry.txt book.txt").stderr.ends_with("since the book has 1 mistake\n")
+  })
+}
+
+test "recipes alone aren't a dish, whether or not they have faults" with scenarios {
+  with_book("recipe stock\n  use 1 kg {each("rice", "stock")}", () => {
+    expect run_command("pantry.txt book.txt") == no_dish
   })
 }

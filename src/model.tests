@@ -200,6 +200,8 @@ fn Model.servings(self, dish: Dish) -> List<(Group, Quantity)> {
   Group.all.filter_map(group => (group, try @details[Int(dish)].servings[Int(group)]))
 }
 
+pub fn Model.has_dish(self) -> Bool { Dish.all.any(dish => not @servings(dish).is_empty()) }
+
 // A recipe's file has its name, its uses, its servings backward, its step and then the rest.
 fn Model.recipe_text(self, dish: Dish) -> Text {
   details = @details[Int(dish)]
