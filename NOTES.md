@@ -7,7 +7,6 @@
 4. **Is a dish with a missing conversion written in part?** No. It's refused, since all of its other weights could be wrong too.
 5. **Is a measure of the trimmed food, or of the food as it's bought?** One measure serves for both. With `1 each = 150 g` and a yield of 88%, `use 10 each onion` buys 1,705 g, and `use-untrimmed 10 each onion` buys 1,500 g. A measure could say which it is, and refuse the other.
 6. **Does the kitchen write `oz` for fluid ounces?** It's always a weight, so `use 8 oz milk` is 227 g, with no measure and no warning. It could be refused for an item that has a measure of volume.
-9. **Should an unlikely book be refused?** A yield of 950 kg from 1 kg is accepted. So is a file that's empty or cut off between lines, and the shorter records replace the old ones. The spec gives no limits, and the format has no mark for its end.
 10. **Will anyone open the CSV in a spreadsheet?** Names are written as they are, for the menu system, so a spreadsheet would run one that starts with `=` as a formula.
 
 ## Rules that must always hold
@@ -24,6 +23,7 @@
 ## Other rules
 - One line that can't be read rejects the whole book, since it might have named an allergen or an ingredient. Every such line is listed, apart from those under an entry of no known kind, whose meaning depends on it. An earlier output file is left alone.
 - If a comment at the margin cuts an entry off from a line that it needs, such as its only `use`, the entry is listed for that too.
+- A book with no dish gets just that message, with none about the faults in its recipes. One whose dishes are all refused still replaces the old records with a header, and exits with 1.
 - An age group, an allergen or a unit is declared just once, even across files.
 - A recipe with an unknown name in it, or with `use-untrimmed` of another recipe, is refused like one with a missing conversion.
 - A serving that can't be weighed refuses all of that dish's servings, but not other dishes that use it.

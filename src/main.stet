@@ -56,6 +56,10 @@ fn run(options: Options) -> Exit {
     return stop(:bad_input, "nothing was written, since the book has {count}")
   }
 
+  if book.dishes().is_empty() {
+    return stop(:bad_input, "nothing was written, since the book has no dish")
+  }
+
   write_menu(menu.flatten(book, options.places), options)
 }
 
