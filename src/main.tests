@@ -392,3 +392,17 @@ test "recipes alone aren't a dish, whether or not they have faults" with scenari
     expect run_command("pantry.txt book.txt") == no_dish
   })
 }
+
+test "a tiny amount that rounds up to the next place still has two digits" with scenarios {
+  with_book("dish Side\n  use 99.99004 g rice\n  use 9.96 mg butter\n  serve K-5 = 100 g\n", () => {
+    expect run_command("pantry.txt book.txt") == CommandResult {
+      exit_code: 0,
+      stdout: header + "Side,K-5,100.0,milk,rice,100.0\nSide,K-5,100.0,milk,butter,0.0\n",
+      stderr: """
+        book.txt:1: too small to display: "Side" for K-5 has 0.010 g of "butter"
+        portions: wrote 1 record, and refused 0 dishes
+
+        """,
+    }
+  })
+}
