@@ -46,3 +46,13 @@ test "a tiny amount keeps its second digit, even if it would round up to the nex
   digits = each(10..100)
   expect Fraction(u64(digits), 10_000).to_significant() == "0.00{digits}"
 }
+
+test "a tiny amount is shown as the nearest number that has two significant digits" {
+  for digits in 1000..10_000 {
+    for bottom in [10_000, 100_000, 10_000_000] {
+      shown = Fraction(u64(digits), u64(bottom)).to_significant()
+      expect shown.replace(".", "").to_int() is some(figures) and 10 <= figures <= 99
+      expect Fraction.parse(shown) == Fraction(u64((digits + 50) / 100 * 100), u64(bottom))
+    }
+  }
+}

@@ -114,10 +114,10 @@ fn Exact.shown(self, places: Int) -> Text {
 
 fn Exact.shows_as_zero(self, places: Int) -> Bool { @shown(places).to_float() == 0.0 }
 
+// With one more place, it would have three significant digits.
 fn Exact.two_digits(self) -> Text {
-  var scaled = self, places = 0
-  while scaled.versus(exact(10)) < 0 {
-    scaled = scaled.times(exact(10))
+  var places = 0
+  while @shown(places + 1).replace(".", "").to_int() is some(figures) and figures < 100 {
     places += 1
   }
 
