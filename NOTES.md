@@ -29,7 +29,7 @@
 - A serving that can't be weighed refuses all of that dish's servings, but not other dishes that use it.
 - A dish with no serving for a declared age group is written for the others, and reported.
 - A `use` line that has no measure and is also `use-untrimmed` of a recipe is reported just for the measure.
-- An amount that's too small to display is reported rounded at its second significant digit, so 0.00996 g is shown as 0.0100 g.
+- An amount that's too small to display is reported to two significant digits.
 - A refused dish's steps, tiny amounts and warnings aren't reported until it's mended.
 - Names are found in a step even where they overlap, so "peanut butter" also matches "butter". The name before a `use` line's `;` isn't searched, and a recipe's name isn't looked for.
 - Ingredients, recipes and dishes share one set of names. Names ignore case and how much space is between their words, and can't have a semicolon. No age group or allergen can be called "none".

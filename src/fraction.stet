@@ -156,10 +156,13 @@ pub fn Fraction.to_fixed(self, places: Size) -> Text {
   "{digits[..point]}.{digits[point..]}"
 }
 
-// Writes the number with enough decimal places to show two significant digits.
+// Writes the number to two significant digits, or as a whole number if that has more.
 pub fn Fraction.to_significant(self) -> Text {
   // The lengths of the two parts tell where the first digit is, to within one place.
-  places = max(@bottom.decimal().size - @top.decimal().size + 1, 0)
-  has_two_digits = @top.mul(power_of_ten(places)).compare(@bottom.mul(power_of_ten(1))) >= 0
-  @to_fixed(if has_two_digits { places } else { places + 1 })
+  var places = max(@bottom.decimal().size - @top.decimal().size + 2, 0)
+
+  // The digits are counted after rounding, which can add one.
+  while places > 0 and @nearest(power_of_ten(places)).decimal().size > 2 { places -= 1 }
+
+  @to_fixed(places)
 }
