@@ -24,9 +24,12 @@ pub fn Mentions.of(self, key: Str) -> [Mention] {
   if @by_recipe.get(key) is some(found) { found } else { [] }
 }
 
-// The allergens that each name stands for, by its key. A search tries each size of name, and not
-// each name, so a long list of ingredients doesn't slow it down.
-type Names { allergens: Map<List<Char>, Set<Text>> = Map(), sizes: Set<Size> = Set() }
+// The allergens that each name stands for, and the sizes of the names that start with each word. So
+// most words of a step take one lookup, however many ingredients there are.
+type Names {
+  allergens: Map<List<Char>, Set<Text>> = Map(),
+  sizes: Map<List<Char>, Set<Size>> = Map(),
+}
 
 fn Names.new(book: Book) -> Names {
   var names = Names {}
@@ -40,7 +43,7 @@ fn Names.new(book: Book) -> Names {
 
 fn Names.add(edit self, name: List<Char>, allergen: Text) {
   @allergens.get_or_insert(name, Set()).add(allergen)
-  @sizes.add(name.size)
+  @sizes.get_or_insert(first_word(name), Set()).add(name.size)
 }
 
 fn Names.mentions_in(self, step: Step) -> List<Mention> {
@@ -55,7 +58,8 @@ fn Names.search(self, text: [Char]) -> Set<Text> {
   var found = Set<Text>()
   for start in 0..text.size {
     if is_letter_or_digit(text.get(start - 1)) { continue }
-    for size in @sizes {
+    sizes = @sizes.get(first_word(text[start..])) else continue
+    for size in sizes {
       end = start + size
       if end > text.size or is_letter_or_digit(text.get(end)) { continue }
       if @allergens.get(text[start..end]) is some(allergens) { found.add_all(allergens) }
@@ -63,6 +67,11 @@ fn Names.search(self, text: [Char]) -> Set<Text> {
   }
 
   found
+}
+
+// It's empty if the text starts with a mark or a space.
+fn first_word(text: [Char]) -> [Char] {
+  text[..text.find_where(c => not is_letter_or_digit(c)) else text.size]
 }
 
 fn is_letter_or_digit(neighbor: Char?) -> Bool {

@@ -10,6 +10,8 @@ const pantry = """
     allergens milk
   ingredient crème fraîche (30%)
     allergens milk
+  ingredient #1 pesto
+    allergens tree nuts
   ingredient oat milk
     allergens none
   recipe custard
@@ -34,6 +36,11 @@ test "a name isn't found if a letter or a digit touches it" {
   expect named_by("step Add crème fraîche (30%)x.").is_empty()
   expect named_by("step Add {each("milk-free", "(milk)", "“milk”", "buttermilk/milk")}.")
     == ["milk"]
+}
+
+test "a name may start with a mark" {
+  expect named_by("step {each("", "Add ", "(")}#1 pesto") == ["Tree nuts"]
+  expect named_by("step Add#1 pesto").is_empty()
 }
 
 test "each allergen of each name is found once, even where names overlap" {

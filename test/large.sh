@@ -1,5 +1,6 @@
 #!/bin/sh
-# Runs the built program on a large district's book, a very deep recipe and a very long cycle.
+# Runs the built program on a large district's book, a wordy one, a very deep recipe and a very long
+# cycle.
 set -eu
 
 expect_same() {
@@ -23,6 +24,19 @@ awk 'BEGIN {
 }' > district.txt
 "$PROGRAM" district.txt -o district.csv 2> report
 expect_same "$(tail -n 1 report)" "portions: wrote 8,000 records, and refused 0 dishes"
+
+# Each of 20,000 dishes has a step that names the next of 20,000 ingredients, and an unlikely yield.
+awk 'BEGIN {
+  print "group K\nallergen milk"
+  for (i = 0; i < 20000; i++) {
+    print "ingredient food " i "\n allergens " (i % 2 ? "milk" : "none")
+    print "dish mix " i "\n use 1 kg food " i "; diced\n cooking-yield 9 g\n serve K = 90 g"
+    for (j = 0; j < 5; j++) print " step Whisk the food over a low heat until it is thick, and cool."
+    print " step Top with food " i + 1 "."
+  }
+}' > wordy.txt
+"$PROGRAM" wordy.txt -o wordy.csv 2> report
+expect_same "$(tail -n 1 report)" "portions: wrote 20,000 records, and refused 0 dishes, with 30,000 warnings"
 
 # Each level takes half of the one below, so the peanut's share is 1 in 2^5000.
 awk 'BEGIN {
