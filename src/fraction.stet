@@ -161,8 +161,13 @@ pub fn Fraction.to_significant(self) -> Text {
   // The lengths of the two parts tell where the first digit is, to within one place.
   var places = max(@bottom.decimal().size - @top.decimal().size + 2, 0)
 
-  // The digits are counted after rounding, which can add one.
-  while places > 0 and @nearest(power_of_ten(places)).decimal().size > 2 { places -= 1 }
+  // An amount rounds to three digits from 99.5 of its last place, which is 995 of the next.
+  scaled = @top.mul(power_of_ten(places + 1))
+  var three_digits = @bottom.mul(Nat.from_u64(995))
+  while places > 0 and scaled.compare(three_digits) >= 0 {
+    places -= 1
+    three_digits = three_digits.mul(Nat.from_u64(10))
+  }
 
   @to_fixed(places)
 }
