@@ -77,8 +77,8 @@ pub fn flatten(take book: Book, places: Size) -> Menu {
     invariant every record in records { reported.has_tiny_amounts(record, places, losses) }
 
     if kitchen.records(dish) is some(servings) {
-      losses.append(report.losses(screened.book, dish, servings, places))
       contents = screened.book.contents(dish)
+      losses.append(report.losses(screened.book, dish, contents, servings, places))
       warnings.append(report.unlisted_allergens(screened, mentions, dish, contents))
       in_written_dishes.extend(contents)
       records.append(servings)

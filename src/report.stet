@@ -34,24 +34,29 @@ pub Note is Shown {
 }
 
 // Returns what's lost from a dish that was written as these records.
-pub fn losses(book: Book, dish: Text, records: [Record], places: Size) -> List<Note> {
-  proved require rules.is_dish(book, dish)
+pub fn losses(
+  book: Book,
+  dish: Text,
+  contents: [Text],
+  records: [Record],
+  places: Size,
+) -> List<Note> {
+  proved require rules.is_dish(book, dish), rules.are_contents(book, dish, contents)
   claim reported.has_lost_steps(book, dish, result)
   claim every record in records { reported.has_tiny_amounts(record, places, result) }
 
   place = book.items[dish].place
-  lost_steps(book, dish)
+  lost_steps(book, dish, contents)
     + records.flat_map(record => tiny_amounts(place, record, places))
     + unserved(book, dish)
 }
 
-fn lost_steps(book: Book, dish: Text) -> List<Note> {
-  proved require rules.is_dish(book, dish)
+fn lost_steps(book: Book, dish: Text, contents: [Text]) -> List<Note> {
+  proved require rules.is_dish(book, dish), rules.are_contents(book, dish, contents)
   claim reported.has_lost_steps(book, dish, result)
 
   name = book.items[dish].name
   var notes = List<Note>()
-  contents = book.contents(dish)
   for at, key in contents {
     invariant every done in contents[..at] { reported.has_steps_of(book, name, done, notes) }
 

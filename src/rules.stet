@@ -21,6 +21,13 @@ pub spec fn holds(book: Book, outer: Text, inner: Text) -> Bool {
   any depth: Depth { contains(book, outer, inner, depth.levels) }
 }
 
+// Whether these are the keys of `outer` and all that's in it, and of nothing else.
+pub spec fn are_contents(book: Book, outer: Text, keys: [Text]) -> Bool {
+  every inner: Text {
+    keys.has(inner) == (book.items.has(inner) and holds(book, outer, inner))
+  }
+}
+
 pub spec fn has_line_for(book: Book, outer: Text, inner: Text) -> Bool {
   any use in book.uses_of(outer) { use.key == inner }
 }
