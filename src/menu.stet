@@ -7,6 +7,7 @@ import ./portions { Kitchen, Record }
 import ./report { Faults, Note }
 import ./reported
 import ./rules
+import ./screening
 
 pub data Menu { records: List<Record>, notes: List<Note> }
 
@@ -41,6 +42,13 @@ pub fn flatten(take book: Book, places: Size) -> Menu {
 
   claim every record in result.records { reported.has_tiny_amounts(record, places, result.notes) }
 
+  // Every unlikely yield in a written dish gets a warning.
+  claim every dish, _ in (old book).items {
+    if rules.is_dish(old book, dish) and rules.can_serve(old book, dish) {
+      reported.has_unlikely_yields(old book, dish, result.notes)
+    }
+  }
+
   // It doesn't crash, unless a library's gcd or its search for cycles goes wrong. The recursion is
   // in the library's long multiplication and division.
   claim never panics except [
@@ -58,7 +66,7 @@ pub fn flatten(take book: Book, places: Size) -> Menu {
   faults = Faults(screened)
   mentions = Mentions(screened.book)
   var records = List<Record>(), in_written_dishes = Set<Text>()
-  var losses = List<Note>(), warnings = List<Note>(), refusals = List<Note>()
+  var losses = List<Note>(), unlisted = List<Note>(), refusals = List<Note>()
   dishes = screened.book.dishes()
   for at, dish in dishes {
     invariant every done in dishes[..at] {
@@ -75,11 +83,21 @@ pub fn flatten(take book: Book, places: Size) -> Menu {
     }
 
     invariant every record in records { reported.has_tiny_amounts(record, places, losses) }
+    invariant every key in in_written_dishes { screened.passed.has(key) }
+    invariant every done in dishes[..at] {
+      not rules.can_serve(screened.book, done) or every key, _ in screened.book.items {
+        if rules.holds(screened.book, done, key) { in_written_dishes.has(key) }
+      }
+    }
 
     if kitchen.records(dish) is some(servings) {
       contents = screened.book.contents(dish)
+      prove every key in contents { screened.passed.has(key) } by {
+        screening.holds_passed(screened, dish, key)
+      }
+
       losses.append(report.losses(screened.book, dish, contents, servings, places))
-      warnings.append(report.unlisted_allergens(screened, mentions, dish, contents))
+      unlisted.append(report.unlisted_allergens(screened, mentions, dish, contents))
       in_written_dishes.extend(contents)
       records.append(servings)
     } else {
@@ -87,10 +105,18 @@ pub fn flatten(take book: Book, places: Size) -> Menu {
     }
   }
 
-  warnings.append(in_written_dishes.filter_map(key => report.unlikely_yield(kitchen, key)))
+  yields = report.unlikely_yields(kitchen, in_written_dishes)
+  prove every dish in dishes {
+    not rules.can_serve(screened.book, dish)
+      or reported.has_unlikely_yields(screened.book, dish, yields)
+  }
 
   // What matters most comes last, where it stays on the screen.
-  Menu { records, notes: losses + warnings + faults.notes() + refusals }
+  faulty_lines = faults.notes()
+  proof reported.joining_loses_nothing(
+    screened.book, places, losses, unlisted, yields, faulty_lines, refusals,
+  )
+  Menu { records, notes: losses + unlisted + yields + faulty_lines + refusals }
 }
 
 pub fn Menu.has_faults(self) -> Bool {

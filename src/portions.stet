@@ -7,7 +7,7 @@ import ./ratio { Ratio, total }
 import ./rules
 import ./screening { Screening }
 import ./units { Amount }
-import ./weights { batch_grams, batch_within, per_gram, per_gram_within }
+import ./weights { batch_grams, batch_within, into_pot_of, per_gram, per_gram_within }
 
 // One age group's serving of a dish. Its purchases have the heaviest first.
 pub data Record {
@@ -36,6 +36,8 @@ spec fn are_weighed(book: Book, batches: Map<Text, Batch>) -> Bool {
   every key, batch in batches {
     batch.finished_grams.value() == batch_grams(book, key)
       and are_taken(book, book.uses_of(key), batch.parts)
+      and book.items.get(key)?.kind is some(:recipe(recipe))
+      and batch.yield_share.value() == weights.yield_share(book, recipe)
   }
 }
 
@@ -76,6 +78,7 @@ fn weigh_batch(book: Book, batches: Map<Text, Batch>, recipe: Recipe) -> Batch {
   }
 
   claim result.finished_grams.value() == weights.cooked(recipe, into_pot_of(book, recipe.uses))
+  claim result.yield_share.value() == weights.yield_share(book, recipe)
   claim are_taken(book, recipe.uses, result.parts)
 
   var parts = List<(Text, Fraction)>(), into_pot: Fraction? = none
@@ -107,7 +110,14 @@ fn weigh_batch(book: Book, batches: Map<Text, Batch>, recipe: Recipe) -> Batch {
 }
 
 // Returns what a recipe finishes at, as a share of all that goes into it after trimming.
-pub fn Kitchen.yield_share(self, key: Text) -> Fraction { @batches[key].yield_share }
+pub fn Kitchen.yield_share(self, key: Text) -> Fraction {
+  proved require @screening.passed.has(key), @screening.book.items[key].kind is :recipe(_)
+  claim if @screening.book.items[key].kind is :recipe(recipe) {
+    result.value() == weights.yield_share(@screening.book, recipe)
+  }
+
+  @batches[key].yield_share
+}
 
 spec fn amount_of(so_far: Fraction?) -> Ratio {
   if so_far is some(sum) { sum.value() } else { Ratio.zero() }

@@ -4,6 +4,7 @@ import ./book { Book, Helping, Use }
 import ./fraction { Fraction }
 import ./mentions { Mentions }
 import ./portions { Kitchen, Record }
+import ./ratio
 import ./reported
 import ./rules
 import ./screening { Screening }
@@ -134,11 +135,24 @@ pub fn unlisted_allergens(
   notes
 }
 
-// Returns a warning if the item is a recipe whose cooking yield looks like a slip.
-pub fn unlikely_yield(kitchen: Kitchen, key: Text) -> Note? {
+// Warns of each of these items that's a recipe whose cooking yield looks like a slip.
+pub fn unlikely_yields(kitchen: Kitchen, keys: Set<Text>) -> List<Note> {
+  proved require every key in keys { kitchen.screening.passed.has(key) }
+  claim every key in keys { reported.has_yield_of(kitchen.screening.book, key, result) }
+
+  keys.filter_map(key => unlikely_yield(kitchen, key))
+}
+
+fn unlikely_yield(kitchen: Kitchen, key: Text) -> Note? {
+  proved require kitchen.screening.passed.has(key)
+  claim (result is not none) == reported.has_unlikely_yield(kitchen.screening.book, key)
+  claim if result is some(note) { reported.has_yield_of(kitchen.screening.book, key, [note]) }
+
   item = kitchen.screening.book.items[key]
   :recipe(recipe) = item.kind else return none
   share = kitchen.yield_share(key)
+  proof ratio.equal_when_crossed(1, 10, 10, 100)
+  proof ratio.equal_when_crossed(10, 1, 1000, 100)
   is_low = Fraction(1, 10).is_above(share)
   if not is_low and not share.is_above(Fraction(10)) { return none }
 

@@ -4,9 +4,11 @@ import big
 import ./book { Book, Step, Use }
 import ./fraction { Fraction }
 import ./portions { Record }
+import ./ratio { Ratio }
 import ./report { Note, Topic }
 import ./rules { can_weigh, holds }
 import ./syntax { Place }
+import ./weights
 
 pub spec fn has_note(notes: [Note], topic: Topic, place: Place) -> Bool {
   any note in notes { note.topic == topic and note.place == place }
@@ -83,4 +85,52 @@ pub spec fn has_tiny_amounts(record: Record, places: Int, notes: [Note]) -> Bool
     and every purchase in record.purchases {
       has_if_tiny(purchase.grams, places, "{serving} has ", " g of \"{purchase.name}\"", notes)
     }
+}
+
+// Whether it's a recipe that finishes at under 10% or over 1000% of what goes into it.
+pub spec fn has_unlikely_yield(book: Book, key: Text) -> Bool {
+  some(:recipe(recipe)) = book.items.get(key)?.kind else return false
+  share = weights.yield_share(book, recipe)
+  Ratio.of(10, 100).is_above(share) or share.is_above(Ratio.of(1000, 100))
+}
+
+// If the item's yield is unlikely, that's reported at its line.
+pub spec fn has_yield_of(book: Book, key: Text, notes: [Note]) -> Bool {
+  some(:recipe(recipe)) = book.items.get(key)?.kind else return true
+  not has_unlikely_yield(book, key) or has_note(notes, :unlikely_yield, recipe.yield_place)
+}
+
+pub spec fn has_unlikely_yields(book: Book, dish: Text, notes: [Note]) -> Bool {
+  every key, _ in book.items {
+    if holds(book, dish, key) { has_yield_of(book, key, notes) }
+  }
+}
+
+// What each part of the report says, the whole of it does.
+pub proof fn joining_loses_nothing(
+  book: Book,
+  places: Int,
+  losses: [Note],
+  unlisted: [Note],
+  yields: [Note],
+  faults: [Note],
+  refusals: [Note],
+) {
+  spec whole = losses + unlisted + yields + faults + refusals
+  claim if has_faulty_lines(book, faults) { has_faulty_lines(book, whole) }
+  claim every record: Record {
+    if has_tiny_amounts(record, places, losses) { has_tiny_amounts(record, places, whole) }
+  }
+
+  claim every dish, _ in book.items {
+    if has_lost_steps(book, dish, losses) { has_lost_steps(book, dish, whole) }
+  }
+
+  claim every dish, _ in book.items {
+    if has_unlikely_yields(book, dish, yields) { has_unlikely_yields(book, dish, whole) }
+  }
+
+  prove every note in losses { whole.has(note) }
+  prove every note in yields { whole.has(note) }
+  prove every note in faults { whole.has(note) }
 }

@@ -64,6 +64,20 @@ pub spec fn cooked(recipe: Recipe, into_pot: Ratio) -> Ratio {
   }
 }
 
+pub spec fn into_pot_of(book: Book, uses: [Use]) -> Ratio {
+  total(uses.map(use => prepared(book, use, batch_grams(book, use.key))))
+}
+
+// What a recipe finishes at, as a share of all that goes into it after trimming.
+pub spec fn yield_share(book: Book, recipe: Recipe) -> Ratio {
+  opaque
+
+  match recipe.cooking_yield {
+    :share(share) => share.value()
+    :grams(grams) => grams.value().over(into_pot_of(book, recipe.uses))
+  }
+}
+
 // How much of an ingredient is purchased for one gram of an item, by all routes together.
 pub spec fn per_gram(book: Book, key: Text, ingredient: Text) -> Ratio {
   opaque

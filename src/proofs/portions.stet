@@ -1,10 +1,6 @@
 // The lemmas that show a Kitchen's weights to be those in weights.stet.
 part of portions
 
-spec fn into_pot_of(book: Book, uses: [Use]) -> Ratio {
-  total(uses.map(use => weights.prepared(book, use, batch_grams(book, use.key))))
-}
-
 // An item has fewer levels in it than the book has items.
 proof fn rank_is_small(screened: Screening, key: Text) {
   require screened.passed.has(key)
