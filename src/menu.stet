@@ -42,7 +42,14 @@ pub fn flatten(take book: Book, places: Size) -> Menu {
 
   claim every record in result.records { reported.has_tiny_amounts(record, places, result.notes) }
 
-  // Every unlikely yield in a written dish gets a warning.
+  // Every allergen that a written dish's steps name and it doesn't list gets a warning.
+  claim every dish, _ in (old book).items {
+    if rules.is_dish(old book, dish) and rules.can_serve(old book, dish) {
+      reported.has_unlisted_allergens(old book, dish, result.notes)
+    }
+  }
+
+  // So does every unlikely yield in a written dish.
   claim every dish, _ in (old book).items {
     if rules.is_dish(old book, dish) and rules.can_serve(old book, dish) {
       reported.has_unlikely_yields(old book, dish, result.notes)
@@ -83,6 +90,11 @@ pub fn flatten(take book: Book, places: Size) -> Menu {
     }
 
     invariant every record in records { reported.has_tiny_amounts(record, places, losses) }
+    invariant every done in dishes[..at] {
+      not rules.can_serve(screened.book, done)
+        or reported.has_unlisted_allergens(screened.book, done, unlisted)
+    }
+
     invariant every key in in_written_dishes { screened.passed.has(key) }
     invariant every done in dishes[..at] {
       not rules.can_serve(screened.book, done) or every key, _ in screened.book.items {

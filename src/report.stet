@@ -2,7 +2,7 @@
 // refused.
 import ./book { Book, Helping, Use }
 import ./fraction { Fraction }
-import ./mentions { Mentions }
+import ./mentions { Mention, Mentions }
 import ./portions { Kitchen, Record }
 import ./ratio
 import ./reported
@@ -120,11 +120,27 @@ pub fn unlisted_allergens(
   dish: Text,
   contents: [Text],
 ) -> List<Note> {
+  proved require screened.passed.has(dish), rules.are_contents(screened.book, dish, contents)
+  proved require mentions.cover(screened.book)
+  claim reported.has_unlisted_allergens(screened.book, dish, result)
+
   name = screened.book.items[dish].name
   listed = screened.passed[dish].allergens
+  prove every allergen in listed { rules.has_allergen(screened.book, dish, allergen) } by {
+    screening.has_just_its_allergens(screened, dish, allergen)
+  }
+
   var notes = List<Note>()
-  for key in contents {
-    for mention in mentions.of(key) {
+  for at, key in contents {
+    invariant every done in contents[..at] { are_warned_of(name, listed, mentions.of(done), notes) }
+
+    for index, mention in mentions.of(key) {
+      invariant every done in contents[..at] {
+        are_warned_of(name, listed, mentions.of(done), notes)
+      }
+
+      invariant are_warned_of(name, listed, mentions.of(key)[..index], notes)
+
       if not listed.has(mention.allergen) {
         message = "\"{name}\" may have {mention.allergen}"
         notes.push(Note { place: mention.place, topic: :unlisted_allergen, message })
@@ -133,6 +149,13 @@ pub fn unlisted_allergens(
   }
 
   notes
+}
+
+spec fn are_warned_of(name: Text, listed: Set<Text>, found: [Mention], notes: [Note]) -> Bool {
+  every mention in found {
+    listed.has(mention.allergen)
+      or reported.has_warning(name, mention.allergen, mention.place, notes)
+  }
 }
 
 // Warns of each of these items that's a recipe whose cooking yield looks like a slip.

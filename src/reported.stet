@@ -1,6 +1,7 @@
 // What the report has to say, given the book and its records. Only claims use this module, and it
 // mustn't call the code that they judge.
 import big
+import unicode
 import ./book { Book, Step, Use }
 import ./fraction { Fraction }
 import ./portions { Record }
@@ -87,6 +88,57 @@ pub spec fn has_tiny_amounts(record: Record, places: Int, notes: [Note]) -> Bool
     }
 }
 
+pub spec fn has_letter_or_digit_at(text: [Char], at: Int) -> Bool {
+  0 <= at < text.size and (unicode.is_letter(text[at]) or unicode.is_digit(text[at]))
+}
+
+pub spec fn has_name_at(text: [Char], start: Int, name: [Char]) -> Bool {
+  end = start + name.size
+  0 <= start
+    and end <= text.size
+    and text[start..end] == name
+    and not has_letter_or_digit_at(text, start - 1)
+    and not has_letter_or_digit_at(text, end)
+}
+
+// Whether this is the key of the allergen, or of an ingredient that has it.
+pub spec fn stands_for(book: Book, name: Text, allergen: Text) -> Bool {
+  book.allergens.get(name) == allergen or book.own_allergens(name).has(allergen)
+}
+
+pub spec fn names_allergen(book: Book, step: Step, allergen: Text) -> Bool {
+  opaque
+
+  text = step.key.chars.remaining()
+  any name: Text {
+    stands_for(book, name, allergen)
+      and any start in 0..text.size { has_name_at(text, start, name.chars.remaining()) }
+  }
+}
+
+pub spec fn has_warning(name: Text, allergen: Text, place: Place, notes: [Note]) -> Bool {
+  any note in notes {
+    note.place == place and says(note, :unlisted_allergen, "\"{name}\" may have ", allergen)
+  }
+}
+
+// Each allergen that a step in the dish names is one of the dish's, or gets a warning at that line.
+pub spec fn has_unlisted_allergens(book: Book, dish: Text, notes: [Note]) -> Bool {
+  opaque
+
+  book.items.has(dish) and every key, item in book.items {
+    if holds(book, dish, key) and item.kind is :recipe(recipe) {
+      every step in recipe.steps {
+        every allergen: Text {
+          if names_allergen(book, step, allergen) and not rules.has_allergen(book, dish, allergen) {
+            has_warning(book.items[dish].name, allergen, step.place, notes)
+          }
+        }
+      }
+    }
+  }
+}
+
 // Whether it's a recipe that finishes at under 10% or over 1000% of what goes into it.
 pub spec fn has_unlikely_yield(book: Book, key: Text) -> Bool {
   some(:recipe(recipe)) = book.items.get(key)?.kind else return false
@@ -130,6 +182,11 @@ pub proof fn joining_loses_nothing(
     if has_unlikely_yields(book, dish, yields) { has_unlikely_yields(book, dish, whole) }
   }
 
+  claim every dish, _ in book.items {
+    if has_unlisted_allergens(book, dish, unlisted) { has_unlisted_allergens(book, dish, whole) }
+  }
+
+  prove every note in unlisted { whole.has(note) }
   prove every note in losses { whole.has(note) }
   prove every note in yields { whole.has(note) }
   prove every note in faults { whole.has(note) }
