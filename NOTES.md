@@ -1,13 +1,7 @@
 # Notes
 
 ## Open questions about the spec
-1. **What does the menu system import?** The spec gives no layout. The command writes CSV, with a row for each ingredient of each serving, in grams.
-2. **Is a weight taken before or after trimming?** "Purchased ingredients by weight" is read as the weight that's bought, peel and all. If the menu system works out nutrition from it, it would want the trimmed weight instead.
-3. **How small is too small to display?** Weights have one decimal place unless the user asks for another number. An ingredient that rounds to zero stays in the record, with a weight of zero.
-4. **Is a dish with a missing conversion written in part?** No. It's refused, since all of its other weights could be wrong too.
-5. **Is a measure of the trimmed food, or of the food as it's bought?** One measure serves for both. With `1 each = 150 g` and a yield of 88%, `use 10 each onion` buys 1,705 g, and `use-untrimmed 10 each onion` buys 1,500 g. A measure could say which it is, and refuse the other.
-6. **Does the kitchen write `oz` for fluid ounces?** It's always a weight, so `use 8 oz milk` is 227 g, with no measure and no warning. It could be refused for an item that has a measure of volume.
-10. **Will anyone open the CSV in a spreadsheet?** Names are written as they are, for the menu system, so a spreadsheet would run one that starts with `=` as a formula.
+None.
 
 ## Rules that must always hold
 1. A dish lists exactly the allergens of all its ingredients, at any depth, even those whose weight rounds to zero.
@@ -33,10 +27,13 @@
 - A refused dish's steps, tiny amounts and warnings aren't reported until it's mended.
 - Names are found in a step even where they overlap, so "peanut butter" also matches "butter". The name before a `use` line's `;` isn't searched, and a recipe's name isn't looked for.
 - Ingredients, recipes and dishes share one set of names. Names ignore case and how much space is between their words, and can't have a semicolon. No age group or allergen can be called "none".
-- Units keep their case, since cooks tell `T` from `t`, and a plural is another unit. `oz` is always a weight.
+- Units keep their case, since cooks tell `T` from `t`, and a plural is another unit.
 - A unit is one word. It can't start with a digit, or have `;` or `=` in it.
 - A unit's size has to come before any unit that's defined by it. Otherwise entries can be in any order, in any of the files.
 - An item has at most one measure of each kind, so two can't disagree. A recipe never inherits its ingredients' measures.
+- A weight is as purchased, peel and all. A row whose weight rounds to zero stays in the record.
+- A missing conversion refuses the whole dish, since all of its other weights could be wrong too.
+- Names go into the CSV exactly as they're written, even one that a spreadsheet would run as a formula.
 - Dishes and age groups are written in the book's order, ingredients with the heaviest first and then by name, and allergens sorted.
 - An ingredient that's reached by several routes has one row, with the total.
 - `--out` can't be one of the book's files.

@@ -46,6 +46,18 @@ test "flattens a sauce inside a filling inside a pie" with scenarios {
   })
 }
 
+test "a measure and an ounce weigh what README.md says" with scenarios {
+  (line, in_pot, bought) = each(
+    ("use 10 each onion", "1500.0", "onion,1704.5"),
+    ("use-untrimmed 10 each onion", "1320.0", "onion,1500.0"),
+    ("use 8 oz milk", "226.8", "milk,226.8"),
+  )
+  with_recipes("dish Pot\n {line}\n measure 1 pot = batch\n serve K-5 = 1 pot", () => {
+    rows = run_command("pantry recipes").stdout
+    expect rows.starts_with("{header}Pot,K-5,{in_pot},") and rows.ends_with(",{bought}\n")
+  })
+}
+
 test "saves to a file, with the places that were asked for" with scenarios {
   with_recipes(onions, () => {
     result = run_command("recipes pantry -o old.csv --places 3")
