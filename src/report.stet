@@ -4,7 +4,6 @@ import ./book { Book, Helping, Use }
 import ./fraction { Fraction }
 import ./mentions { Mention, Mentions }
 import ./portions { Kitchen, Record }
-import ./ratio
 import ./reported
 import ./rules
 import ./screening { Screening }
@@ -174,8 +173,6 @@ fn unlikely_yield(kitchen: Kitchen, key: Text) -> Note? {
   item = kitchen.screening.book.items[key]
   :recipe(recipe) = item.kind else return none
   share = kitchen.yield_share(key)
-  proof ratio.equal_when_crossed(1, 10, 10, 100)
-  proof ratio.equal_when_crossed(10, 1, 1000, 100)
   is_low = Fraction(1, 10).is_above(share)
   if not is_low and not share.is_above(Fraction(10)) { return none }
 

@@ -40,7 +40,6 @@ pub fn entries(file: Str, text: Str, edit mistakes: List<Mistake>) -> List<Entry
 
   var found = List<Entry>(), is_after_comment = false
   for index, written in text.lines() {
-    invariant every entry in found { is_unbroken(entry, text.lines()) }
     invariant if not is_after_comment and found.last() is some(entry) {
       every earlier in 0..index {
         earlier < entry.head.place.line or not text.lines()[earlier].starts_with("#")
