@@ -118,7 +118,9 @@ pub spec fn names_allergen(book: Book, step: Step, allergen: Text) -> Bool {
 
 pub spec fn has_warning(name: Text, allergen: Text, place: Place, notes: [Note]) -> Bool {
   any note in notes {
-    note.place == place and says(note, :unlisted_allergen, "\"{name}\" may have ", allergen)
+    note.place == place
+      and note.topic is :unlisted_allergen
+      and note.message == "\"{name}\" may have {allergen}"
   }
 }
 
