@@ -13,6 +13,10 @@ None.
 7. No line that follows a comment at the margin ever counts toward the entry above that comment.
 8. A written dish whose steps name an allergen that it doesn't list always gets a warning, and still lists exactly its ingredients' allergens.
 9. A warning never changes a record or the exit code.
+10. A variant is never written with an allergen that its diet is without, however deep or tiny the amount.
+11. Diets and offers that can be read never change a plain dish's records.
+
+In rules 1 to 9, a variant is a dish whose lines are the changed ones. For rules 3 and 6, it also counts as using its dish and each replacement that it takes, as they're written.
 
 ## Other rules
 - One line that can't be read rejects the whole book, since it might have named an allergen or an ingredient. Every such line is listed, apart from those under an entry of no known kind, whose meaning depends on it. An earlier output file is left alone.
@@ -38,3 +42,13 @@ None.
 - An ingredient that's reached by several routes has one row, with the total.
 - `--out` can't be one of the book's files.
 - If the report can't be written, the records still are, and the exit code is 3, even if all that was lost is a warning.
+- Each `offer` line gives a dish a variant, in which the diet's swaps and omissions change each line once, at any depth. A yield from the scales keeps the share that it had as written.
+- A variant is refused at its `offer` line if it still has an allergen that its diet is without, if its dish or a replacement that it takes is refused as written, if its changes give a fault or empty a recipe, or if its diet names something unknown. All of its reasons are reported at once.
+- A forbidden allergen is reported at the `use` line, even where a swap put the ingredient there. It names the ingredient as its entry spells it.
+- A fault that a diet's changes give is reported once for that diet, however many variants have it, and only if one does. One that a line already has as written isn't reported again.
+- A variant's tiny amounts and missing age groups are reported at its dish's first line. The text after a swapped line's `;` is reported under the replacement's name.
+- A variant's steps are searched for the names of all the book's ingredients, including those that it has swapped out.
+- In each part of the report, the plain dishes come first, and then each diet's variants.
+- A `swap` line is split at its last `=`, so a replacement can't have one in its name. An `omit` or an `offer` line has just one name, commas and all. Swapping a thing for itself changes nothing.
+- `without none` is a mistake, since no allergen is called that.
+- A variant isn't an item, so a `use`, `swap` or `omit` line that names one has an unknown name.
