@@ -14,6 +14,8 @@ pub type Book {
   pub groups: Map<Text, Text>,
   pub allergens: Map<Text, Text>,
   pub readonly items: Map<Text, Item>,
+  pub readonly diets: Map<Text, Diet>,
+  pub readonly variants: Map<Text, Variant>,
 }
   claim every key, item in @items {
     if key_of(item.name) returns expected { key == expected }
@@ -23,14 +25,38 @@ pub type Book {
   claim every key, item in @items {
     every other_key, other in @items { key == other_key or item.name != other.name }
   }
+  // Nor does a variant share its name with an item or another variant.
+  claim every key, variant in @variants {
+    (every _, item in @items { variant.name != item.name })
+      and every other_key, other in @variants { key == other_key or variant.name != other.name }
+  }
+  claim every key, variant in @variants {
+    if key_of(variant.name) returns expected { key == expected }
+  }
+  claim every _, variant in @variants { @items.has(variant.dish) and @diets.has(variant.diet) }
 
-pub fn Book.new() -> Book { Book { groups: Map(), allergens: Map(), items: Map() } }
+pub fn Book.new() -> Book {
+  Book { groups: Map(), allergens: Map(), items: Map(), diets: Map(), variants: Map() }
+}
 
 pub fn Book.add(edit self, take item: Item) {
   proved require item.has_fitting_measures(), not item.is_empty_recipe()
+  require @variants.is_empty()
 
   key = key_of(item.name)
   @items[key] = item
+}
+
+pub fn Book.add_diet(edit self, take diet: Diet) {
+  key = key_of(diet.name)
+  @diets[key] = diet
+}
+
+pub fn Book.add_variant(edit self, take variant: Variant) {
+  require @items.has(variant.dish), @diets.has(variant.diet), not @items.has(key_of(variant.name))
+
+  key = key_of(variant.name)
+  @variants[key] = variant
 }
 
 pub data Item { name: Text, place: Place, measures: Measures, kind: Kind }
@@ -69,6 +95,16 @@ pub data Step { text: Text, key: Text, place: Place }
 
 // What a finished batch weighs: a share of all that goes into it, or a weight from the scales.
 pub type Yield = share(Fraction) | grams(Fraction)
+
+// `changes` is by the key of what's swapped or omitted.
+pub data Diet { name: Text, without: Set<Text> = Set(), changes: Map<Text, Change> = Map() }
+
+// A `swap` line, or an `omit` line if it has no replacement. The book may have no such items.
+pub data Change { name: Text, replacement: Replacement?, place: Place }
+pub data Replacement { key: Text, name: Text }
+
+// What an `offer` line asks for. `dish` and `diet` are keys.
+pub data Variant { name: Text, dish: Text, diet: Text, place: Place }
 
 // Returns nothing for an ingredient, or for a name that isn't in the book.
 pub fn Book.uses_of(self, key: Str) -> [Use] {

@@ -101,7 +101,7 @@ test "a mistake in the book leaves the old records alone" with scenarios {
     expect run_command("pantry recipes -o old.csv") == CommandResult {
       exit_code: 2,
       stderr: """
-        recipes:5: mistake: expected use, use-untrimmed, step, cooking-yield, measure or serve
+        recipes:5: mistake: expected use, use-untrimmed, step, cooking-yield, measure, serve or offer
         portions: nothing was written, since the book has 1 mistake
 
         """,

@@ -1,5 +1,8 @@
 // Reads a recipe book. README.md describes the format.
-import ./book { Book, Helping, Ingredient, Item, Kind, Recipe, Step, Use, Yield, key_of }
+import ./book {
+  Book, Change, Diet, Helping, Ingredient, Item, Kind, Recipe, Replacement, Step, Use, Variant,
+  Yield, key_of,
+}
 import ./fraction { Fraction }
 import ./syntax { Entry, Line, Mistake, Place }
 import ./units { Amount, Measures, Units, Weight }
@@ -22,8 +25,19 @@ pub fn read_book(sources: [Source]) -> Book {
   }
 
   for entry in entries {
-    if not is_declaration(entry) {
+    if entry.head.keyword == "diet" {
+      reader.add_diet(entry) catch e { reader.mistakes.push(e) }
+    } else if not is_declaration(entry) {
       reader.add_item(entry) catch e { reader.mistakes.push(e) }
+    }
+  }
+
+  // Offers are read last, when every diet and every item's name is known.
+  for entry in entries {
+    for line in entry.body {
+      if is_offer(entry, line) {
+        reader.add_variant(entry.head.rest, line) catch e { reader.mistakes.push(e) }
+      }
     }
   }
 
@@ -38,11 +52,16 @@ pub fn read_book(sources: [Source]) -> Book {
 type Reader {
   book: Book = Book(),
   units: Units = Units(),
-  places: Map<Text, Place> = Map(),  // Where each item is defined, even if it has a mistake in it.
+  places: Map<Text, Place> = Map(),  // Where each item or variant is defined, even with a mistake.
+  diet_places: Map<Text, Place> = Map(),
   mistakes: List<Mistake> = [],
 }
 
 fn is_declaration(entry: Entry) -> Bool { entry.head.keyword is "group" | "allergen" | "unit" }
+
+fn is_offer(entry: Entry, line: Line) -> Bool {
+  entry.head.keyword == "dish" and line.keyword == "offer"
+}
 
 fn Reader.declare(edit self, entry: Entry) {
   line = entry.head
@@ -100,6 +119,8 @@ fn Reader.add_item(edit self, entry: Entry) {
       not item.is_empty_recipe()
     }
 
+    if is_offer(entry, line) { continue }
+
     is_repeat = not keywords.add(line.keyword)
     if is_repeat and line.keyword is "allergens" | "trim-yield" | "cooking-yield" {
       @mistakes.push(line.mistake("\"{item.name}\" already has its `{line.keyword}` line"))
@@ -118,13 +139,17 @@ fn Reader.add_item(edit self, entry: Entry) {
     @mistakes.push(head.mistake("\"{item.name}\" {fault}"))
   }
 
-  key = key_of(item.name)
-  if @places.get(key) is some(first) {
-    fail head.mistake("\"{item.name}\" is already defined at {first}")
+  define_name(edit @places, item.name, head)
+  if @mistakes.is_empty() { @book.add(item) }
+}
+
+fn define_name(edit places: Map<Text, Place>, name: Str, line: Line) {
+  key = key_of(name)
+  if places.get(key) is some(first) {
+    fail line.mistake("\"{name}\" is already defined at {first}")
   }
 
-  @places[key] = head.place
-  if @mistakes.is_empty() { @book.add(item) }
+  places[key] = line.place
 }
 
 // Says what's wrong with an entry of this kind whose lines have these keywords.
@@ -145,7 +170,7 @@ fn new_kind(head: Line) -> Kind {
     "ingredient" => :ingredient(Ingredient { allergens: [], trim_yield: Fraction(1) })
     "recipe" | "dish" => :recipe(Recipe { yield_place: head.place })
     else => fail head.mistake(
-      "expected group, allergen, unit, ingredient, recipe or dish, or else an indented line"
+      "expected group, allergen, unit, ingredient, recipe, dish or diet, or else an indented line"
     )
   }
 }
@@ -189,7 +214,10 @@ fn Reader.read_ingredient_line(self, edit ingredient: Ingredient, line: Line) {
 }
 
 fn Reader.read_allergens(self, line: Line) -> List<Text> {
-  if key_of(line.rest) == "none" { return [] }
+  if key_of(line.rest) == "none" { [] } else { @declared_allergens(line) }
+}
+
+fn Reader.declared_allergens(self, line: Line) -> List<Text> {
   listed_names(line).map(name => {
     @book.allergens.get(key_of(name))
       else fail line.mistake("\"{name}\" isn't declared by an `allergen` line")
@@ -208,7 +236,9 @@ fn Reader.read_recipe_line(self, edit recipe: Recipe, line: Line) {
       recipe.yield_place = line.place
     }
     "serve" => @read_serving(edit recipe, line)
-    else => fail line.mistake("expected use, use-untrimmed, step, cooking-yield, measure or serve")
+    "offer" => fail line.mistake("only a dish can offer a diet")
+    else =>
+      fail line.mistake("expected use, use-untrimmed, step, cooking-yield, measure, serve or offer")
   }
 }
 
@@ -250,4 +280,65 @@ fn Reader.read_serving(self, edit recipe: Recipe, line: Line) {
 
   if recipe.servings.has(key) { fail line.mistake("\"{group}\" already has a serving") }
   recipe.servings[key] = @helping(quantity, line)
+}
+
+// A diet is added even with a mistake in it, or each line that offered it would be blamed.
+fn Reader.add_diet(edit self, entry: Entry) {
+  head = entry.head
+  var diet = Diet { name: head.rest }, keywords = Set<Text>()
+  for line in entry.body {
+    if not keywords.add(line.keyword) and line.keyword == "without" {
+      @mistakes.push(line.mistake("\"{diet.name}\" already has its `without` line"))
+    }
+
+    @read_diet_line(edit diet, line) catch e { @mistakes.push(e) }
+  }
+
+  if diet.name.is_empty() { fail head.mistake("this diet needs a name") }
+  if entry.body.is_empty() {
+    @mistakes.push(head.mistake("\"{diet.name}\" needs a `without`, `swap` or `omit` line"))
+  }
+
+  define_name(edit @diet_places, diet.name, head)
+  @book.add_diet(diet)
+}
+
+fn Reader.read_diet_line(self, edit diet: Diet, line: Line) {
+  match line.keyword {
+    "without" => diet.without = Set.of(@declared_allergens(line))
+    "swap" => {
+      expected = line.mistake("expected two names, as in `swap butter = margarine`")
+      (name, other) = syntax.sides(line.rest) else fail expected
+      if name.is_empty() or other.is_empty() { fail expected }
+      add_change(edit diet, name, Replacement { key: key_of(other), name: other }, line)
+    }
+    "omit" => {
+      if line.rest.is_empty() { fail line.mistake("expected a name, as in `omit cheese`") }
+      add_change(edit diet, line.rest, none, line)
+    }
+    else => fail line.mistake("expected without, swap or omit in a diet")
+  }
+}
+
+fn add_change(edit diet: Diet, name: Str, take replacement: Replacement?, line: Line) {
+  key = key_of(name)
+  if diet.changes.get(key) is some(first) {
+    fail line.mistake("\"{name}\" is already changed at {first.place}")
+  }
+
+  diet.changes[key] = Change { name, replacement, place: line.place }
+}
+
+// A diet that's offered twice would give two variants the same name.
+fn Reader.add_variant(edit self, dish: Str, line: Line) {
+  diet = key_of(line.rest)
+  if not @book.diets.has(diet) {
+    fail line.mistake("\"{line.rest}\" isn't declared by a `diet` line")
+  }
+
+  name = "{dish} ({@book.diets[diet].name})"
+  define_name(edit @places, name, line)
+  if @mistakes.is_empty() {
+    @book.add_variant(Variant { name, dish: key_of(dish), diet, place: line.place })
+  }
 }

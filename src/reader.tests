@@ -217,3 +217,78 @@ test "a word is a unit on every kind of line, or else on none" {
   expect is_built_in or are_read.all(is_read => is_read == is_used)
   if mark is 'a'..='z' | '#' | '-' | '.' | '/' { expect is_used }
 }
+
+// ## Diets
+const leek_soup = "group K\nallergen milk, egg\ndish Leek  soup\n  use 1 g leek\n  serve K = 1 g\n"
+
+test "reads diets and offers, in either order" {
+  book = book_of(
+    leek_soup + """
+        offer NO dairy
+        offer leek soup
+      diet leek soup
+        omit Leek, baby
+      diet No  Dairy
+        swap White  sauce = Gravy
+        without MILK, egg
+      """
+  )
+  expect book.variants.map((_, variant) => "{variant.name}|{variant.dish}|{variant.place}")
+    == ["Leek soup (No Dairy)|leek soup|book:6", "Leek soup (leek soup)|leek soup|book:7"]
+  expect book.diets["leek soup"].changes["leek, baby"].replacement is none
+
+  diet = book.diets["no dairy"]
+  expect diet.without == Set.of<Text>(["milk", "egg"])
+  expect diet.changes["white sauce"].replacement == Replacement { key: "gravy", name: "Gravy" }
+}
+
+test "refuses a bad line in a diet, and doesn't blame the line that offers it" {
+  line = each(
+    "without",
+    "without none",
+    "without soy",
+    "without milk,",
+    "without milk egg",
+    "swap milk",
+    "swap milk =",
+    "swap = water",
+    "swap LEEK = onion",
+    "omit",
+    "omit ham",
+    "offer light",
+    "use 1 g salt",
+  )
+  found =
+    mistakes_in("{leek_soup}  offer light\ndiet light\n  omit leek\n  swap ham = tofu\n  {line}")
+  expect found.size == 1 and found[0].starts_with("10: ")
+}
+
+test "a diet has a name of its own, something in it and at most one `without`" {
+  expect mistakes_in("diet\n  omit ham") == ["1: this diet needs a name"]
+  expect mistakes_in("diet light") == ["1: \"light\" needs a `without`, `swap` or `omit` line"]
+  expect mistakes_in("diet light\n  omit ham\ndiet LIGHT\n  omit ham")
+    == [`3: "LIGHT" is already defined at book:1`]
+  expect mistakes_in("{leek_soup}diet light\n  without milk\n  without egg")
+    == ["8: \"light\" already has its `without` line"]
+}
+
+test "just a dish offers a diet, which is declared, and only once" {
+  light = "\ndiet light\n  omit ham"
+  expect mistakes_in("{leek_soup}  offer lite{light}")
+    == ["6: \"lite\" isn't declared by a `diet` line"]
+  expect mistakes_in("{leek_soup}  offer light\n  offer Light{light}")
+    == [`7: "Leek soup (light)" is already defined at book:6`]
+  expect mistakes_in("recipe stock\n  use 1 g leek\n  offer light{light}")
+    == ["3: only a dish can offer a diet"]
+
+  before = each("", "ingredient leek\n  allergens none\n  ", "group K\n  ")
+  expect mistakes_in("{before}offer light{light}").size == 1
+}
+
+test "a variant can't have the name of an item, or of another variant" {
+  offers = "{leek_soup}  offer a) (b\ndiet a) (b\n  omit ham\ndiet b\n  omit ham\n"
+  expect mistakes_in("{offers}ingredient leek soup (A) (B)\n  allergens none")
+    == [`6: "Leek soup (a) (b)" is already defined at book:11`]
+  expect mistakes_in("{offers}dish leek soup (a)\n  use 1 g leek\n  serve K = 1 g\n  offer b")
+    == [`14: "leek soup (a) (b)" is already defined at book:6`]
+}

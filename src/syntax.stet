@@ -17,7 +17,7 @@ pub data Line { place: Place, keyword: Text, rest: Text }
 pub fn Line.mistake(self, message: Str) -> Mistake { Mistake { place: @place, message } }
 
 pub fn Line.stray(self) -> Mistake {
-  @mistake("an indented line has to be under an ingredient, recipe or dish")
+  @mistake("an indented line has to be under an ingredient, recipe, dish or diet")
 }
 
 const cut_off = "this line follows a comment at the margin, which ends an entry; "
