@@ -9,9 +9,10 @@ pub data Mention { place: Place, allergen: Text }
 // Each step is searched just once, however many dishes it's in.
 pub type Mentions { by_recipe: Map<Text, List<Mention>> }
 
-pub spec fn Mentions.cover(self, book: Book) -> Bool {
+// Whether each of the pantry's names is found wherever it is in the book's steps.
+pub spec fn Mentions.cover(self, pantry: Book, book: Book) -> Bool {
   every key, item in book.items {
-    if item.kind is :recipe(recipe) { are_found(book, recipe.steps, @of(key)) }
+    if item.kind is :recipe(recipe) { are_found(pantry, recipe.steps, @of(key)) }
   }
 }
 
@@ -25,15 +26,18 @@ spec fn are_found(book: Book, steps: [Step], found: [Mention]) -> Bool {
   }
 }
 
-pub fn Mentions.new(book: Book) -> Mentions {
-  claim result.cover(book)
+pub fn Mentions.new(names: Names, book: Book) -> Mentions {
+  claim every pantry: Book {
+    if names.cover(pantry) { result.cover(pantry, book) }
+  }
 
-  names = Names(book)
   var by_recipe = Map<Text, List<Mention>>()
   for key, item in book.items {
     invariant every done, earlier in book.items {
       if not _rest.has(done) and earlier.kind is :recipe(recipe) {
-        by_recipe.has(done) and are_found(book, recipe.steps, by_recipe[done])
+        by_recipe.has(done) and every pantry: Book {
+          if names.cover(pantry) { are_found(pantry, recipe.steps, by_recipe[done]) }
+        }
       }
     }
 
@@ -51,7 +55,7 @@ pub fn Mentions.of(self, key: Str) -> [Mention] {
 
 // The allergens that each name stands for, and the sizes of the names that start with each word. So
 // most words of a step take one lookup, however many ingredients there are.
-type Names {
+pub type Names {
   allergens: Map<List<Char>, Set<Text>> = Map(),
   sizes: Map<List<Char>, Set<Size>> = Map(),
 }
@@ -63,7 +67,7 @@ spec fn Names.has(self, name: [Char], allergen: Text) -> Bool {
   @allergens.get(name) is some(allergens) and allergens.has(allergen)
 }
 
-spec fn Names.cover(self, book: Book) -> Bool {
+pub spec fn Names.cover(self, book: Book) -> Bool {
   every name: Text {
     every allergen: Text {
       if reported.stands_for(book, name, allergen) { @has(name.chars.remaining(), allergen) }
@@ -71,7 +75,7 @@ spec fn Names.cover(self, book: Book) -> Bool {
   }
 }
 
-fn Names.new(book: Book) -> Names {
+pub fn Names.new(book: Book) -> Names {
   claim result.cover(book)
 
   var names = Names {}

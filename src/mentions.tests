@@ -21,7 +21,7 @@ const pantry = """
 
 fn named_by(line: Str) -> List<Text> {
   book = reader.book_of("{pantry}recipe soup\n  use 1 g salt\n  {line}")
-  Mentions(book).of("soup").map(mention => mention.allergen)
+  Mentions(Names(book), book).of("soup").map(mention => mention.allergen)
 }
 
 test "a name is found whatever its case and spacing, even if no ingredient has that allergen" {

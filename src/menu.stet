@@ -1,28 +1,31 @@
 // Flattens a whole book. It uses no ports.
 import graph
 import ./book { Book }
+import ./draft { Draft }
 import ./fraction
-import ./mentions { Mentions }
+import ./mentions { Mentions, Names }
 import ./portions { Kitchen, Record }
 import ./report { Faults, Note }
 import ./reported
 import ./rules
-import ./screening
 
 pub data Menu { records: List<Record>, notes: List<Note> }
 
 pub fn flatten(take book: Book, places: Size) -> Menu {
   // Each record is right for the dish that it names, and that dish has no fault in it.
   claim every record in result.records {
-    any dish, _ in (old book).items {
-      rules.can_serve(old book, dish)
-        and any group, _ in (old book).groups { rules.is_record(old book, dish, group, record) }
+    any dish, item in (old book).items {
+      rules.can_serve(old book, dish) and any group, _ in (old book).groups {
+        rules.is_record(old book, dish, item.name, group, record)
+      }
     }
   }
 
   // Every dish that has no fault in it is written, whatever is wrong with the others.
-  claim every dish, _ in (old book).items {
-    if rules.can_serve(old book, dish) { rules.is_written(old book, dish, result.records) }
+  claim every dish, item in (old book).items {
+    if rules.can_serve(old book, dish) {
+      rules.is_written(old book, dish, item.name, result.records)
+    }
   }
 
   // Every faulty line and every refused dish is reported.
@@ -34,18 +37,18 @@ pub fn flatten(take book: Book, places: Size) -> Menu {
   }
 
   // So is every step that a written dish loses, and every weight that rounds to zero.
-  claim every dish, _ in (old book).items {
+  claim every dish, item in (old book).items {
     if rules.is_dish(old book, dish) and rules.can_serve(old book, dish) {
-      reported.has_lost_steps(old book, dish, result.notes)
+      reported.has_lost_steps(old book, dish, item.name, result.notes)
     }
   }
 
   claim every record in result.records { reported.has_tiny_amounts(record, places, result.notes) }
 
   // Every allergen that a written dish's steps name and it doesn't list gets a warning.
-  claim every dish, _ in (old book).items {
+  claim every dish, item in (old book).items {
     if rules.is_dish(old book, dish) and rules.can_serve(old book, dish) {
-      reported.has_unlisted_allergens(old book, dish, result.notes)
+      reported.has_unlisted_allergens(old book, old book, dish, item.name, result.notes)
     }
   }
 
@@ -69,66 +72,30 @@ pub fn flatten(take book: Book, places: Size) -> Menu {
   ]
 
   kitchen = Kitchen(book)
-  screened = kitchen.screening
-  faults = Faults(screened)
-  mentions = Mentions(screened.book)
-  var records = List<Record>(), in_written_dishes = Set<Text>()
-  var losses = List<Note>(), unlisted = List<Note>(), refusals = List<Note>()
-  dishes = screened.book.dishes()
-  for at, dish in dishes {
-    invariant every done in dishes[..at] {
-      if rules.can_serve(screened.book, done) { rules.is_written(screened.book, done, records) }
-    }
-
-    invariant every done in dishes[..at] {
-      rules.can_serve(screened.book, done) or reported.has_refusal(screened.book, done, refusals)
-    }
-
-    invariant every done in dishes[..at] {
-      not rules.can_serve(screened.book, done)
-        or reported.has_lost_steps(screened.book, done, losses)
-    }
-
-    invariant every record in records { reported.has_tiny_amounts(record, places, losses) }
-    invariant every done in dishes[..at] {
-      not rules.can_serve(screened.book, done)
-        or reported.has_unlisted_allergens(screened.book, done, unlisted)
-    }
-
-    invariant every key in in_written_dishes { screened.passed.has(key) }
-    invariant every done in dishes[..at] {
-      not rules.can_serve(screened.book, done) or every key, _ in screened.book.items {
-        if rules.holds(screened.book, done, key) { in_written_dishes.has(key) }
-      }
-    }
-
-    if kitchen.records(dish) is some(servings) {
-      contents = screened.book.contents(dish)
-      prove every key in contents { screened.passed.has(key) } by {
-        screening.holds_passed(screened, dish, key)
-      }
-
-      losses.append(report.losses(screened.book, dish, contents, servings, places))
-      unlisted.append(report.unlisted_allergens(screened, mentions, dish, contents))
-      in_written_dishes.extend(contents)
-      records.append(servings)
-    } else {
-      refusals.append(faults.refusal(screened.book, dish))
-    }
-  }
-
-  yields = report.unlikely_yields(kitchen, in_written_dishes)
-  prove every dish in dishes {
-    not rules.can_serve(screened.book, dish)
-      or reported.has_unlikely_yields(screened.book, dish, yields)
-  }
+  faults = Faults(kitchen.screening)
+  names = Names(kitchen.screening.book)
+  var draft = draft_dishes(kitchen, faults, names, places)
+  draft.notes.append(report.unlikely_yields(kitchen, draft.in_written_dishes))
 
   // What matters most comes last, where it stays on the screen.
-  faulty_lines = faults.notes()
-  proof reported.joining_loses_nothing(
-    screened.book, places, losses, unlisted, yields, faulty_lines, refusals,
-  )
-  Menu { records, notes: losses + unlisted + yields + faulty_lines + refusals }
+  draft.notes.sort_by_int(note => Int(note.topic.severity))
+  Menu { records: take draft.records, notes: take draft.notes }
+}
+
+fn draft_dishes(kitchen: Kitchen, faults: Faults, names: Names, places: Size) -> Draft {
+  book = kitchen.screening.book
+  mentions = Mentions(names, book)
+  var draft = Draft { notes: faults.notes() }
+  for dish in book.dishes() {
+    name = book.items[dish].name
+    if kitchen.records(dish, name) is some(records) {
+      draft.write(kitchen.screening, mentions, dish, name, records, places)
+    } else {
+      draft.notes.append(faults.refusal(book, dish))
+    }
+  }
+
+  draft
 }
 
 pub fn Menu.has_faults(self) -> Bool {

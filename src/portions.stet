@@ -244,8 +244,8 @@ fn Kitchen.purchases_per_gram(self, dish: Text) -> List<Purchase> {
   purchases
 }
 
-// Returns a record for each of the dish's servings, or none if the dish is refused.
-pub fn Kitchen.records(self, dish: Text) -> List<Record>? {
+// Returns a record with this name for each of the dish's servings, or none if the dish is refused.
+pub fn Kitchen.records(self, dish: Text, name: Text) -> List<Record>? {
   proved require rules.is_dish(@screening.book, dish)
   claim if result is some(records) {
     @screening.passed.get(dish) is some(pass)
@@ -254,8 +254,8 @@ pub fn Kitchen.records(self, dish: Text) -> List<Record>? {
 
   claim (result is not none) == rules.can_serve(@screening.book, dish)
   claim if result is some(records) {
-    rules.are_records(@screening.book, dish, records)
-      and rules.is_written(@screening.book, dish, records)
+    rules.are_records(@screening.book, dish, name, records)
+      and rules.is_written(@screening.book, dish, name, records)
   }
 
   proof screening.passes_if_sound(@screening, dish)
@@ -267,16 +267,15 @@ pub fn Kitchen.records(self, dish: Text) -> List<Record>? {
     screening.has_just_its_allergens(@screening, dish, allergen)
   }
 
-  item = book.items[dish]
   in_a_gram = @purchases_per_gram(dish)
   var records = List<Record>()
   for group_key, group in book.groups {
-    invariant rules.are_records(book, dish, records)
+    invariant rules.are_records(book, dish, name, records)
     invariant every record in records { record.allergens == pass.allergens }
     invariant every done, _ in book.groups {
       if not _rest.has(done) and rules.serving(book, dish, done) is some(size) {
-        rules.can_weigh(item, size.amount)
-          and any record in records { rules.is_record(book, dish, done, record) }
+        rules.can_weigh(book.items[dish], size.amount)
+          and any record in records { rules.is_record(book, dish, name, done, record) }
       }
     }
 
@@ -284,8 +283,8 @@ pub fn Kitchen.records(self, dish: Text) -> List<Record>? {
     grams = try grams_of(book, @batches, dish, serving.amount)
     purchases = in_a_gram.map(one => Purchase { name: one.name, grams: one.grams.times(grams) })
     prove rules.lists_ingredients(book, dish, grams.value(), purchases)
-    record = Record { dish: item.name, group, grams, allergens: pass.allergens, purchases }
-    prove rules.is_record(book, dish, group_key, record)
+    record = Record { dish: name, group, grams, allergens: pass.allergens, purchases }
+    prove rules.is_record(book, dish, name, group_key, record)
     records.push(record)
   }
 

@@ -17,7 +17,7 @@ const pantry = """
   """
 
 fn records_of(recipes: Str) -> List<Record>? {
-  Kitchen(reader.book_of(pantry + recipes)).records("lunch")
+  Kitchen(reader.book_of(pantry + recipes)).records("lunch", "lunch")
 }
 
 fn weights(recipes: Str) -> List<Text> {

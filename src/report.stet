@@ -37,25 +37,25 @@ pub Note is Shown {
 pub fn losses(
   book: Book,
   dish: Text,
+  name: Text,
   contents: [Text],
   records: [Record],
   places: Size,
 ) -> List<Note> {
   proved require rules.is_dish(book, dish), rules.are_contents(book, dish, contents)
-  claim reported.has_lost_steps(book, dish, result)
+  claim reported.has_lost_steps(book, dish, name, result)
   claim every record in records { reported.has_tiny_amounts(record, places, result) }
 
   place = book.items[dish].place
-  lost_steps(book, dish, contents)
+  lost_steps(book, dish, name, contents)
     + records.flat_map(record => tiny_amounts(place, record, places))
-    + unserved(book, dish)
+    + unserved(book, dish, name)
 }
 
-fn lost_steps(book: Book, dish: Text, contents: [Text]) -> List<Note> {
+fn lost_steps(book: Book, dish: Text, name: Text, contents: [Text]) -> List<Note> {
   proved require rules.is_dish(book, dish), rules.are_contents(book, dish, contents)
-  claim reported.has_lost_steps(book, dish, result)
+  claim reported.has_lost_steps(book, dish, name, result)
 
-  name = book.items[dish].name
   var notes = List<Note>()
   for at, key in contents {
     invariant every done in contents[..at] { reported.has_steps_of(book, name, done, notes) }
@@ -98,17 +98,13 @@ fn tiny_amounts(place: Place, record: Record, places: Size) -> List<Note> {
   notes
 }
 
-fn unserved(book: Book, dish: Text) -> List<Note> {
+fn unserved(book: Book, dish: Text, name: Text) -> List<Note> {
   proved require rules.is_dish(book, dish)
 
-  item = book.items[dish]
+  place = book.items[dish].place
   book.groups.filter_map((key, group) => {
     if book.servings_of(dish).has(key) { return none }
-    Note {
-      place: item.place,
-      topic: :not_served,
-      message: "\"{item.name}\" has no serving for {group}",
-    }
+    Note { place, topic: :not_served, message: "\"{name}\" has no serving for {group}" }
   })
 }
 
@@ -117,13 +113,16 @@ pub fn unlisted_allergens(
   screened: Screening,
   mentions: Mentions,
   dish: Text,
+  name: Text,
   contents: [Text],
 ) -> List<Note> {
   proved require screened.passed.has(dish), rules.are_contents(screened.book, dish, contents)
-  proved require mentions.cover(screened.book)
-  claim reported.has_unlisted_allergens(screened.book, dish, result)
+  claim every pantry: Book {
+    if mentions.cover(pantry, screened.book) {
+      reported.has_unlisted_allergens(pantry, screened.book, dish, name, result)
+    }
+  }
 
-  name = screened.book.items[dish].name
   listed = screened.passed[dish].allergens
   prove every allergen in listed { rules.has_allergen(screened.book, dish, allergen) } by {
     screening.has_just_its_allergens(screened, dish, allergen)

@@ -61,9 +61,9 @@ pub spec fn has_steps_of(book: Book, name: Text, key: Text, notes: [Note]) -> Bo
 }
 
 // Each step of each recipe in the dish is reported, with the dish's name.
-pub spec fn has_lost_steps(book: Book, dish: Text, notes: [Note]) -> Bool {
-  book.items.get(dish) is some(item) and every key, _ in book.items {
-    if holds(book, dish, key) { has_steps_of(book, item.name, key, notes) }
+pub spec fn has_lost_steps(book: Book, dish: Text, name: Text, notes: [Note]) -> Bool {
+  every key, _ in book.items {
+    if holds(book, dish, key) { has_steps_of(book, name, key, notes) }
   }
 }
 
@@ -125,15 +125,23 @@ pub spec fn has_warning(name: Text, allergen: Text, place: Place, notes: [Note])
 }
 
 // Each allergen that a step in the dish names is one of the dish's, or gets a warning at that line.
-pub spec fn has_unlisted_allergens(book: Book, dish: Text, notes: [Note]) -> Bool {
+// The names to look for are those of `pantry`.
+pub spec fn has_unlisted_allergens(
+  pantry: Book,
+  book: Book,
+  dish: Text,
+  name: Text,
+  notes: [Note],
+) -> Bool {
   opaque
 
-  book.items.has(dish) and every key, item in book.items {
+  every key, item in book.items {
     if holds(book, dish, key) and item.kind is :recipe(recipe) {
       every step in recipe.steps {
         every allergen: Text {
-          if names_allergen(book, step, allergen) and not rules.has_allergen(book, dish, allergen) {
-            has_warning(book.items[dish].name, allergen, step.place, notes)
+          if names_allergen(pantry, step, allergen)
+              and not rules.has_allergen(book, dish, allergen) {
+            has_warning(name, allergen, step.place, notes)
           }
         }
       }
@@ -157,34 +165,5 @@ pub spec fn has_yield_of(book: Book, key: Text, notes: [Note]) -> Bool {
 pub spec fn has_unlikely_yields(book: Book, dish: Text, notes: [Note]) -> Bool {
   every key, _ in book.items {
     if holds(book, dish, key) { has_yield_of(book, key, notes) }
-  }
-}
-
-// What each part of the report says, the whole of it does.
-pub proof fn joining_loses_nothing(
-  book: Book,
-  places: Int,
-  losses: [Note],
-  unlisted: [Note],
-  yields: [Note],
-  faults: [Note],
-  refusals: [Note],
-) {
-  spec whole = losses + unlisted + yields + faults + refusals
-  claim if has_faulty_lines(book, faults) { has_faulty_lines(book, whole) }
-  claim every record: Record {
-    if has_tiny_amounts(record, places, losses) { has_tiny_amounts(record, places, whole) }
-  }
-
-  claim every dish, _ in book.items {
-    if has_lost_steps(book, dish, losses) { has_lost_steps(book, dish, whole) }
-  }
-
-  claim every dish, _ in book.items {
-    if has_unlikely_yields(book, dish, yields) { has_unlikely_yields(book, dish, whole) }
-  }
-
-  claim every dish, _ in book.items {
-    if has_unlisted_allergens(book, dish, unlisted) { has_unlisted_allergens(book, dish, whole) }
   }
 }

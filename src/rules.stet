@@ -118,15 +118,15 @@ pub spec fn lists_ingredients(book: Book, dish: Text, grams: Ratio, purchases: [
     }
 }
 
-// Whether this is the record of that dish for that age group.
-pub spec fn is_record(book: Book, dish: Text, group: Text, record: Record) -> Bool {
+// Whether this is the record of that dish, under that name, for that age group.
+pub spec fn is_record(book: Book, dish: Text, name: Text, group: Text, record: Record) -> Bool {
   opaque
 
   book.items.has(dish)
     and serving(book, dish, group) is some(size)
     and record.grams.value()
       == weights.grams_of(book.items[dish], size.amount, weights.batch_grams(book, dish))
-    and record.dish == book.items[dish].name
+    and record.dish == name
     and book.groups.get(group) == record.group
     and lists_ingredients(book, dish, record.grams.value(), record.purchases)
     and every allergen: Text {
@@ -135,17 +135,17 @@ pub spec fn is_record(book: Book, dish: Text, group: Text, record: Record) -> Bo
 }
 
 // Whether each of these is a record of the dish.
-pub spec fn are_records(book: Book, dish: Text, records: [Record]) -> Bool {
+pub spec fn are_records(book: Book, dish: Text, name: Text, records: [Record]) -> Bool {
   every record in records {
-    any group, _ in book.groups { is_record(book, dish, group, record) }
+    any group, _ in book.groups { is_record(book, dish, name, group, record) }
   }
 }
 
 // Whether each of the dish's servings has its record among these.
-pub spec fn is_written(book: Book, dish: Text, records: [Record]) -> Bool {
+pub spec fn is_written(book: Book, dish: Text, name: Text, records: [Record]) -> Bool {
   every group, _ in book.groups {
     if serving(book, dish, group) is not none {
-      any record in records { is_record(book, dish, group, record) }
+      any record in records { is_record(book, dish, name, group, record) }
     }
   }
 }
