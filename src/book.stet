@@ -91,7 +91,15 @@ pub data Use { key: Text, name: Text, helping: Helping, is_untrimmed: Bool }
 
 // `text` is for reports. `key` has just the step's own words, in the form of a name's key, so it
 // leaves out the name on a `use` line.
-pub data Step { text: Text, key: Text, place: Place }
+pub data Step { text: Text, key: Text, place: Place, preparation: Preparation? = none }
+
+// What follows the `;` on a `use` line, and the key of what that line uses.
+pub data Preparation { of: Text, how: Text }
+
+pub fn Step.preparing(name: Str, how: Str, take place: Place) -> Step {
+  preparation = Preparation { of: key_of(name), how }
+  Step { text: "{name}: {how}", key: key_of(how), place, preparation }
+}
 
 // What a finished batch weighs: a share of all that goes into it, or a weight from the scales.
 pub type Yield = share(Fraction) | grams(Fraction)

@@ -258,7 +258,7 @@ fn Reader.read_use(self, edit recipe: Recipe, line: Line) {
 
   // A record has no more room for "diced" than for a step.
   if preparation is some(how) and not how.is_blank() {
-    recipe.steps.push(Step { text: "{name}: {how.trim()}", key: key_of(how), place: line.place })
+    recipe.steps.push(Step.preparing(name, how.trim(), line.place))
   }
 }
 
