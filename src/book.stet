@@ -33,7 +33,9 @@ pub type Book {
   claim every key, variant in @variants {
     if key_of(variant.name) returns expected { key == expected }
   }
-  claim every _, variant in @variants { @items.has(variant.dish) and @diets.has(variant.diet) }
+  claim every _, variant in @variants {
+    @items.has(variant.dish) and @items[variant.dish].is_dish() and @diets.has(variant.diet)
+  }
 
 pub fn Book.new() -> Book {
   Book { groups: Map(), allergens: Map(), items: Map(), diets: Map(), variants: Map() }
@@ -53,7 +55,8 @@ pub fn Book.add_diet(edit self, take diet: Diet) {
 }
 
 pub fn Book.add_variant(edit self, take variant: Variant) {
-  require @items.has(variant.dish), @diets.has(variant.diet), not @items.has(key_of(variant.name))
+  require @items.has(variant.dish), @items[variant.dish].is_dish(), @diets.has(variant.diet)
+  require not @items.has(key_of(variant.name))
 
   key = key_of(variant.name)
   @variants[key] = variant
@@ -61,6 +64,8 @@ pub fn Book.add_variant(edit self, take variant: Variant) {
 
 pub data Item { name: Text, place: Place, measures: Measures, kind: Kind }
 pub type Kind = ingredient(Ingredient) | recipe(Recipe)
+
+pub fn Item.is_dish(self) -> Bool { @kind is :recipe(recipe) and not recipe.servings.is_empty() }
 
 // Only a recipe has a batch to be measured by.
 pub spec fn Item.has_fitting_measures(self) -> Bool {
@@ -144,9 +149,7 @@ pub fn Book.own_allergens(self, key: Str) -> [Text] {
 pub fn Book.dishes(self) -> List<Text> {
   claim every key: Text { result.has(key) == rules.is_dish(self, key) }
 
-  @items.filter_map((key, item) => {
-    if item.kind is :recipe(recipe) and not recipe.servings.is_empty() { key } else { none }
-  })
+  @items.filter_map((key, item) => if item.is_dish() { key } else { none })
 }
 
 // Returns `key` and all that's in it at any depth, nearest first. It leaves out unknown names.

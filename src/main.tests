@@ -418,3 +418,209 @@ test "a tiny amount that rounds up to the next place still has two digits" with 
     }
   })
 }
+
+// ## Diets
+test "a variant follows its dish, with swaps at every depth and warnings of its own"
+    with scenarios {
+  book = """
+    group K-5, 6-8
+    allergen milk, wheat, soy
+    unit cup = 250 ml
+    ingredient butter
+      allergens milk
+    ingredient margarine
+      allergens soy
+    ingredient milk
+      allergens milk
+      measure 1 l = 1030 g
+    ingredient rice drink
+      allergens none
+      measure 1 cup = 250 g
+    ingredient flour
+      allergens wheat
+    ingredient chicken
+      allergens none
+      trim-yield 80%
+    recipe white sauce
+      use 170 g butter
+      use 2 l milk
+      use 270 g flour
+      cooking-yield 80%
+    recipe filling
+      use 3 kg chicken
+      use 1 kg white sauce
+    dish Pie
+      use 4 kg filling
+      use 800 g flour
+      use 200 g butter
+      step Brush with butter.
+      serve K-5 = 100 g
+      serve 6-8 = 200 g
+      offer MILK-FREE
+    diet milk-free
+      without milk
+      swap butter = margarine
+      swap milk = rice drink
+    """
+  with_book(book, () => {
+    expect run_command("book.txt") == CommandResult {
+      exit_code: 0,
+      stdout: header + """
+        Pie,K-5,100.0,milk;wheat,chicken,75.0
+        Pie,K-5,100.0,milk;wheat,milk,20.6
+        Pie,K-5,100.0,milk;wheat,flour,18.7
+        Pie,K-5,100.0,milk;wheat,butter,5.7
+        Pie,6-8,200.0,milk;wheat,chicken,150.0
+        Pie,6-8,200.0,milk;wheat,milk,41.2
+        Pie,6-8,200.0,milk;wheat,flour,37.4
+        Pie,6-8,200.0,milk;wheat,butter,11.4
+        Pie (milk-free),K-5,100.0,soy;wheat,chicken,75.0
+        Pie (milk-free),K-5,100.0,soy;wheat,rice drink,20.5
+        Pie (milk-free),K-5,100.0,soy;wheat,flour,18.8
+        Pie (milk-free),K-5,100.0,soy;wheat,margarine,5.7
+        Pie (milk-free),6-8,200.0,soy;wheat,chicken,150.0
+        Pie (milk-free),6-8,200.0,soy;wheat,rice drink,41.0
+        Pie (milk-free),6-8,200.0,soy;wheat,flour,37.5
+        Pie (milk-free),6-8,200.0,soy;wheat,margarine,11.5
+
+        """,
+      stderr: """
+        book.txt:31: lost step: "Pie": Brush with butter.
+        book.txt:31: lost step: "Pie (milk-free)": Brush with butter.
+        book.txt:31: unlisted allergen: "Pie (milk-free)" may have milk
+        portions: wrote 4 records, and refused 0 dishes, with 1 warning
+
+        """,
+    }
+  })
+}
+
+test "a variant keeps the share from the scales, and is sliced from its own batch" with scenarios {
+  book = """
+    group K-5, 6-8
+    allergen milk
+    ingredient potato
+      allergens none
+    ingredient cheese
+      allergens milk
+    diet milk-free
+      without milk
+      omit cheese
+    dish Bake
+      use 3 kg potato
+      use 1 kg cheese; tossed in milk
+      cooking-yield 3.2 kg
+      measure 20 slice = batch
+      serve K-5 = 1 slice
+      serve 6-8 = 200 g
+      offer milk-free
+    """
+  with_book(book, () => {
+    expect run_command("book.txt") == CommandResult {
+      exit_code: 0,
+      stdout: header + """
+        Bake,K-5,160.0,milk,potato,150.0
+        Bake,K-5,160.0,milk,cheese,50.0
+        Bake,6-8,200.0,milk,potato,187.5
+        Bake,6-8,200.0,milk,cheese,62.5
+        Bake (milk-free),K-5,120.0,none,potato,150.0
+        Bake (milk-free),6-8,200.0,none,potato,250.0
+
+        """,
+      stderr: """
+        book.txt:12: lost step: "Bake": cheese: tossed in milk
+        portions: wrote 4 records, and refused 0 dishes
+
+        """,
+    }
+  })
+}
+
+test "swaps don't chain, and an offer does nothing inside another dish" with scenarios {
+  book = """
+    group K-5
+    allergen milk, soy
+    ingredient pork
+      allergens none
+    ingredient turkey
+      allergens none
+      trim-yield 80%
+    ingredient tofu
+      allergens soy
+    ingredient beans
+      allergens none
+    ingredient butter
+      allergens milk
+    ingredient oil
+      allergens none
+    recipe bean mix
+      use 900 g beans
+      use 100 g butter
+    diet no pork
+      swap pork = turkey
+      swap turkey = tofu
+    diet vegan
+      without milk
+      swap pork = bean mix
+      swap turkey = bean mix
+      swap butter = oil
+    dish Hash
+      use 1 kg pork
+      use 3 kg turkey
+      serve K-5 = 100 g
+      offer vegan
+      offer no pork
+    dish Wrap
+      use 1 kg Hash
+      serve K-5 = 40 g
+    """
+  with_book(book, () => {
+    expect run_command("book.txt") == CommandResult {
+      exit_code: 0,
+      stdout: header + """
+        Hash,K-5,100.0,none,turkey,93.8
+        Hash,K-5,100.0,none,pork,25.0
+        Hash (vegan),K-5,100.0,none,beans,90.0
+        Hash (vegan),K-5,100.0,none,oil,10.0
+        Hash (no pork),K-5,100.0,soy,tofu,75.0
+        Hash (no pork),K-5,100.0,soy,turkey,31.3
+        Wrap,K-5,40.0,none,turkey,37.5
+        Wrap,K-5,40.0,none,pork,10.0
+
+        """,
+      stderr: """
+        portions: wrote 4 records, and refused 0 dishes
+
+        """,
+    }
+  })
+}
+
+test "a variant with an item's name rejects the book" with scenarios {
+  book = """
+    group K-5
+    allergen milk
+    ingredient rice
+      allergens none
+    diet milk-free
+      without milk
+    dish Pilaf
+      use 1 kg rice
+      serve K-5 = 100 g
+      offer milk-free
+    dish pilaf (Milk-Free)
+      use 1 kg rice
+      serve K-5 = 90 g
+    """
+  with_book(book, () => {
+    expect run_command("book.txt") == CommandResult {
+      exit_code: 2,
+      stdout: "",
+      stderr: """
+        book.txt:10: mistake: "Pilaf (milk-free)" is already defined at book.txt:11
+        portions: nothing was written, since the book has 1 mistake
+
+        """,
+    }
+  })
+}

@@ -8,6 +8,7 @@ import ./portions { Kitchen, Record }
 import ./report { Faults, Note }
 import ./reported
 import ./rules
+import ./variants
 
 pub data Menu { records: List<Record>, notes: List<Note> }
 
@@ -72,10 +73,17 @@ pub fn flatten(take book: Book, places: Size) -> Menu {
   ]
 
   kitchen = Kitchen(book)
+  written = kitchen.screening.book
   faults = Faults(kitchen.screening)
-  names = Names(kitchen.screening.book)
+  names = Names(written)
   var draft = draft_dishes(kitchen, faults, names, places)
+  by_diet = written.variants.values().group_by(variant => variant.diet)
+  for key, diet in written.diets {
+    variants.add(edit draft, kitchen, names, diet, by_diet.get(key) else [], places)
+  }
+
   draft.notes.append(report.unlikely_yields(kitchen, draft.in_written_dishes))
+  put_in_order(written, edit draft.records)
 
   // What matters most comes last, where it stays on the screen.
   draft.notes.sort_by_int(note => Int(note.topic.severity))
@@ -96,6 +104,17 @@ fn draft_dishes(kitchen: Kitchen, faults: Faults, names: Names, places: Size) ->
   }
 
   draft
+}
+
+// Dishes are in the book's order, and each is followed by its variants.
+fn put_in_order(book: Book, edit records: List<Record>) {
+  var ranks = Map<Text, (Int, Int)>()
+  for _, item in book.items { ranks[item.name] = (ranks.size, 0) }
+  for _, variant in book.variants {
+    ranks[variant.name] = (ranks[book.items[variant.dish].name].0, ranks.size)
+  }
+
+  records.sort_by(record => ranks[record.dish])
 }
 
 pub fn Menu.has_faults(self) -> Bool {

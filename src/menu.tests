@@ -80,3 +80,95 @@ test "a fault counts even if no dish uses its recipe" {
   expect menu.lines() == ["book:2: not trimmed: \"B\" is a recipe, so write `use`"]
   expect menu.has_faults()
 }
+
+// ## Diets
+fn Menu.dishes(self) -> List<Text> { @records.map(record => record.dish) }
+
+test "each dish's variants follow it, in the order of its offers" {
+  menu = menu_of("""
+    diet a
+      omit salt
+    diet b
+      swap rice = salt
+    dish Z
+      use 1 kg rice
+      offer b
+      serve K = 90 g
+      offer a
+    dish Y
+      use 1 kg Z
+      serve K = 90 g
+      offer a
+      offer b
+    """)
+  expect menu.dishes() == ["Z", "Z (b)", "Z (a)", "Y", "Y (a)", "Y (b)"]
+  expect menu.notes.is_empty()
+}
+
+test "a variant loses things under its own name, and a yield still gets one note" {
+  menu = menu_of("""
+    dish Bowl
+      use 1 kg side; warm
+      use 1 mg salt; fine
+      cooking-yield 9 g
+      serve K = 90 g
+      offer light
+    dish Side
+      use 1 kg rice; rinsed
+      serve K = 90 g
+      offer light
+    recipe Crisps
+      use 1 kg rice
+      cooking-yield 5%
+    diet light
+      swap salt = CRISPS
+    group staff
+    """)
+  expect menu.lines().filter(line => line.contains("Bowl (light)") or line.contains("yield")) == [
+    `book:2: lost step: "Bowl (light)": side: warm`,
+    `book:3: lost step: "Bowl (light)": CRISPS: fine`,
+    `book:8: lost step: "Bowl (light)", in "Side": rice: rinsed`,
+    `book:1: not served: "Bowl (light)" has no serving for staff`,
+    `book:4: unlikely yield: "Bowl" finishes at under 10% of what goes into it`,
+    `book:13: unlikely yield: "Crisps" finishes at under 10% of what goes into it`,
+  ]
+}
+
+test "a diet's unknown name is a fault, even if no dish offers it" {
+  line = each("omit salz", "swap salz = rice", "swap rice = salz", "swap salz = salz")
+  menu = menu_of("diet light\n {line}\ndish Bowl\n use 1 kg rice\n serve K = 90 g")
+  expect menu.lines() == [`book:2: unknown name: there's no ingredient or recipe "salz"`]
+  expect menu.dishes() == ["Bowl"] and menu.has_faults()
+}
+
+test "a fault as written refuses a variant even if it's changed away, and holds back no other" {
+  menu = menu_of("""
+    recipe Brine
+      use 1 kg rice
+      use 1 tsp salt
+    dish Pickle
+      use 1 kg brine
+      serve K = 90 g
+      offer plain
+    dish Bowl
+      use 1 kg rice
+      serve K = 90 g
+      offer pickled
+      offer plain
+    dish Lick
+      use 1 kg salt
+      use 1 kg bowl
+      serve K = 9 g
+      offer briny
+    diet plain
+      omit salt
+    diet pickled
+      swap rice = brine
+    diet briny
+      omit salt
+      swap bowl = rice
+      swap rice = brine
+    """)
+  expect menu.dishes() == ["Bowl", "Bowl (plain)", "Lick", "Lick (briny)"]
+  expect menu.summary() == "wrote 4 records, and refused 3 dishes"
+}

@@ -1,6 +1,6 @@
 // Tells the kitchen what the records leave out, what looks like a slip, and why any dish is
 // refused.
-import ./book { Book, Helping, Use }
+import ./book { Book, Diet, Helping, Use }
 import ./fraction { Fraction }
 import ./mentions { Mention, Mentions }
 import ./portions { Kitchen, Record }
@@ -241,17 +241,17 @@ fn use_note(book: Book, use: Use) -> Note? {
   place = use.helping.place
   match try screening.use_fault(book, use) {
     :no_measure => missing_conversion(use.name, use.helping)
-    :unknown_name => Note {
-      place,
-      topic: :unknown_name,
-      message: "there's no ingredient or recipe \"{use.name}\"",
-    }
+    :unknown_name => unknown_name(use.name, place)
     :untrimmed_recipe => Note {
       place,
       topic: :not_trimmed,
       message: "\"{use.name}\" is a recipe, so write `use`",
     }
   }
+}
+
+fn unknown_name(name: Str, place: Place) -> Note {
+  Note { place, topic: :unknown_name, message: "there's no ingredient or recipe \"{name}\"" }
 }
 
 fn missing_conversion(name: Str, helping: Helping) -> Note {
@@ -290,3 +290,16 @@ pub fn Faults.refusal(self, book: Book, dish: Text) -> List<Note> {
 }
 
 fn cycle_was_missed() -> never { panic("a dish is only refused for a fault") }
+
+// Returns a note for each name in the diet's lines that isn't in the book.
+pub fn unknown_names(book: Book, diet: Diet) -> List<Note> {
+  var notes = List<Note>()
+  for key, change in diet.changes {
+    if not book.items.has(key) { notes.push(unknown_name(change.name, change.place)) }
+    if change.replacement is some(other) and other.key != key and not book.items.has(other.key) {
+      notes.push(unknown_name(other.name, change.place))
+    }
+  }
+
+  notes
+}
