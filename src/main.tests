@@ -624,3 +624,183 @@ test "a variant with an item's name rejects the book" with scenarios {
     }
   })
 }
+
+test "a variant with a trace of a forbidden allergen is refused, and holds back nothing"
+    with scenarios {
+  book = """
+    group K-5
+    allergen milk
+    ingredient beans
+      allergens none
+    ingredient salt
+      allergens none
+    ingredient whey
+      allergens milk
+    recipe seasoning
+      use 99 g salt
+      use 1 g whey
+    dish Stew
+      use 10 kg beans
+      use 10 g seasoning
+      serve K-5 = 100 g
+      offer milk-free
+    dish Plain beans
+      use 1 kg beans
+      serve K-5 = 80 g
+      offer milk-free
+    diet milk-free
+      without milk
+    """
+  with_book(book, () => {
+    expect run_command("book.txt") == CommandResult {
+      exit_code: 1,
+      stdout: header + """
+        Stew,K-5,100.0,milk,beans,99.9
+        Stew,K-5,100.0,milk,salt,0.1
+        Stew,K-5,100.0,milk,whey,0.0
+        Plain beans,K-5,80.0,none,beans,80.0
+        Plain beans (milk-free),K-5,80.0,none,beans,80.0
+
+        """,
+      stderr: """
+        book.txt:12: too small to display: "Stew" for K-5 has 0.0010 g of "whey"
+        book.txt:11: forbidden allergen: "Stew (milk-free)" has milk from "whey"
+        book.txt:16: refused: "Stew (milk-free)", for what's wrong in "seasoning"
+        portions: wrote 3 records, and refused 1 dish
+
+        """,
+    }
+  })
+}
+
+test "a replacement is weighed only by its own measure" with scenarios {
+  book = """
+    group K-5
+    allergen milk, soy
+    ingredient oats
+      allergens none
+    ingredient milk
+      allergens milk
+      measure 1 l = 1030 g
+    ingredient soy drink
+      allergens soy
+    ingredient water
+      allergens none
+      measure 1 l = 1 kg
+    diet soy
+      without milk
+      swap milk = soy drink
+    diet plain
+      without milk, soy
+      swap milk = water
+    dish Porridge
+      use 1 l milk
+      use 170 g oats
+      serve K-5 = 120 g
+      offer soy
+      offer plain
+    """
+  with_book(book, () => {
+    expect run_command("book.txt") == CommandResult {
+      exit_code: 1,
+      stdout: header + """
+        Porridge,K-5,120.0,milk,milk,103.0
+        Porridge,K-5,120.0,milk,oats,17.0
+        Porridge (plain),K-5,120.0,none,water,102.6
+        Porridge (plain),K-5,120.0,none,oats,17.4
+
+        """,
+      stderr: """
+        book.txt:20: missing conversion: "soy drink" has no measure to weigh 1 l by (diet "soy")
+        book.txt:23: refused: "Porridge (soy)", for what's wrong in its own lines
+        portions: wrote 2 records, and refused 1 dish
+
+        """,
+    }
+  })
+}
+
+test "a replacement that uses what it replaces is a cycle" with scenarios {
+  book = """
+    group K-5
+    allergen milk
+    ingredient rice
+      allergens none
+    ingredient water
+      allergens none
+    ingredient cream
+      allergens milk
+    recipe thin cream
+      use 1 kg cream
+      use 1 kg water
+    diet light
+      swap cream = thin cream
+    dish Pudding
+      use 300 g rice
+      use 700 g cream
+      serve K-5 = 100 g
+      offer light
+    """
+  with_book(book, () => {
+    expect run_command("book.txt") == CommandResult {
+      exit_code: 1,
+      stdout: header + """
+        Pudding,K-5,100.0,milk,cream,70.0
+        Pudding,K-5,100.0,milk,rice,30.0
+
+        """,
+      stderr: """
+        book.txt:10: cycle: "thin cream" contains itself, by using "thin cream" (diet "light")
+        book.txt:18: refused: "Pudding (light)", for what's wrong in "thin cream"
+        portions: wrote 1 record, and refused 1 dish
+
+        """,
+    }
+  })
+}
+
+test "a variant is refused for an emptied recipe, or for a misspelling in its diet" with scenarios {
+  book = """
+    group K-5
+    allergen milk, wheat
+    ingredient noodles
+      allergens wheat
+    ingredient cheese
+      allergens milk
+    recipe topping
+      use 1 kg cheese
+    diet no cheese
+      omit cheese
+    diet no topping
+      without milk
+      omit topping
+    diet misspelled
+      omit chese
+    dish Pasta
+      use 900 g noodles
+      use 100 g topping
+      serve K-5 = 100 g
+      offer no cheese
+      offer no topping
+      offer misspelled
+    """
+  with_book(book, () => {
+    expect run_command("book.txt") == CommandResult {
+      exit_code: 1,
+      stdout: header + """
+        Pasta,K-5,100.0,milk;wheat,noodles,90.0
+        Pasta,K-5,100.0,milk;wheat,cheese,10.0
+        Pasta (no topping),K-5,100.0,wheat,noodles,100.0
+
+        """,
+      stderr: """
+        book.txt:7: nothing to use: "topping" has every `use` line omitted (diet "no cheese")
+        book.txt:20: refused: "Pasta (no cheese)", for what's wrong in "topping"
+        book.txt:15: unknown name: there's no ingredient or recipe "chese"
+        book.txt:22: refused: "Pasta (misspelled)", for what's wrong in diet "misspelled"
+        portions: wrote 2 records, and refused 2 dishes
+
+        """,
+    }
+  })
+}

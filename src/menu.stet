@@ -79,7 +79,7 @@ pub fn flatten(take book: Book, places: Size) -> Menu {
   var draft = draft_dishes(kitchen, faults, names, places)
   by_diet = written.variants.values().group_by(variant => variant.diet)
   for key, diet in written.diets {
-    variants.add(edit draft, kitchen, names, diet, by_diet.get(key) else [], places)
+    variants.add(edit draft, kitchen, faults, names, diet, by_diet.get(key) else [], places)
   }
 
   draft.notes.append(report.unlikely_yields(kitchen, draft.in_written_dishes))

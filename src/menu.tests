@@ -144,7 +144,7 @@ test "a diet's unknown name is a fault, even if no dish offers it" {
 test "a fault as written refuses a variant even if it's changed away, and holds back no other" {
   menu = menu_of("""
     recipe Brine
-      use 1 kg rice
+      use 1 kg oil
       use 1 tsp salt
     dish Pickle
       use 1 kg brine
@@ -164,11 +164,93 @@ test "a fault as written refuses a variant even if it's changed away, and holds 
       omit salt
     diet pickled
       swap rice = brine
+      omit salt
     diet briny
       omit salt
       swap bowl = rice
       swap rice = brine
+    ingredient oil
+      allergens none
     """)
   expect menu.dishes() == ["Bowl", "Bowl (plain)", "Lick", "Lick (briny)"]
-  expect menu.summary() == "wrote 4 records, and refused 3 dishes"
+  expect menu.lines() == [
+    `book:3: missing conversion: "salt" has no measure to weigh 1 tsp by`,
+    `book:4: refused: "Pickle", for what's wrong in "Brine"`,
+    `book:7: refused: "Pickle (plain)", for what's wrong in "Brine"`,
+    `book:11: refused: "Bowl (pickled)", for what's wrong in "Brine"`,
+  ]
+}
+
+test "each line with a forbidden allergen is reported once for each variant and allergen" {
+  menu = menu_of("""
+    recipe Glaze
+      use 1 kg salt
+      use 1 g custard
+    dish Bun
+      use 1 kg glaze
+      use 1 kg glaze
+      serve K = 90 g
+      offer vegan
+    dish Tart
+      use 1 kg bun
+      use 1 cup glaze
+      serve K = 90 g
+      offer vegan
+    diet vegan
+      without milk, egg, milk
+      swap salt = WHEY
+    allergen egg, milk, soy
+    ingredient Custard
+      allergens egg, soy, milk, egg
+    ingredient Whey
+      allergens milk
+    """)
+  expect menu.lines()[2..] == [
+    `book:2: forbidden allergen: "Bun (vegan)" has milk from "Whey"`,
+    `book:3: forbidden allergen: "Bun (vegan)" has milk from "Custard"`,
+    `book:3: forbidden allergen: "Bun (vegan)" has egg from "Custard"`,
+    `book:8: refused: "Bun (vegan)", for what's wrong in "Glaze"`,
+    `book:2: forbidden allergen: "Tart (vegan)" has milk from "Whey"`,
+    `book:3: forbidden allergen: "Tart (vegan)" has milk from "Custard"`,
+    `book:3: forbidden allergen: "Tart (vegan)" has egg from "Custard"`,
+    `book:13: refused: "Tart (vegan)", for what's wrong in its own lines, "Glaze"`,
+  ]
+}
+
+test "a fault that the changes give is reported once for the diet, and only in a variant" {
+  menu = menu_of("""
+    recipe Base
+      use-untrimmed 1 kg rice
+    recipe Unoffered
+      use-untrimmed 1 kg rice
+    recipe Mash
+      use 1 kg salt
+    dish A
+      use 1 kg base
+      serve K = 90 g
+      offer soft
+    dish B
+      use 1 kg base
+      serve K = 90 g
+      offer soft
+    diet soft
+      swap rice = mash
+    """)
+  expect menu.lines() == [
+    "book:2: not trimmed: \"mash\" is a recipe, so write `use` (diet \"soft\")",
+    `book:10: refused: "A (soft)", for what's wrong in "Base"`,
+    `book:14: refused: "B (soft)", for what's wrong in "Base"`,
+  ]
+}
+
+test "a dish can be emptied, or swapped into itself, but a variant can't be named" {
+  (line, fault) = each(
+    ("omit rice", `book:1: nothing to use: "A" has every `),
+    ("swap rice = a", `book:2: cycle: "A" contains itself, by using "a" (diet "odd")`),
+    ("swap rice = A (odd)", `book:6: unknown name: there's no ingredient or recipe "A (odd)"`),
+  )
+  menu = menu_of("dish A\n use 1 kg rice\n serve K = 90 g\n offer odd\ndiet odd\n {line}")
+  expect menu.dishes() == ["A"] and menu.lines().size == 2
+  expect menu.lines()[0].starts_with(fault)
+  expect menu.lines()[1].starts_with(`book:4: refused: "A (odd)"`)
 }

@@ -1,6 +1,10 @@
 // Tells the kitchen what the records leave out, what looks like a slip, and why any dish is
 // refused.
-import ./book { Book, Diet, Helping, Use }
+part diet_report
+
+import graph
+import ./book { Book, Diet, Helping, Use, Variant }
+import ./diets
 import ./fraction { Fraction }
 import ./mentions { Mention, Mentions }
 import ./portions { Kitchen, Record }
@@ -24,6 +28,8 @@ pub table Topic      | label: Str             | severity: Severity {
   unknown_name       | "unknown name"         | :fault
   not_trimmed        | "not trimmed"          | :fault
   cycle              | "cycle"                | :fault
+  nothing_to_use     | "nothing to use"       | :fault
+  forbidden_allergen | "forbidden allergen"   | :fault
   refused            | "refused"              | :fault
 }
 
@@ -200,11 +206,7 @@ spec fn are_listed(book: Book, uses: [Use], notes: [Note]) -> Bool {
 pub fn Faults.new(screened: Screening) -> Faults {
   claim result.cover(screened.book)
 
-  var cycle_of = Map<Text, Int>()
-  for number, cycle in screened.cycles {
-    for key in cycle { cycle_of[key] = number }
-  }
-
+  cycle_of = number_cycles(screened)
   var by_recipe = Map<Text, List<Note>>()
   for key, _ in screened.book.items {
     invariant every done, _ in screened.book.items {
@@ -212,19 +214,29 @@ pub fn Faults.new(screened: Screening) -> Faults {
         or are_listed(screened.book, screened.book.uses_of(done), notes_of(by_recipe, done))
     }
 
-    notes = line_faults(screened.book, key, cycle_of)
+    notes = line_faults(screened.book, key, screened.book.uses_of(key), cycle_of)
     if not notes.is_empty() { by_recipe[key] = notes }
   }
 
   Faults { by_recipe }
 }
 
-fn line_faults(book: Book, key: Text, cycle_of: Map<Text, Int>) -> List<Note> {
-  claim are_listed(book, book.uses_of(key), result)
+fn number_cycles(screened: Screening) -> Map<Text, Int> {
+  var cycle_of = Map<Text, Int>()
+  for number, cycle in screened.cycles {
+    for key in cycle { cycle_of[key] = number }
+  }
+
+  cycle_of
+}
+
+fn line_faults(book: Book, key: Text, uses: [Use], cycle_of: Map<Text, Int>) -> List<Note> {
+  proved require book.items.has(key)
+  claim are_listed(book, uses, result)
 
   var notes = List<Note>()
-  for at, use in book.uses_of(key) {
-    invariant are_listed(book, book.uses_of(key)[..at], notes)
+  for at, use in uses {
+    invariant are_listed(book, uses[..at], notes)
 
     if cycle_of.has(key) and cycle_of.get(key) == cycle_of.get(use.key) {
       message = "\"{book.items[key].name}\" contains itself, by using \"{use.name}\""
@@ -274,32 +286,31 @@ pub fn Faults.refusal(self, book: Book, dish: Text) -> List<Note> {
   claim reported.has_refusal(book, dish, result)
 
   item = book.items[dish]
-  var notes = book.servings_of(dish).filter_map((_, serving) => {
+  var notes = serving_faults(book, dish)
+  culprits = book.contents(dish)
+    .filter(key => @by_recipe.has(key) or (key == dish and not notes.is_empty()))
+    .map(key => culprit(book, dish, key))
+  notes.push(refused(item.name, item.place, culprits))
+  notes
+}
+
+fn serving_faults(book: Book, dish: Text) -> List<Note> {
+  proved require rules.is_dish(book, dish)
+
+  item = book.items[dish]
+  book.servings_of(dish).filter_map((_, serving) => {
     if units.weigh(serving.amount, item.measures) is not none { return none }
     missing_conversion(item.name, serving)
   })
+}
 
-  culprits = book.contents(dish)
-    .filter(key => @by_recipe.has(key) or (key == dish and not notes.is_empty()))
-    .map(key => if key == dish { "its own lines" } else { "\"{book.items[key].name}\"" })
+fn culprit(book: Book, dish: Text, key: Text) -> Text {
+  if key == dish { "its own lines" } else { "\"{book.items[key].name}\"" }
+}
+
+fn refused(name: Str, place: Place, culprits: [Text]) -> Note {
   if culprits.is_empty() { cycle_was_missed() }
-
-  message = "\"{item.name}\", for what's wrong in {culprits.join(", ")}"
-  notes.push(Note { place: item.place, topic: :refused, message })
-  notes
+  Note { place, topic: :refused, message: "\"{name}\", for what's wrong in {culprits.join(", ")}" }
 }
 
 fn cycle_was_missed() -> never { panic("a dish is only refused for a fault") }
-
-// Returns a note for each name in the diet's lines that isn't in the book.
-pub fn unknown_names(book: Book, diet: Diet) -> List<Note> {
-  var notes = List<Note>()
-  for key, change in diet.changes {
-    if not book.items.has(key) { notes.push(unknown_name(change.name, change.place)) }
-    if change.replacement is some(other) and other.key != key and not book.items.has(other.key) {
-      notes.push(unknown_name(other.name, change.place))
-    }
-  }
-
-  notes
-}

@@ -4,12 +4,13 @@ import ./diets
 import ./draft { Draft }
 import ./mentions { Mentions, Names }
 import ./portions { Kitchen, Record }
-import ./report { Note }
+import ./report { Faults }
 
-// `plain` has the book as it's written.
+// `plain` and `faults` are about the book as it's written.
 pub fn add(
   edit draft: Draft,
   plain: Kitchen,
+  faults: Faults,
   names: Names,
   diet: Diet,
   offered: [Variant],
@@ -17,19 +18,17 @@ pub fn add(
 ) {
   book = plain.screening.book
   unknown = report.unknown_names(book, diet)
-  draft.notes.extend(unknown)
+  dishes = offered.map(variant => variant.dish)
+  kitchen = Kitchen(diets.changed_book(plain, diet, dishes))
+  changes = faults.of_changes(book, kitchen.screening, diet, dishes)
+  draft.notes.append(unknown + changes.notes())
 
-  kitchen = Kitchen(diets.changed_book(plain, diet, offered.map(variant => variant.dish)))
   mentions = Mentions(names, kitchen.screening.book)
   for variant in offered {
     if unknown.is_empty() and records_of(plain, kitchen, diet, variant) is some(records) {
       draft.write(kitchen.screening, mentions, variant.dish, variant.name, records, places)
     } else {
-      draft.notes.push(Note {
-        place: variant.place,
-        topic: :refused,
-        message: "\"{variant.name}\"",
-      })
+      draft.notes.append(faults.variant_refusal(book, changes, variant, not unknown.is_empty()))
     }
   }
 }

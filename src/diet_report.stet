@@ -1,0 +1,87 @@
+// Tells the kitchen what's wrong with a diet, and why any of its variants is refused.
+part of report
+
+// Returns a note for each name in the diet's lines that isn't in the book.
+pub fn unknown_names(book: Book, diet: Diet) -> List<Note> {
+  var notes = List<Note>()
+  for key, change in diet.changes {
+    if not book.items.has(key) { notes.push(unknown_name(change.name, change.place)) }
+    if change.replacement is some(other) and other.key != key and not book.items.has(other.key) {
+      notes.push(unknown_name(other.name, change.place))
+    }
+  }
+
+  notes
+}
+
+// Returns the faults that a diet's changes give to these dishes and the recipes in them.
+pub fn Faults.of_changes(
+  self,
+  book: Book,
+  changed: Screening,
+  diet: Diet,
+  dishes: [Text],
+) -> Faults {
+  cycle_of = number_cycles(changed)
+  var by_recipe = Map<Text, List<Note>>()
+  for key in diets.changed_contents(book, diet, dishes) {
+    item = book.items[key]
+    if item.kind is :ingredient(_) { continue }
+
+    // An unknown name is reported where it's written, and so is a fault that the line had already.
+    known = Set.of(@by_recipe.get(key) else [])
+    uses = diets.changed_uses(book, diet, key)
+    var notes = line_faults(book, key, uses, cycle_of)
+      .filter(note => note.topic is not :unknown_name and not known.has(note))
+    if uses.is_empty() {
+      message = "\"{item.name}\" has every `use` line omitted"
+      notes.push(Note { place: item.place, topic: :nothing_to_use, message })
+    }
+
+    for edit note in notes { note.message += " (diet \"{diet.name}\")" }
+    if not notes.is_empty() { by_recipe[key] = notes }
+  }
+
+  Faults { by_recipe }
+}
+
+// Returns the notes for a refused variant. `changes` has the faults that its diet's changes give.
+pub fn Faults.variant_refusal(
+  self,
+  book: Book,
+  changes: Faults,
+  variant: Variant,
+  has_unknown_names: Bool,
+) -> List<Note> {
+  proved require rules.is_dish(book, variant.dish), book.diets.has(variant.diet)
+
+  diet = book.diets[variant.diet]
+  contents = diets.changed_contents(book, diet, [variant.dish])
+  var notes = List<Note>(), at_fault = Set<Text>()
+  if not serving_faults(book, variant.dish).is_empty() { at_fault.add(variant.dish) }
+  for key in contents {
+    forbidden = diets.changed_uses(book, diet, key)
+      .flat_map(use => forbidden_allergens(book, diet, variant.name, use))
+    if changes.by_recipe.has(key) or not forbidden.is_empty() { at_fault.add(key) }
+    notes.append(forbidden)
+  }
+
+  // It counts as using its dish and its replacements as they're written, too.
+  used = graph.reachable(contents, key => book.uses_of(key).map(use => use.key)).into_list()
+  var culprits = used
+    .filter(key => book.items.has(key) and (at_fault.has(key) or @by_recipe.has(key)))
+    .map(key => culprit(book, variant.dish, key))
+  if has_unknown_names { culprits.push("diet \"{diet.name}\"") }
+  notes.push(refused(variant.name, variant.place, culprits))
+  notes
+}
+
+// Returns a note for each allergen of the line's ingredient that the diet is without.
+fn forbidden_allergens(book: Book, diet: Diet, name: Str, use: Use) -> List<Note> {
+  item = book.items.get(use.key) else return []
+  diet.without.filter_map(allergen => {
+    if not book.own_allergens(use.key).has(allergen) { return none }
+    message = "\"{name}\" has {allergen} from \"{item.name}\""
+    Note { place: use.helping.place, topic: :forbidden_allergen, message }
+  })
+}
