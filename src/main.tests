@@ -1,7 +1,7 @@
 // These tests run the real main on a simulated machine.
 import unix { FakeStderr }
 import server/scenarios { CommandResult, check_all_or_nothing, read_file, run_command }
-import ./model { Model }
+import ./model { Model, in_model_order }
 import ./syntax { Place }
 
 const pantry: Str = embed "../examples/pantry.txt"
@@ -155,7 +155,7 @@ test "the command's output and exit code match the model's" (book: Model) with s
     expect result.exit_code == if expected.has_faults { 1 } else { 0 }
 
     report = result.stderr.lines().map(line => Text(line))
-    expect report[..report.size - 1].sorted() == expected.notes
+    expect in_model_order(report[..report.size - 1]) == expected.notes
     written = expected.records.with_noun("record", "records")
     refused = expected.notes.count(note => note.contains(": refused: ")).with_noun("dish", "dishes")
     warnings = expected.notes.count(

@@ -10,6 +10,7 @@ type Food = roe | cream | pasta | leek
 type Dish = stew | bake | roux | jus
 type Group = teens | infants | juniors
 type Allergen = wheat | egg | milk
+type Diet = plain | halal
 
 type Base = gram | milliliter | piece | tin
 
@@ -76,9 +77,20 @@ data Details {
   cooking: Cooking,
   measures: List<Measure>,
   servings: [Quantity?; 3],
+  offers: List<Diet> = [],
 }
 
-pub data Model { foods: [Purchased; 4], details: [Details; 4], lines: List<Line>, places: Places }
+// It's an `omit` line if there's nothing to swap to.
+data Change { from: Part, to: Part? }
+data DietLines { without: List<Allergen> = [], changes: List<Change> = [] }
+
+pub data Model {
+  foods: [Purchased; 4],
+  details: [Details; 4],
+  lines: List<Line>,
+  places: Places,
+  diets: [DietLines; 2] = [DietLines {}, DietLines {}],
+}
 
 // ## Exact numbers
 data Exact { top: Nat, bottom: Nat }
@@ -169,9 +181,56 @@ fn Word.written(self) -> Text {
 
 fn sentence(words: Words) -> Text { "Stir" + words.map(word => " {word.written()}").join("") }
 
-fn Model.uses(self, dish: Dish) -> List<Use> {
+// A diet can change each thing just once.
+fn Model.changes(self, diet: Diet) -> List<Change> {
+  @diets[Int(diet)].changes.group_by(change => change.from).map((_, same) => same[0])
+}
+
+// Each comes with its line's number. Here and below, a diet asks for the recipes as it changes
+// them.
+fn Model.use_lines(self, dish: Dish, diet: Diet? = none) -> List<(Int, Use)> {
   base = Use { quantity: Quantity { number: 50, unit: :g }, part: :food(@details[Int(dish)].base) }
-  @lines.filter(line => line.owner == dish).map(line => line.use) + [base]
+  changes = if diet is some(chosen) { @changes(chosen) } else { [] }
+  var found = List<(Int, Use)>()
+  for at, use in @lines.filter(line => line.owner == dish).map(line => line.use) + [base] {
+    part = if changes.first_where(c => c.from == use.part) is some(c) {
+      c.to
+    } else {
+      some(use.part)
+    }
+
+    found.push((at + 2, Use { ..use, part: part else continue }))
+  }
+
+  found
+}
+
+fn Model.uses(self, dish: Dish, diet: Diet? = none) -> List<Use> {
+  @use_lines(dish, diet).map(((_, use)) => use)
+}
+
+fn Model.is_declared(self, diet: Diet) -> Bool { @diets[Int(diet)] != DietLines {} }
+
+fn Model.offers(self, dish: Dish) -> List<Diet> {
+  if @servings(dish).is_empty() { return [] }
+  Set.of(@details[Int(dish)].offers).keys().filter(diet => @is_declared(diet))
+}
+
+fn title(dish: Dish, diet: Diet?) -> Text {
+  if diet is some(chosen) { "{dish} ({chosen})" } else { "{dish}" }
+}
+
+// A diet's file has its name, its changes and then what it's without.
+fn Model.diet_text(self, diet: Diet) -> Text {
+  if not @is_declared(diet) { return "" }
+  var text = "diet {diet}\n"
+  for change in @changes(diet) {
+    from = name_of(change.from)
+    text += if change.to is some(to) { " swap {from} = {name_of(to)}\n" } else { " omit {from}\n" }
+  }
+
+  without = @diets[Int(diet)].without.map(allergen => allergen.name.upper_ascii())
+  if without.is_empty() { text } else { text + " without {without.join(", ")}\n" }
 }
 
 // A book can have just one measure of each kind for an item, and none of a weight.
@@ -202,7 +261,8 @@ fn Model.servings(self, dish: Dish) -> List<(Group, Quantity)> {
 
 pub fn Model.has_dish(self) -> Bool { Dish.all.any(dish => not @servings(dish).is_empty()) }
 
-// A recipe's file has its name, its uses, its servings backward, its step and then the rest.
+// A recipe's file has its name, its uses, its servings backward, its step and then the rest, with
+// its offers last.
 fn Model.recipe_text(self, dish: Dish) -> Text {
   details = @details[Int(dish)]
   var text = "{if @servings(dish).is_empty() { "recipe" } else { "dish" }} {dish}\n"
@@ -216,7 +276,9 @@ fn Model.recipe_text(self, dish: Dish) -> Text {
   if details.step is some(words) { text += " step {sentence(words)}\n" }
   if details.cooking is :percent(n) { text += " cooking-yield {n}%\n" }
   if details.cooking is :ounces(n) { text += " cooking-yield {n} oz\n" }
-  text + @measure_lines(:dish(dish))
+  text
+    + @measure_lines(:dish(dish))
+    + @offers(dish).map(diet => " offer {diet.name.upper_ascii()}\n").join("")
 }
 
 pub fn Model.sources(self) -> List<Source> {
@@ -231,6 +293,7 @@ pub fn Model.sources(self) -> List<Source> {
 
   Dish.all.map(dish => Source { file: dish.name, text: @recipe_text(dish) })
     + [Source { file: "pantry", text }]
+    + Diet.all.map(diet => Source { file: diet.name, text: @diet_text(diet) })
 }
 
 // ## Faults
@@ -239,10 +302,10 @@ fn Model.can_weigh(self, quantity: Quantity, part: Part) -> Bool {
 }
 
 // The dish and the recipes in it, nearest first.
-fn Model.recipes_in(self, dish: Dish) -> List<Dish> {
+fn Model.recipes_in(self, dish: Dish, diet: Diet? = none) -> List<Dish> {
   var found: List<Dish> = [dish], at = 0
   while at < found.size {
-    for use in @uses(found[at]) {
+    for use in @uses(found[at], diet) {
       if use.part is :dish(inner) { found.push_unique(inner) }
     }
 
@@ -256,11 +319,11 @@ fn no_measure(name: Str, quantity: Quantity) -> Text {
   "missing conversion: \"{name}\" has no measure to weigh {quantity.written()} by"
 }
 
-fn Model.use_faults(self, dish: Dish) -> List<Text> {
+fn Model.use_faults(self, dish: Dish, diet: Diet? = none) -> List<Text> {
   var notes = List<Text>()
-  for at, use in @uses(dish) {
-    (place, name) = ("{dish}:{at + 2}", use.name())
-    if use.part is :dish(inner) and @recipes_in(inner).has(dish) {
+  for (line, use) in @use_lines(dish, diet) {
+    (place, name) = ("{dish}:{line}", use.name())
+    if use.part is :dish(inner) and @recipes_in(inner, diet).has(dish) {
       notes.push("{place}: cycle: \"{dish}\" contains itself, by using \"{name}\"")
     }
 
@@ -292,12 +355,92 @@ fn Model.refusal(self, dish: Dish) -> List<Text> {
   notes + ["{dish}:1: refused: \"{dish}\", for what's wrong in {culprits.join(", ")}"]
 }
 
+fn Model.unknown_names(self, diet: Diet) -> List<Text> {
+  var notes = List<Text>()
+  for at, change in @changes(diet) {
+    if change.from is :unknown or change.to is some(:unknown) {
+      notes.push("{diet}:{at + 2}: unknown name: there's no ingredient or recipe \"moon dust\"")
+    }
+  }
+
+  notes
+}
+
+// The faults that a recipe has with the diet's changes, and not as it's written.
+fn Model.new_faults(self, recipe: Dish, diet: Diet) -> List<Text> {
+  var notes = @use_faults(recipe, diet)
+    .filter(note => not @use_faults(recipe).has(note) and not note.contains("moon dust"))
+  if @uses(recipe, diet).is_empty() {
+    notes.push("{recipe}:1: nothing to use: \"{recipe}\" has every `use` line omitted")
+  }
+
+  notes.map(note => "{note} (diet \"{diet}\")")
+}
+
+// The allergens that one recipe's own lines bring to a variant, against its diet.
+fn Model.forbidden(self, dish: Dish, recipe: Dish, diet: Diet) -> List<Text> {
+  var notes = List<Text>()
+  for (line, use) in @use_lines(recipe, diet) {
+    :food(food) = use.part else continue
+    for allergen in Allergen.all {
+      if @diets[Int(diet)].without.has(allergen) and @foods[Int(food)].allergens.has(allergen) {
+        message = "\"{title(dish, diet)}\" has {allergen} from \"{food}\""
+        notes.push("{recipe}:{line}: forbidden allergen: {message}")
+      }
+    }
+  }
+
+  notes
+}
+
+// Returns nothing if the variant is to be written. The recipes to blame are sorted.
+fn Model.variant_refusal(self, dish: Dish, diet: Diet) -> List<Text> {
+  recipes = @recipes_in(dish, diet)
+  written = recipes.flat_map(recipe => @uses(recipe))
+  taken = @changes(diet).filter_map(change => {
+    some(:dish(to)) = change.to else return none
+    if written.any(use => use.part == change.from) { to } else { none }
+  })
+
+  as_written = ([dish] + taken).flat_map(recipe => @recipes_in(recipe))
+  var culprits = Dish.all
+    .filter(recipe => {
+      (as_written.has(recipe) and not @use_faults(recipe).is_empty())
+        or (recipe == dish
+          and @servings(dish).any(((_, size)) => not @can_weigh(size, :dish(dish))))
+        or (recipes.has(recipe)
+          and not (@new_faults(recipe, diet) + @forbidden(dish, recipe, diet)).is_empty())
+    })
+    .map(recipe => if recipe == dish { "its own lines" } else { "\"{recipe}\"" })
+  if not @unknown_names(diet).is_empty() { culprits.push("diet \"{diet}\"") }
+  if culprits.is_empty() { return [] }
+
+  offer = " offer {diet.name.upper_ascii()}"
+  at = @recipe_text(dish).lines().find_where(line => line == offer) else panic("it's offered")
+  message = "\"{title(dish, diet)}\", for what's wrong in {culprits.sorted().join(", ")}"
+  recipes.flat_map(recipe => @forbidden(dish, recipe, diet))
+    + ["{dish}:{at + 1}: refused: {message}"]
+}
+
+// The dishes and variants that are to be written, in order.
+fn Model.written(self) -> List<(Dish, Diet?)> {
+  var found = List<(Dish, Diet?)>()
+  for dish in Dish.all.filter(dish => not @servings(dish).is_empty()) {
+    if @refusal(dish).is_empty() { found.push((dish, none)) }
+    for diet in @offers(dish) {
+      if @variant_refusal(dish, diet).is_empty() { found.push((dish, diet)) }
+    }
+  }
+
+  found
+}
+
 // ## Weights
-fn Model.grams(self, quantity: Quantity, part: Part) -> Exact {
+fn Model.grams(self, quantity: Quantity, part: Part, diet: Diet?) -> Exact {
   if quantity.unit.base == :gram { return quantity.size() }
   measure = @measure(part, quantity.unit.base) else panic("the dish is sound")
   weight = if measure.is_batch and part is :dish(dish) {
-    @batch(dish)
+    @batch(dish, diet)
   } else {
     exact(measure.grams)
   }
@@ -308,34 +451,35 @@ fn Model.grams(self, quantity: Quantity, part: Part) -> Exact {
 fn Model.kept(self, food: Food) -> Exact { exact(@foods[Int(food)].trim else 100, 100) }
 
 // What a line puts in the pot.
-fn Model.prepared(self, use: Use) -> Exact {
-  grams = @grams(use.quantity, use.part)
+fn Model.prepared(self, use: Use, diet: Diet?) -> Exact {
+  grams = @grams(use.quantity, use.part, diet)
   if use.is_untrimmed and use.part is :food(food) { grams.times(@kept(food)) } else { grams }
 }
 
-fn Model.raw(self, dish: Dish) -> Exact {
+fn Model.raw(self, dish: Dish, diet: Diet? = none) -> Exact {
   var raw = exact(0)
-  for use in @uses(dish) { raw = raw.plus(@prepared(use)) }
+  for use in @uses(dish, diet) { raw = raw.plus(@prepared(use, diet)) }
   raw
 }
 
-fn Model.batch(self, dish: Dish) -> Exact {
-  raw = @raw(dish)
+fn Model.batch(self, dish: Dish, diet: Diet? = none) -> Exact {
+  raw = @raw(dish, diet)
   match @details[Int(dish)].cooking {
     :raw => raw
     :percent(percent) => raw.times(exact(percent, 100))
+    :ounces(_) if diet is not none => raw.times(@batch(dish).over(@raw(dish)))
     :ounces(number) => Quantity { number, unit: :oz }.size()
   }
 }
 
 // Adds what's bought for some grams of a finished recipe.
-fn Model.buy(self, dish: Dish, grams: Exact, edit bought: Map<Food, Exact>) {
-  share = grams.over(@batch(dish))
-  for use in @uses(dish) {
-    used = @prepared(use).times(share)
+fn Model.buy(self, dish: Dish, diet: Diet?, grams: Exact, edit bought: Map<Food, Exact>) {
+  share = grams.over(@batch(dish, diet))
+  for use in @uses(dish, diet) {
+    used = @prepared(use, diet).times(share)
     match use.part {
       :food(food) => bought[food] = used.over(@kept(food)).plus(bought.get(food) else exact(0))
-      :dish(inner) => @buy(inner, used, edit bought)
+      :dish(inner) => @buy(inner, diet, used, edit bought)
       :unknown => panic("the dish is sound")
     }
   }
@@ -345,11 +489,18 @@ fn Model.buy(self, dish: Dish, grams: Exact, edit bought: Map<Food, Exact>) {
 // The notes are sorted, since the spec gives the report no order.
 pub data Outcome { csv: Text, records: Int = 0, notes: List<Text>, has_faults: Bool }
 
-fn Model.write_serving(self, dish: Dish, group: Group, size: Quantity, edit outcome: Outcome) {
+fn Model.write_serving(
+  self,
+  dish: Dish,
+  diet: Diet?,
+  group: Group,
+  size: Quantity,
+  edit outcome: Outcome,
+) {
   outcome.records += 1
-  serving = @grams(size, :dish(dish))
+  serving = @grams(size, :dish(dish), diet)
   var bought = Map<Food, Exact>()
-  @buy(dish, serving, edit bought)
+  @buy(dish, diet, serving, edit bought)
   var foods = bought.keys()
   foods.sort_with((a, b) => (bought[b].versus(bought[a]), a.name) < (0, b.name))
   allergens = ["egg", "milk", "wheat"].filter(
@@ -357,11 +508,11 @@ fn Model.write_serving(self, dish: Dish, group: Group, size: Quantity, edit outc
   )
 
   listed = if allergens.is_empty() { "none" } else { allergens.join(";") }
-  tiny = "{dish}:1: too small to display: \"{dish}\" for {group}"
+  tiny = "{dish}:1: too small to display: \"{title(dish, diet)}\" for {group}"
   if serving.shows_as_zero(@places) { outcome.notes.push("{tiny} weighs {serving.two_digits()} g") }
   for food in foods {
     grams = bought[food]
-    outcome.csv += "{dish},{group},{serving.shown(@places)},{listed},{food},{grams.shown(@places)}\n"
+    outcome.csv += "{title(dish, diet)},{group},{serving.shown(@places)},{listed},{food},{grams.shown(@places)}\n"
     if grams.shows_as_zero(@places) {
       outcome.notes.push("{tiny} has {grams.two_digits()} g of \"{food}\"")
     }
@@ -370,11 +521,11 @@ fn Model.write_serving(self, dish: Dish, group: Group, size: Quantity, edit outc
 
 data Step { place: Text, prefix: Text, words: Words }
 
-fn Model.steps(self, dish: Dish) -> List<Step> {
+fn Model.steps(self, dish: Dish, diet: Diet?) -> List<Step> {
   var steps = List<Step>()
-  for at, use in @uses(dish) {
+  for (line, use) in @use_lines(dish, diet) {
     if use.how is some(words) {
-      steps.push(Step { place: "{dish}:{at + 2}", prefix: "{use.name()}: ", words })
+      steps.push(Step { place: "{dish}:{line}", prefix: "{use.name()}: ", words })
     }
   }
 
@@ -386,11 +537,12 @@ fn Model.steps(self, dish: Dish) -> List<Step> {
   steps
 }
 
-fn Model.lost_steps(self, dish: Dish) -> List<Text> {
+fn Model.lost_steps(self, dish: Dish, diet: Diet?) -> List<Text> {
   var notes = List<Text>()
-  for inner in @recipes_in(dish) {
-    owner = if inner == dish { "\"{dish}\"" } else { "\"{dish}\", in \"{inner}\"" }
-    for step in @steps(inner) {
+  name = title(dish, diet)
+  for inner in @recipes_in(dish, diet) {
+    owner = if inner == dish { "\"{name}\"" } else { "\"{name}\", in \"{inner}\"" }
+    for step in @steps(inner, diet) {
       notes.push("{step.place}: lost step: {owner}: {step.prefix}{sentence(step.words)}")
     }
   }
@@ -405,25 +557,22 @@ fn Model.stands_for(self, word: Word, allergen: Allergen) -> Bool {
     or (word.named is :part(:food(food)) and @foods[Int(food)].allergens.has(allergen))
 }
 
-fn Model.unlisted_allergens(self, dish: Dish) -> List<Text> {
-  uses = @recipes_in(dish).flat_map(inner => @uses(inner))
+fn Model.unlisted_allergens(self, dish: Dish, diet: Diet?) -> List<Text> {
+  uses = @recipes_in(dish, diet).flat_map(inner => @uses(inner, diet))
   unlisted = Allergen.all.filter(allergen => {
     not uses.any(use => use.part is :food(food) and @foods[Int(food)].allergens.has(allergen))
   })
 
-  @recipes_in(dish).flat_map(inner => @steps(inner)).flat_map(step => {
+  @recipes_in(dish, diet).flat_map(inner => @steps(inner, diet)).flat_map(step => {
     unlisted
       .filter(allergen => step.words.any(word => @stands_for(word, allergen)))
-      .map(allergen => "{step.place}: unlisted allergen: \"{dish}\" may have {allergen}")
+      .map(
+        allergen => "{step.place}: unlisted allergen: \"{title(dish, diet)}\" may have {allergen}"
+      )
   })
 }
 
 fn Model.unlikely_yield(self, recipe: Dish) -> Text? {
-  is_written = Dish.all.any(dish => {
-    not @servings(dish).is_empty() and @refusal(dish).is_empty() and @recipes_in(dish).has(recipe)
-  })
-
-  if not is_written { return none }
   percent = @batch(recipe).over(@raw(recipe)).times(exact(100))
   is_low = percent.versus(exact(10)) < 0
   if not is_low and percent.versus(exact(1000)) <= 0 { return none }
@@ -434,28 +583,42 @@ fn Model.unlikely_yield(self, recipe: Dish) -> Text? {
   "{recipe}:{at + 1}: unlikely yield: \"{recipe}\" finishes at {limit} of what goes into it"
 }
 
+fn Model.faults(self) -> List<Text> {
+  var notes = Dish.all.flat_map(dish => @use_faults(dish))
+  for dish in Dish.all.filter(dish => not @servings(dish).is_empty()) {
+    notes.append(@refusal(dish) + @offers(dish).flat_map(diet => @variant_refusal(dish, diet)))
+  }
+
+  for diet in Diet.all {
+    notes.append(@unknown_names(diet))
+    for recipe in Dish.all {
+      if Dish.all.any(dish => @offers(dish).has(diet) and @recipes_in(dish, diet).has(recipe)) {
+        notes.append(@new_faults(recipe, diet))
+      }
+    }
+  }
+
+  notes
+}
+
 pub fn Model.outcome(self) -> Outcome {
-  faults = Dish.all.flat_map(dish => @use_faults(dish))
+  faults = @faults()
+  written = @written()
+  in_written = Set.of(written.flat_map(((dish, diet)) => @recipes_in(dish, diet)))
   var outcome = Outcome {
     csv: "dish,age_group,serving_g,allergens,ingredient,purchased_g\n",
-    notes: faults + Dish.all.filter_map(recipe => @unlikely_yield(recipe)),
+    notes: faults + in_written.filter_map(recipe => @unlikely_yield(recipe)),
     has_faults: not faults.is_empty(),
   }
 
-  for dish in Dish.all.filter(dish => not @servings(dish).is_empty()) {
-    refusal = @refusal(dish)
-    if not refusal.is_empty() {
-      outcome.notes.append(refusal)
-      outcome.has_faults = true
-      continue
-    }
-
-    outcome.notes.append(@lost_steps(dish) + @unlisted_allergens(dish))
+  for (dish, diet) in written {
+    outcome.notes.append(@lost_steps(dish, diet) + @unlisted_allergens(dish, diet))
     for group in Group.all {
       if @details[Int(dish)].servings[Int(group)] is some(size) {
-        @write_serving(dish, group, size, edit outcome)
+        @write_serving(dish, diet, group, size, edit outcome)
       } else {
-        outcome.notes.push("{dish}:1: not served: \"{dish}\" has no serving for {group}")
+        name = title(dish, diet)
+        outcome.notes.push("{dish}:1: not served: \"{name}\" has no serving for {group}")
       }
     }
   }
@@ -464,12 +627,23 @@ pub fn Model.outcome(self) -> Outcome {
   outcome
 }
 
+// Sorts the notes, and what each refused variant blames, which the ticket gives no order.
+pub fn in_model_order(notes: [Text]) -> List<Text> {
+  notes
+    .map(note => {
+      blames = ")\", for what's wrong in "
+      (start, some(culprits)) = note.cut_text(blames) else return note
+      "{start}{blames}{culprits.split_text(", ").list().sorted().join(", ")}"
+    })
+    .sorted()
+}
+
 // ## The tests
 fn check(model: Model) {
   flat = menu.flatten(reader.read_book(model.sources()), model.places)
   expected = model.outcome()
   expect export.to_csv(flat.records, model.places) == expected.csv
-  expect flat.notes.map(note => "{note}").sorted() == expected.notes
+  expect in_model_order(flat.notes.map(note => "{note}")) == expected.notes
   expect flat.has_faults() == expected.has_faults
 }
 
@@ -495,6 +669,18 @@ pub fn Model.mended(self) -> Model {
     sound.lines.push(Line { owner: Dish.all[at - 1], use })
   }
 
+  // Each dish offers each diet that it can.
+  for edit diet in sound.diets {
+    diet.changes.retain(change => change.from is not :unknown and change.to is not some(:unknown))
+    diet.without.truncate(1)
+  }
+
+  for edit details in sound.details { details.offers.extend(Diet.all) }
+  written = sound.written()
+  for dish in Dish.all {
+    sound.details[Int(dish)].offers.retain(diet => written.has((dish, diet)))
+  }
+
   sound
 }
 
@@ -510,6 +696,37 @@ test "a sound book with one more line matches the model" (model: Model, line: Li
   var book = model.mended()
   book.lines.push(line)
   check(book)
+}
+
+test "a sound book with any offers matches the model" (model: Model) {
+  var book = model.mended()
+  for edit details in book.details { details.offers.extend(Diet.all) }
+  check(book)
+}
+
+// This and the next test don't use the model's idea of what a diet does.
+test "no variant has an ingredient with an allergen that its diet is without" (model: Model) {
+  var book = each(model, model.mended())
+  for edit details in book.details { details.offers.extend(Diet.all) }
+  for record in menu.flatten(reader.read_book(book.sources()), 1).records {
+    diet = Diet.all.first_where(diet => record.dish.ends_with("({diet})")) else continue
+    for allergen in book.diets[Int(diet)].without {
+      expect not record.allergens.has(allergen.name)
+      for purchase in record.purchases {
+        food = Food.from_name(purchase.name) else panic("only food is purchased")
+        expect not book.foods[Int(food)].allergens.has(allergen)
+      }
+    }
+  }
+}
+
+test "diets and offers never change a plain dish's records" (model: Model) {
+  var book = Model { ..each(model, model.mended()), diets: model.diets }
+  for edit details in book.details { details.offers.extend(Diet.all) }
+  with_diets = menu.flatten(reader.read_book(book.sources()), 1).records
+  book.diets = [DietLines {}, DietLines {}]
+  expect with_diets.filter(record => not record.dish.has('('))
+    == menu.flatten(reader.read_book(book.sources()), 1).records
 }
 
 // This doesn't use the model's weights, which could share a misreading of the spec with the code.
