@@ -1,6 +1,6 @@
 #!/bin/sh
 # Runs the built program on a large district's book, a wordy one, a very deep recipe and a very long
-# cycle.
+# cycle, each with diets and without.
 set -eu
 
 expect_same() {
@@ -25,6 +25,25 @@ awk 'BEGIN {
 "$PROGRAM" district.txt -o district.csv 2> report
 expect_same "$(tail -n 1 report)" "portions: wrote 8,000 records, and refused 0 dishes"
 
+# Gives each dish of a book an offer of one of so many diets, which all have the same lines.
+with_diets() {
+  awk -v count="$2" -v lines="$3" '
+    { print }
+    /^dish / { print " offer plan " dishes++ % count }
+    END { for (i = 0; i < count; i++) print "diet plan " i "\n" lines }
+  ' "$1" > diets.txt
+}
+
+# It doesn't matter whether the dishes share one diet or each has its own.
+swaps=$(awk 'BEGIN { for (i = 0; i < 2000; i += 90) printf " swap food %d = food %d\\n", i, i + 1 }')
+for count in 1 2000; do
+  with_diets district.txt "$count" "$swaps without milk"
+  "$PROGRAM" diets.txt -o diets.csv 2> report
+  expect_same "$(tail -n 1 report)" "portions: wrote 16,000 records, and refused 0 dishes"
+  grep -v '(plan ' diets.csv | cmp - district.csv
+  expect_same "$(grep -c '(plan .*,milk,' diets.csv)" 0
+done
+
 # Each of 20,000 dishes has a step that names the next of 20,000 ingredients, and an unlikely yield.
 awk 'BEGIN {
   print "group K\nallergen milk"
@@ -37,6 +56,11 @@ awk 'BEGIN {
 }' > wordy.txt
 "$PROGRAM" wordy.txt -o wordy.csv 2> report
 expect_same "$(tail -n 1 report)" "portions: wrote 20,000 records, and refused 0 dishes, with 30,000 warnings"
+with_diets wordy.txt 20000 " without milk"
+code=0
+"$PROGRAM" diets.txt -o diets.csv 2> report || code=$?
+expect_same "$code" 1
+expect_same "$(tail -n 1 report)" "portions: wrote 30,000 records, and refused 10,000 dishes, with 40,000 warnings"
 
 # Each level takes half of the one below, so the peanut's share is 1 in 2^5000.
 awk 'BEGIN {
@@ -48,6 +72,12 @@ awk 'BEGIN {
 expect_same "$(tail -n 2 deep.csv)" "top,K,100.0,peanuts,rice,100.0
 top,K,100.0,peanuts,peanut,0.0"
 expect_same "$(grep -c 'too small to display' report)" 1
+with_diets deep.txt 1 " without peanuts"
+code=0
+"$PROGRAM" diets.txt > diets.csv 2> report || code=$?
+expect_same "$code" 1
+cmp diets.csv deep.csv
+expect_same "$(grep -c 'forbidden allergen: "top (plan 0)" has peanuts from "peanut"' report)" 1
 
 awk 'BEGIN {
   print "group K\ndish top\n use 1 g mix 0\n serve K = 100 g"
@@ -58,3 +88,9 @@ code=0
 expect_same "$code" 1
 expect_same "$(grep -c ': cycle: ' report)" 100000
 expect_same "$(tail -n 1 report)" "portions: wrote 0 records, and refused 1 dish"
+with_diets cycle.txt 1 " swap mix 99999 = mix 1"
+code=0
+"$PROGRAM" diets.txt > diets.csv 2> report || code=$?
+expect_same "$code" 1
+expect_same "$(grep -c ': cycle: ' report)" 100001
+expect_same "$(tail -n 1 report)" "portions: wrote 0 records, and refused 2 dishes"
