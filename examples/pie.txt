@@ -22,3 +22,4 @@ dish Chicken pie
   measure 36 slice = batch
   serve K-5 = 1 slice
   serve 6-8 = 200 g
+  offer milk-free

@@ -15,7 +15,7 @@ fn with_recipes(recipes: Str, scene: fn()) {
   scenarios.run(main, autostart: false, files: files.map(x => (x.0, x.1.bytes)), scene)
 }
 
-test "flattens a sauce inside a filling inside a pie" with scenarios {
+test "flattens a sauce inside a filling inside a pie, and again without milk" with scenarios {
   with_recipes(pie, () => {
     result = run_command("pantry recipes")
     expect result.exit_code == 0
@@ -25,7 +25,13 @@ test "flattens a sauce inside a filling inside a pie" with scenarios {
       recipes:6: lost step: "Chicken pie", in "white sauce": Whisk the milk into the roux, and simmer.
       recipes:16: too small to display: "Chicken pie" for K-5 has 0.025 g of "Worcestershire sauce"
       recipes:16: too small to display: "Chicken pie" for 6-8 has 0.036 g of "Worcestershire sauce"
-      portions: wrote 2 records, and refused 0 dishes
+      recipes:20: lost step: "Chicken pie (milk-free)": Bake at 200 °C for 40 minutes.
+      recipes:12: lost step: "Chicken pie (milk-free)", in "filling": onion: diced
+      recipes:6: lost step: "Chicken pie (milk-free)", in "white sauce": Whisk the milk into the roux, and simmer.
+      recipes:16: too small to display: "Chicken pie (milk-free)" for K-5 has 0.025 g of "Worcestershire sauce"
+      recipes:16: too small to display: "Chicken pie (milk-free)" for 6-8 has 0.036 g of "Worcestershire sauce"
+      recipes:6: unlisted allergen: "Chicken pie (milk-free)" may have milk
+      portions: wrote 4 records, and refused 0 dishes, with 1 warning
 
       """
     expect result.stdout == header + """
@@ -41,6 +47,18 @@ test "flattens a sauce inside a filling inside a pie" with scenarios {
       Chicken pie,6-8,200.0,fish;milk;wheat,onion,25.2
       Chicken pie,6-8,200.0,fish;milk;wheat,butter,21.2
       Chicken pie,6-8,200.0,fish;milk;wheat,Worcestershire sauce,0.0
+      Chicken pie (milk-free),K-5,139.4,fish;soy;wheat,chicken thigh,117.2
+      Chicken pie (milk-free),K-5,139.4,fish;soy;wheat,rice drink,35.9
+      Chicken pie (milk-free),K-5,139.4,fish;soy;wheat,flour,30.0
+      Chicken pie (milk-free),K-5,139.4,fish;soy;wheat,onion,17.6
+      Chicken pie (milk-free),K-5,139.4,fish;soy;wheat,margarine,14.8
+      Chicken pie (milk-free),K-5,139.4,fish;soy;wheat,Worcestershire sauce,0.0
+      Chicken pie (milk-free),6-8,200.0,fish;soy;wheat,chicken thigh,168.2
+      Chicken pie (milk-free),6-8,200.0,fish;soy;wheat,rice drink,51.5
+      Chicken pie (milk-free),6-8,200.0,fish;soy;wheat,flour,43.0
+      Chicken pie (milk-free),6-8,200.0,fish;soy;wheat,onion,25.2
+      Chicken pie (milk-free),6-8,200.0,fish;soy;wheat,margarine,21.2
+      Chicken pie (milk-free),6-8,200.0,fish;soy;wheat,Worcestershire sauce,0.0
 
       """
   })

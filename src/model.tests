@@ -793,7 +793,8 @@ test "a damaged book is either rejected or flattened" (at: u16, cut: u8, insert:
   expect flat.records.all(record => not record.purchases.is_empty())
 }
 
-// What goes wrong at one line. None of it takes away anything that another line needs.
+// What goes wrong at one line. None of it takes away anything that another line needs, apart from
+// a diet's name.
 type Strays = Int where 0 <= it <= 2
 data Slip { is_spoiled: Bool, keeps_name: Bool, strays: Strays }
 
@@ -806,15 +807,16 @@ fn Slip.spoil(self, line: Str, keyword: Str) -> Text {
   }
 }
 
-test "whichever lines of a book are spoiled, just those are listed" (slips: [Slip; 64]) {
-  var lines = List<Text>(), spoiled = List<Int>()
+test "whichever lines of a book are spoiled, just those are listed" (slips: [Slip; 72]) {
+  var lines = List<Text>(), spoiled = List<Int>(), has_diet = false
   for at, line in "{pantry}{example}".lines() {
     keyword = line.words().first() else continue
     if keyword == "#" { continue }
 
     slip = slips[at]
     lines.push(if slip.is_spoiled { slip.spoil(line, keyword) } else { line })
-    if slip.is_spoiled { spoiled.push(lines.size) }
+    if keyword == "diet" { has_diet = not slip.is_spoiled }
+    if slip.is_spoiled or (keyword == "offer" and not has_diet) { spoiled.push(lines.size) }
     if keyword is not "group" | "allergen" | "unit" { continue }
     for _ in 0..slip.strays {
       lines.push("  allergens none")
