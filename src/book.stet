@@ -98,13 +98,10 @@ pub data Use { key: Text, name: Text, helping: Helping, is_untrimmed: Bool }
 // leaves out the name on a `use` line.
 pub data Step { text: Text, key: Text, place: Place, preparation: Preparation? = none }
 
-// What follows the `;` on a `use` line, and the key of what that line uses.
+// What follows the `;` on a `use` line, and the key of what that line is written to use.
 pub data Preparation { of: Text, how: Text }
 
-pub fn Step.preparing(name: Str, how: Str, take place: Place) -> Step {
-  preparation = Preparation { of: key_of(name), how }
-  Step { text: "{name}: {how}", key: key_of(how), place, preparation }
-}
+pub fn Preparation.text(self, name: Str) -> Text { "{name}: {@how}" }
 
 // What a finished batch weighs: a share of all that goes into it, or a weight from the scales.
 pub type Yield = share(Fraction) | grams(Fraction)

@@ -3,6 +3,9 @@ part of report
 
 // Returns a note for each name in the diet's lines that isn't in the book.
 pub fn unknown_names(book: Book, diet: Diet) -> List<Note> {
+  claim result.is_empty() == diet_rules.has_known_names(book, diet)
+  claim reported.has_unknown_names(book, diet, result)
+
   var notes = List<Note>()
   for key, change in diet.changes {
     if not book.items.has(key) { notes.push(unknown_name(change.name, change.place)) }
@@ -54,6 +57,7 @@ pub fn Faults.variant_refusal(
   has_unknown_names: Bool,
 ) -> List<Note> {
   proved require rules.is_dish(book, variant.dish), book.diets.has(variant.diet)
+  claim reported.has_note(result, :refused, variant.place)
 
   diet = book.diets[variant.diet]
   contents = diets.changed_contents(book, diet, [variant.dish])

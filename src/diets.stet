@@ -1,7 +1,9 @@
 // Makes a diet's changes, in a book of their own. The book that the kitchen wrote is left alone.
 import graph
 import ./book { Book, Diet, Item, Recipe, Step, Use }
+import ./diet_rules { is_changed_book, is_changed_item, is_kept, uses_after }
 import ./portions { Kitchen }
+import ./screening
 
 // Returns none if the line is omitted.
 fn changed_use(diet: Diet, use: Use) -> Use? {
@@ -14,26 +16,49 @@ fn changed_use(diet: Diet, use: Use) -> Use? {
 fn changed_step(diet: Diet, step: Step) -> Step? {
   preparation = step.preparation else return step
   change = diet.changes.get(preparation.of) else return step
-  Step.preparing((try change.replacement).name, preparation.how, step.place)
+  Step { ..step, text: preparation.text((try change.replacement).name) }
 }
 
-pub fn changed_uses(book: Book, diet: Diet, key: Str) -> List<Use> {
+pub fn changed_uses(book: Book, diet: Diet, key: Text) -> List<Use> {
+  claim result[..] == uses_after(book, diet, key)
+
   book.uses_of(key).filter_map(use => changed_use(diet, use))
 }
 
 // Returns these dishes and all that's in them once they're changed, nearest first. It leaves out
 // unknown names.
 pub fn changed_contents(book: Book, diet: Diet, dishes: [Text]) -> List<Text> {
-  graph
-    .reachable(dishes, key => changed_uses(book, diet, key).map(use => use.key))
-    .into_list()
-    .filter(key => book.items.has(key))
+  claim every key in result { book.items.has(key) }
+  claim every dish in dishes { result.has(dish) == book.items.has(dish) }
+  claim every key in result {
+    every use in uses_after(book, diet, key) { result.has(use.key) == book.items.has(use.key) }
+  }
+
+  found =
+    graph.reachable(dishes, key => changed_uses(book, diet, key).map(use => use.key)).into_list()
+  prove every key in found {
+    every use in changed_uses(book, diet, key) { found.has(use.key) }
+  }
+
+  prove every key in found {
+    every use in uses_after(book, diet, key) { found.has(use.key) }
+  }
+
+  found.filter(key => book.items.has(key))
 }
 
 // Returns none for a recipe that's left with nothing to use.
 fn changed_item(kitchen: Kitchen, diet: Diet, key: Text) -> Item? {
   proved require kitchen.screening.book.items.has(key)
+  claim match result {
+    some(after) => is_changed_item(kitchen.screening.book, diet, key, after)
+      and after.has_fitting_measures()
+      and not after.is_empty_recipe()
+    none => kitchen.screening.book.items[key].kind is :recipe(_)
+      and uses_after(kitchen.screening.book, diet, key).is_empty()
+  }
 
+  proof screening.passes_if_sound(kitchen.screening, key)
   item = kitchen.screening.book.items[key]
   :recipe(recipe) = item.kind else return item
   uses = changed_uses(kitchen.screening.book, diet, key)
@@ -49,10 +74,21 @@ fn changed_item(kitchen: Kitchen, diet: Diet, key: Text) -> Item? {
 
 // It has just what these dishes need, so a diet costs nothing for the rest of the book.
 pub fn changed_book(kitchen: Kitchen, diet: Diet, dishes: [Text]) -> Book {
+  claim is_changed_book(kitchen.screening.book, diet, result)
+  claim every dish in dishes { is_kept(kitchen.screening.book, diet, result, dish) }
+
   book = kitchen.screening.book
   var changed = Book()
   changed.groups = book.groups
-  for key in changed_contents(book, diet, dishes) {
+  contents = changed_contents(book, diet, dishes)
+  for at, key in contents {
+    invariant changed.variants.is_empty(), identical(changed.groups, book.groups)
+    invariant every done, item in changed.items {
+      contents.has(done) and is_changed_item(book, diet, done, item)
+    }
+
+    invariant every done in contents[..at] { is_kept(book, diet, changed, done) }
+
     if changed_item(kitchen, diet, key) is some(item) { changed.add(item) }
   }
 

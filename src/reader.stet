@@ -1,7 +1,7 @@
 // Reads a recipe book. README.md describes the format.
 import ./book {
-  Book, Change, Diet, Helping, Ingredient, Item, Kind, Recipe, Replacement, Step, Use, Variant,
-  Yield, key_of,
+  Book, Change, Diet, Helping, Ingredient, Item, Kind, Preparation, Recipe, Replacement, Step, Use,
+  Variant, Yield, key_of,
 }
 import ./fraction { Fraction }
 import ./syntax { Entry, Line, Mistake, Place }
@@ -258,7 +258,9 @@ fn Reader.read_use(self, edit recipe: Recipe, line: Line) {
 
   // A record has no more room for "diced" than for a step.
   if preparation is some(how) and not how.is_blank() {
-    recipe.steps.push(Step.preparing(name, how.trim(), line.place))
+    done = Preparation { of: key_of(name), how: how.trim() }
+    text = done.text(name)
+    recipe.steps.push(Step { text, key: key_of(how), place: line.place, preparation: done })
   }
 }
 
@@ -339,6 +341,7 @@ fn Reader.add_variant(edit self, dish: Str, line: Line) {
   name = "{dish} ({@book.diets[diet].name})"
   define_name(edit @places, name, line)
   if @mistakes.is_empty() {
+    // allow(slow-guard): it reads just this one name
     @book.add_variant(Variant { name, dish: key_of(dish), diet, place: line.place })
   }
 }

@@ -4,6 +4,7 @@ part diet_report
 
 import graph
 import ./book { Book, Diet, Helping, Use, Variant }
+import ./diet_rules
 import ./diets
 import ./fraction { Fraction }
 import ./mentions { Mention, Mentions }

@@ -2,7 +2,8 @@
 // mustn't call the code that they judge.
 import big
 import unicode
-import ./book { Book, Step, Use }
+import ./book { Book, Diet, Step, Use, Variant }
+import ./diet_rules { can_offer, is_changed_book, is_kept }
 import ./fraction { Fraction }
 import ./portions { Record }
 import ./ratio { Ratio }
@@ -165,5 +166,40 @@ pub spec fn has_yield_of(book: Book, key: Text, notes: [Note]) -> Bool {
 pub spec fn has_unlikely_yields(book: Book, dish: Text, notes: [Note]) -> Bool {
   every key, _ in book.items {
     if holds(book, dish, key) { has_yield_of(book, key, notes) }
+  }
+}
+
+// Each line of the diet that names something unknown is reported.
+pub spec fn has_unknown_names(book: Book, diet: Diet, notes: [Note]) -> Bool {
+  every key, change in diet.changes {
+    diet_rules.is_known(book, key, change) or has_note(notes, :unknown_name, change.place)
+  }
+}
+
+// If the diet allows the variant, it's written and reported on like any dish. If not, it's said to
+// be refused.
+pub spec fn has_variant(
+  book: Book,
+  diet: Diet,
+  variant: Variant,
+  records: [Record],
+  notes: [Note],
+) -> Bool {
+  opaque
+
+  (dish, name) = (variant.dish, variant.name)
+  any changed: Book {
+    is_changed_book(book, diet, changed)
+      and is_kept(book, diet, changed, dish)
+      and if can_offer(book, diet, changed, dish) {
+        rules.is_written(changed, dish, name, records)
+          and has_lost_steps(changed, dish, name, notes)
+          and has_unlisted_allergens(book, changed, dish, name, notes)
+          and every key, _ in changed.items {
+            if holds(changed, dish, key) { has_yield_of(book, key, notes) }
+          }
+      } else {
+        has_note(notes, :refused, variant.place)
+      }
   }
 }

@@ -141,6 +141,12 @@ pub spec fn are_records(book: Book, dish: Text, name: Text, records: [Record]) -
   }
 }
 
+// Whether the dish has no fault in it, and this is one of its records.
+pub spec fn is_dish_record(book: Book, dish: Text, record: Record) -> Bool {
+  can_serve(book, dish)
+    and any group, _ in book.groups { is_record(book, dish, book.items[dish].name, group, record) }
+}
+
 // Whether each of the dish's servings has its record among these.
 pub spec fn is_written(book: Book, dish: Text, name: Text, records: [Record]) -> Bool {
   every group, _ in book.groups {
