@@ -66,6 +66,7 @@ pub fn screen(take book: Book) -> Screening {
   // An item passes only after all that it uses has, so one that contains itself never does.
   var passed = Map<Text, Pass>(), cycles = List<List<Text>>()
   for group in parts_first(book) {
+    // This is what a Screening claims, so far.
     invariant are_in_order(passed), every key, pass in passed { is_earned(book, passed, key, pass) }
 
     if group is [key] and not book.uses_of(key).any(use => use.key == key) {

@@ -30,7 +30,5 @@ pub proof fn keeps_variant(earlier: Draft, later: Draft, book: Book, diet: Diet,
     if earlier.has_written(book, changed, variant.dish, variant.name) {
       later.has_written(book, changed, variant.dish, variant.name)
     }
-  } by {
-    keeps_written(earlier, later, book, changed, variant.dish, variant.name)
   }
 }

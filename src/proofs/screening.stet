@@ -141,7 +141,6 @@ pub proof fn passes_if_sound(screening: Screening, dish: Text) {
       every use in book.uses_of(inner) { not holds(book, use.key, inner) }
     }
   } else if book.items.has(dish) {
-    rules.holds_its_parts(book, dish)
     finds_a_fault(screening, dish, dish, book.items.entry_list().map(entry => entry.key))
   }
 }
