@@ -43,7 +43,7 @@ In rules 1 to 9, a variant is a dish whose lines are the changed ones. For rules
 - `--out` can't be one of the book's files.
 - If the report can't be written, the records still are, and the exit code is 3, even if all that was lost is a warning.
 - Each `offer` line gives a dish a variant, in which the diet's swaps and omissions change each line once, at any depth. A yield from the scales keeps the share that it had as written.
-- A variant is refused at its `offer` line if it still has an allergen that its diet is without, if its dish or a replacement that it takes is refused as written, if its changes give a fault or empty a recipe, or if its diet names something unknown. All of its reasons are reported at once.
+- A variant is refused at its `offer` line if it still has an allergen that its diet is without, if its dish is refused, if a replacement that it takes has a fault as written, if its changes give a fault or empty a recipe, or if its diet names something unknown. All of its reasons are reported at once. A replacement's own servings don't matter.
 - A forbidden allergen is reported at the `use` line, even where a swap put the ingredient there. It names the ingredient as its entry spells it.
 - A fault that a diet's changes give is reported once for that diet, however many variants have it, and only if one does. One that a line already has as written isn't reported again.
 - A variant's tiny amounts and missing age groups are reported at its dish's first line. The text after a swapped line's `;` is reported under the replacement's name.
