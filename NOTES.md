@@ -1,10 +1,10 @@
 # Notes
 
 ## Open questions about the spec
-None.
+- Does a discarded ingredient's allergen still count? The ticket says that a `use-discarded` line "adds nothing to any row", and each row has the dish's allergens. But stock from fish bones has fish in it, and rules 1 and 10 outrank the ticket. So it's listed, even though no row names the ingredient, and it refuses a variant whose diet is without it.
 
 ## Rules that must always hold
-1. A dish lists exactly the allergens of all its ingredients, at any depth, even those whose weight rounds to zero.
+1. A dish lists exactly the allergens of all its ingredients, at any depth, even those that are discarded or whose weight rounds to zero.
 2. A volume is never converted to a weight without a measure for that ingredient.
 3. A recipe that contains itself is refused, along with every dish that uses it.
 4. A portion's weights take in every trimming and cooking yield on the way down, and are rounded only once.
@@ -13,8 +13,10 @@ None.
 7. No line that follows a comment at the margin ever counts toward the entry above that comment.
 8. A written dish whose steps name an allergen that it doesn't list always gets a warning, and still lists exactly its ingredients' allergens.
 9. A warning never changes a record or the exit code.
-10. A variant is never written with an allergen that its diet is without, however deep or tiny the amount.
+10. A variant is never written with an allergen that its diet is without, however deep or tiny the amount, and even if the ingredient is discarded.
 11. Diets and offers that can be read never change a plain dish's records.
+12. Adding a `use-discarded` line never changes a weight in a record that's still written.
+13. A book with no `use-discarded` line gives the same records as it did before there were such lines.
 
 In rules 1 to 9, a variant is a dish whose lines are the changed ones. For rules 3 and 6, it also counts as using its dish and each replacement that it takes, as they're written.
 
@@ -23,10 +25,15 @@ In rules 1 to 9, a variant is a dish whose lines are the changed ones. For rules
 - If a comment at the margin cuts an entry off from a line that it needs, such as its only `use`, the entry is listed for that too.
 - A book with no dish gets just that message, with none about the faults in its recipes. One whose dishes are all refused still replaces the old records with a header, and exits with 1.
 - An age group, an allergen or a unit is declared just once, even across files.
-- A recipe with an unknown name in it, or with `use-untrimmed` of another recipe, is refused like one with a missing conversion.
+- A recipe with an unknown name in it, or with `use-untrimmed` or `use-discarded` of another recipe, is refused like one with a missing conversion.
 - A serving that can't be weighed refuses all of that dish's servings, but not other dishes that use it.
 - A dish with no serving for a declared age group is written for the others, and reported.
 - A `use` line that has no measure and is also `use-untrimmed` of a recipe is reported just for the measure.
+- `use-discarded` of a recipe is reported as "not discarded", whatever its unit, and so is a swap that puts a recipe on such a line.
+- A `use-discarded` line's amount has to be readable, though it's never weighed.
+- An ingredient's row has just the weight of its `use` and `use-untrimmed` lines, and it has no row if there are none. Only those lines count as what goes into a recipe.
+- A recipe with only `use-discarded` lines is a mistake. One that a diet leaves with only those has nothing to use.
+- A `use-discarded` line's lost step comes after the one for its text after `;`, and has the name as the line or its swap spells it. It isn't searched for allergens.
 - An amount that's too small to display is reported to two significant digits.
 - A refused dish's steps, tiny amounts and warnings aren't reported until it's mended.
 - Names are found in a step even where they overlap, so "peanut butter" also matches "butter". The name before a `use` line's `;` isn't searched, and a recipe's name isn't looked for.
