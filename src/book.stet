@@ -92,7 +92,10 @@ pub data Recipe {
 pub data Helping { amount: Amount, text: Text, place: Place }
 
 // A line of a recipe. The book may have no item with this key.
-pub data Use { key: Text, name: Text, helping: Helping, is_untrimmed: Bool }
+pub data Use { key: Text, name: Text, helping: Helping, handling: Handling }
+
+// Whether a line's amount is of the food as it goes in the pot, or as it's purchased.
+pub type Handling = prepared | untrimmed
 
 // `text` is for reports. `key` has just the step's own words, in the form of a name's key, so it
 // leaves out the name on a `use` line.

@@ -11,7 +11,7 @@ pub spec fn omits(diet: Diet, key: Text) -> Bool {
 
 pub spec fn after_swap(diet: Diet, use: Use) -> Use {
   other = diet.changes.get(use.key)?.replacement else return use
-  Use { key: other.key, name: other.name, helping: use.helping, is_untrimmed: use.is_untrimmed }
+  Use { key: other.key, name: other.name, helping: use.helping, handling: use.handling }
 }
 
 // The lines that an item has under the diet.

@@ -43,7 +43,7 @@ fn recipe_of(book: Book, key: Str) -> Recipe {
 test "a swapped line keeps its amount, its trimming and its preparation" {
   book = bake_with("  swap potato = Oil")
   expect lines_of(book, "bake") == ["2.5 kg Oil", "1 kg cheese", "1 kg sauce"]
-  expect book.uses_of("bake")[0].is_untrimmed
+  expect book.uses_of("bake")[0].handling is :untrimmed
   expect recipe_of(book, "bake").steps.map(step => step.text)
     == ["Oil: sliced", "Layer the potato with cheese.", "cheese: grated"]
 }

@@ -92,7 +92,7 @@ fn weigh_batch(book: Book, batches: Map<Text, Batch>, recipe: Recipe) -> Batch {
       else panic("screening found a measure for each line")
     (taken, prepared) = match item.kind {
       :recipe(_) => (grams, grams)
-      :ingredient(bought) if use.is_untrimmed => (grams, grams.times(bought.trim_yield))
+      :ingredient(bought) if use.handling is :untrimmed => (grams, grams.times(bought.trim_yield))
       :ingredient(bought) => (grams.over(bought.trim_yield), grams)
     }
 

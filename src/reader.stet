@@ -1,7 +1,7 @@
 // Reads a recipe book. README.md describes the format.
 import ./book {
-  Book, Change, Diet, Helping, Ingredient, Item, Kind, Preparation, Recipe, Replacement, Step, Use,
-  Variant, Yield, key_of,
+  Book, Change, Diet, Handling, Helping, Ingredient, Item, Kind, Preparation, Recipe, Replacement,
+  Step, Use, Variant, Yield, key_of,
 }
 import ./fraction { Fraction }
 import ./syntax { Entry, Line, Mistake, Place }
@@ -226,7 +226,8 @@ fn Reader.declared_allergens(self, line: Line) -> List<Text> {
 
 fn Reader.read_recipe_line(self, edit recipe: Recipe, line: Line) {
   match line.keyword {
-    "use" | "use-untrimmed" => @read_use(edit recipe, line)
+    "use" => @read_use(edit recipe, line, :prepared)
+    "use-untrimmed" => @read_use(edit recipe, line, :untrimmed)
     "step" => {
       if line.rest.is_empty() { fail line.mistake("this step is empty") }
       recipe.steps.push(Step { text: line.rest, key: key_of(line.rest), place: line.place })
@@ -247,14 +248,13 @@ fn Reader.helping(self, quantity: syntax.Quantity, line: Line) -> Helping {
   Helping { amount, text: quantity.text, place: line.place }
 }
 
-fn Reader.read_use(self, edit recipe: Recipe, line: Line) {
+fn Reader.read_use(self, edit recipe: Recipe, line: Line, handling: Handling) {
   expected = line.mistake("expected an amount above zero, a unit and a name, as in `2 kg onion`")
   (what, preparation) = line.rest.cut(';')
   (quantity, name) = syntax.leading_quantity(what.trim()) else fail expected
   if name.is_empty() { fail expected }
 
-  is_untrimmed = line.keyword == "use-untrimmed"
-  recipe.uses.push(Use { key: key_of(name), name, helping: @helping(quantity, line), is_untrimmed })
+  recipe.uses.push(Use { key: key_of(name), name, helping: @helping(quantity, line), handling })
 
   // A record has no more room for "diced" than for a step.
   if preparation is some(how) and not how.is_blank() {

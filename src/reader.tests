@@ -87,8 +87,8 @@ test "reads a dish" {
       serve k-5 = 1 ladle
     """)
   :recipe(soup) = book.items["soup"].kind else panic("a dish is a recipe")
-  expect soup.uses.map(use => "{use.key}|{use.helping.text}|{use.is_untrimmed}")
-    == ["leeks, baby|2 kg|true", "stock|1 1/2 l|false"]
+  expect soup.uses.map(use => "{use.key}|{use.helping.text}|{use.handling}")
+    == ["leeks, baby|2 kg|untrimmed", "stock|1 1/2 l|prepared"]
   expect soup.uses[1].helping.amount == :measured(Fraction(1500), "ml")
   expect soup.steps.map(step => step.text) == ["Leeks, baby: sliced", "Simmer; don't boil."]
   expect soup.cooking_yield == :grams(Fraction(3000))

@@ -44,7 +44,7 @@ pub spec fn can_weigh(item: Item, amount: Amount) -> Bool {
 pub spec fn is_usable(book: Book, use: Use) -> Bool {
   book.items.get(use.key) is some(item)
     and can_weigh(item, use.helping.amount)
-    and (item.kind is :ingredient(_) or not use.is_untrimmed)
+    and (item.kind is :ingredient(_) or use.handling is :prepared)
 }
 
 // Whether there's no cycle and no faulty line anywhere in an item.

@@ -14,7 +14,7 @@ pub fn use_fault(book: Book, use: Use) -> UseFault? {
 
   item = book.items.get(use.key) else return :unknown_name
   if units.weigh(use.helping.amount, item.measures) is none { return :no_measure }
-  if use.is_untrimmed and item.kind is :recipe(_) { return :untrimmed_recipe }
+  if use.handling is :untrimmed and item.kind is :recipe(_) { return :untrimmed_recipe }
   none
 }
 

@@ -21,7 +21,7 @@ pub spec fn grams_of(item: Item, amount: Amount, batch: Ratio) -> Ratio {
 pub spec fn prepared(book: Book, use: Use, batch: Ratio) -> Ratio {
   item = book.items.get(use.key) else return Ratio.zero()
   grams = grams_of(item, use.helping.amount, batch)
-  if item.kind is :ingredient(bought) and use.is_untrimmed {
+  if item.kind is :ingredient(bought) and use.handling is :untrimmed {
     grams.times(bought.trim_yield.value())
   } else {
     grams
@@ -32,7 +32,7 @@ pub spec fn prepared(book: Book, use: Use, batch: Ratio) -> Ratio {
 pub spec fn taken(book: Book, use: Use) -> Ratio {
   item = book.items.get(use.key) else return Ratio.zero()
   grams = grams_of(item, use.helping.amount, batch_grams(book, use.key))
-  if item.kind is :ingredient(bought) and not use.is_untrimmed {
+  if item.kind is :ingredient(bought) and use.handling is :prepared {
     grams.over(bought.trim_yield.value())
   } else {
     grams
