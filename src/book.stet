@@ -73,7 +73,7 @@ pub spec fn Item.has_fitting_measures(self) -> Bool {
 }
 
 pub spec fn Item.is_empty_recipe(self) -> Bool {
-  @kind is :recipe(recipe) and recipe.uses.is_empty()
+  @kind is :recipe(recipe) and every use in recipe.uses { use.handling is :discarded }
 }
 
 // Something that's purchased. `trim_yield` is the share of it that's left after trimming.
@@ -94,8 +94,11 @@ pub data Helping { amount: Amount, text: Text, place: Place }
 // A line of a recipe. The book may have no item with this key.
 pub data Use { key: Text, name: Text, helping: Helping, handling: Handling }
 
-// Whether a line's amount is of the food as it goes in the pot, or as it's purchased.
-pub type Handling = prepared | untrimmed
+// A line's amount is of the food as it goes in the pot, or as it's purchased, or else of something
+// that's drained or strained off. That's never weighed, but it leaves its allergens behind.
+pub type Handling = prepared | untrimmed | discarded
+
+pub fn Use.is_weighed(self) -> Bool { @handling is not :discarded }
 
 // `text` is for reports. `key` has just the step's own words, in the form of a name's key, so it
 // leaves out the name on a `use` line.

@@ -36,7 +36,7 @@ pub fn Faults.of_changes(
     uses = diets.changed_uses(book, diet, key)
     var notes = line_faults(book, key, uses, cycle_of)
       .filter(note => note.topic is not :unknown_name and not known.has(note))
-    if uses.is_empty() {
+    if not uses.any(use => use.is_weighed()) {
       message = "\"{item.name}\" has every `use` line omitted"
       notes.push(Note { place: item.place, topic: :nothing_to_use, message })
     }

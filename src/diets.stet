@@ -62,7 +62,7 @@ fn changed_item(kitchen: Kitchen, diet: Diet, key: Text) -> Item? {
   item = kitchen.screening.book.items[key]
   :recipe(recipe) = item.kind else return item
   uses = changed_uses(kitchen.screening.book, diet, key)
-  if uses.is_empty() { return none }
+  if not uses.any(use => use.is_weighed()) { return none }
 
   steps = recipe.steps.filter_map(step => changed_step(diet, step))
   var changed = Recipe { ..recipe, uses, steps }

@@ -119,7 +119,7 @@ test "a mistake in the book leaves the old records alone" with scenarios {
     expect run_command("pantry recipes -o old.csv") == CommandResult {
       exit_code: 2,
       stderr: """
-        recipes:5: mistake: expected use, use-untrimmed, step, cooking-yield, measure, serve or offer
+        recipes:5: mistake: expected use, use-untrimmed, use-discarded, step, cooking-yield, measure, serve or offer
         portions: nothing was written, since the book has 1 mistake
 
         """,
@@ -817,6 +817,32 @@ test "a variant is refused for an emptied recipe, or for a misspelling in its di
         book.txt:15: unknown name: there's no ingredient or recipe "chese"
         book.txt:22: refused: "Pasta (misspelled)", for what's wrong in diet "misspelled"
         portions: wrote 2 records, and refused 2 dishes
+
+        """,
+    }
+  })
+}
+
+// ## What's discarded
+test "a recipe that only discards things is a mistake" with scenarios {
+  book = """
+    group K-5
+    ingredient rice
+      allergens none
+    ingredient water
+      allergens none
+    recipe rinse
+      use-discarded 2 l water
+    dish Boiled rice
+      use 1 kg rice
+      serve K-5 = 100 g
+    """
+  with_book(book, () => {
+    expect run_command("book.txt") == CommandResult {
+      exit_code: 2,
+      stderr: """
+        book.txt:6: mistake: "rinse" needs a `use` line
+        portions: nothing was written, since the book has 1 mistake
 
         """,
     }

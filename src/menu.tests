@@ -254,3 +254,52 @@ test "a dish can be emptied, or swapped into itself, but a variant can't be name
   expect menu.lines()[0].starts_with(fault)
   expect menu.lines()[1].starts_with(`book:4: refused: "A (odd)"`)
 }
+
+// ## What's discarded
+test "a variant is refused for a forbidden allergen that's only discarded" {
+  menu = menu_of("""
+    recipe Stock
+      use 1 kg rice
+      use-discarded 2 each bones
+    dish Soup
+      use 1 kg stock
+      serve K = 90 g
+      offer strict
+      offer boneless
+    diet strict
+      without fish
+    diet boneless
+      without fish
+      omit bones
+    allergen fish
+    ingredient bones
+      allergens fish
+    """)
+  expect menu.records.map(record => (record.dish, record.allergens.size))
+    == [("Soup", 1), ("Soup (boneless)", 0)]
+  expect menu.lines().last_items(2) == [
+    `book:3: forbidden allergen: "Soup (strict)" has fish from "bones"`,
+    `book:7: refused: "Soup (strict)", for what's wrong in "Stock"`,
+  ]
+}
+
+test "a diet can't leave only what's discarded, or have a recipe discarded" {
+  (line, fault) = each(
+    ("omit rice", "book:1: nothing to use: \"A\" has every `use` line omitted"),
+    ("swap salt = B", "book:3: not discarded: \"B\" is a recipe, so write `use`"),
+  )
+  menu = menu_of("""
+    dish A
+      use 1 kg rice
+      use-discarded 1 cup salt
+      serve K = 90 g
+      offer odd
+    recipe B
+      use 1 kg rice
+    diet odd
+      {line}
+    """)
+  expect menu.dishes() == ["A"]
+  expect menu.lines().last_items(2)
+    == ["{fault} (diet \"odd\")", `book:5: refused: "A (odd)", for what's wrong in its own lines`]
+}

@@ -21,8 +21,8 @@ pub data Record {
 // The weight is before trimming and cooking.
 pub data Purchase { name: Text, grams: Fraction }
 
-// What a recipe makes, and what it takes of each thing that it uses. That's a purchased weight for
-// an ingredient, and a finished weight for another recipe.
+// What a recipe makes, and what it takes for each line that's weighed. That's a purchased weight
+// for an ingredient, and a finished weight for another recipe.
 data Batch { finished_grams: Fraction, yield_share: Fraction, parts: List<(Text, Fraction)> }
 
 // There's a batch for each recipe that passed.
@@ -86,6 +86,8 @@ fn weigh_batch(book: Book, batches: Map<Text, Batch>, recipe: Recipe) -> Batch {
     invariant are_taken(book, recipe.uses[..at], parts)
     invariant at == 0 or into_pot is not none
     invariant amount_of(into_pot) == into_pot_of(book, recipe.uses[..at])
+
+    if not use.is_weighed() { continue }
 
     item = book.items[use.key]
     grams = grams_of(book, batches, use.key, use.helping.amount)
@@ -231,7 +233,9 @@ fn Kitchen.purchases_per_gram(self, dish: Text) -> List<Purchase> {
   contents = book.contents(dish)
   proof contents_are_closed(@screening, dish, contents)
   needed = @expand(dish, contents)
-  ingredients = contents.filter(key => book.items[key].kind is :ingredient(_))
+
+  // Nothing is needed of an ingredient that's only discarded.
+  ingredients = contents.filter(key => book.items[key].kind is :ingredient(_) and needed.has(key))
   prove every key in ingredients { book.items.has(key) and needed.has(key) }
 
   var purchases =

@@ -106,3 +106,43 @@ test "a recipe that's reached by 2^60 routes is expanded once" {
 
   expect weights(recipes) == ["small 10.0: rice 10.0"]
 }
+
+test "what's discarded needs no measure, has no row and isn't in a yield" {
+  (line, cooked) = (each("10 l cream", "3 sprig onion", "2 kg rice"), each("2.5 kg", "250%"))
+  expect weights("""
+    dish lunch
+      use-discarded {line}
+      use 1 kg rice
+      cooking-yield {cooked}
+      serve small = 100 g
+    """)
+    == ["small 100.0: rice 40.0"]
+}
+
+test "an ingredient that's discarded at one level has just its weight from another" {
+  expect weights("""
+    dish lunch
+      use 600 g stock
+      use 400 g onion
+      use-discarded 1 kg rice
+      serve small = 100 g
+    recipe stock
+      use-discarded 5 each onion
+      use 1 kg rice
+    """)
+    == ["small 100.0: rice 60.0, onion 50.0"]
+}
+
+test "what's discarded leaves its allergens, at any depth" {
+  some([record]) = records_of("""
+    dish lunch
+      use 1 kg poached
+      serve small = 9 g
+    recipe poached
+      use 1 kg rice
+      use-discarded 1 l cream
+    """)
+    else panic("there's one serving")
+  expect record.allergens == Set.of<Text>(["milk"])
+  expect record.purchases == [Purchase { name: "rice", grams: Fraction(9) }]
+}

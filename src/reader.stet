@@ -228,6 +228,7 @@ fn Reader.read_recipe_line(self, edit recipe: Recipe, line: Line) {
   match line.keyword {
     "use" => @read_use(edit recipe, line, :prepared)
     "use-untrimmed" => @read_use(edit recipe, line, :untrimmed)
+    "use-discarded" => @read_use(edit recipe, line, :discarded)
     "step" => {
       if line.rest.is_empty() { fail line.mistake("this step is empty") }
       recipe.steps.push(Step { text: line.rest, key: key_of(line.rest), place: line.place })
@@ -238,8 +239,9 @@ fn Reader.read_recipe_line(self, edit recipe: Recipe, line: Line) {
     }
     "serve" => @read_serving(edit recipe, line)
     "offer" => fail line.mistake("only a dish can offer a diet")
-    else =>
-      fail line.mistake("expected use, use-untrimmed, step, cooking-yield, measure, serve or offer")
+    else => fail line.mistake(
+      "expected use, use-untrimmed, use-discarded, step, cooking-yield, measure, serve or offer"
+    )
   }
 }
 

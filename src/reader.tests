@@ -103,6 +103,8 @@ test "refuses a bad line in a dish" {
     "use 2 kg",
     "use 2 kg; diced",
     "uses 1 g salt",
+    "use-discarded water",
+    "use-discarded 0 l water",
     "step",
     "cooking-yield 0%",
     "cooking-yield 3 l",

@@ -28,6 +28,7 @@ pub table Topic      | label: Str             | severity: Severity {
   missing_conversion | "missing conversion"   | :fault
   unknown_name       | "unknown name"         | :fault
   not_trimmed        | "not trimmed"          | :fault
+  not_discarded      | "not discarded"        | :fault
   cycle              | "cycle"                | :fault
   nothing_to_use     | "nothing to use"       | :fault
   forbidden_allergen | "forbidden allergen"   | :fault
@@ -255,12 +256,13 @@ fn use_note(book: Book, use: Use) -> Note? {
   match try screening.use_fault(book, use) {
     :no_measure => missing_conversion(use.name, use.helping)
     :unknown_name => unknown_name(use.name, place)
-    :untrimmed_recipe => Note {
-      place,
-      topic: :not_trimmed,
-      message: "\"{use.name}\" is a recipe, so write `use`",
-    }
+    :untrimmed_recipe => not_an_ingredient(:not_trimmed, use.name, place)
+    :discarded_recipe => not_an_ingredient(:not_discarded, use.name, place)
   }
+}
+
+fn not_an_ingredient(topic: Topic, name: Str, place: Place) -> Note {
+  Note { place, topic, message: "\"{name}\" is a recipe, so write `use`" }
 }
 
 fn unknown_name(name: Str, place: Place) -> Note {

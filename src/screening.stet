@@ -7,12 +7,16 @@ import ./book { Book, Use }
 import ./rules { Depth, contains, holds, is_sound, is_usable }
 import ./units
 
-pub type UseFault = unknown_name | no_measure | untrimmed_recipe
+pub type UseFault = unknown_name | no_measure | untrimmed_recipe | discarded_recipe
 
 pub fn use_fault(book: Book, use: Use) -> UseFault? {
   claim (result is none) == is_usable(book, use)
 
   item = book.items.get(use.key) else return :unknown_name
+  if not use.is_weighed() {
+    return if item.kind is :recipe(_) { :discarded_recipe } else { none }
+  }
+
   if units.weigh(use.helping.amount, item.measures) is none { return :no_measure }
   if use.handling is :untrimmed and item.kind is :recipe(_) { return :untrimmed_recipe }
   none

@@ -75,9 +75,13 @@ test "a line that can't be weighed refuses its recipe, and those above it" {
     ("use 1 l paste", UseFault.no_measure),
     ("use 1 g pepper", UseFault.unknown_name),
     ("use-untrimmed 1 g paste", UseFault.untrimmed_recipe),
+    ("use-discarded 1 l pepper", UseFault.unknown_name),
+    ("use-discarded 1 g paste", UseFault.discarded_recipe),
+    ("use-discarded 1 l paste", UseFault.discarded_recipe),
   )
-  screening =
-    screened("recipe pie\n use 1 g sauce\nrecipe sauce\n {line}\nrecipe paste\n use 1 l flour")
+  screening = screened(
+    "recipe pie\n use 1 g sauce\nrecipe sauce\n {line}\n use 1 g water\nrecipe paste\n use 1 l flour"
+  )
   expect screening.refused() == ["pie", "sauce"]
   expect use_fault(screening.book, screening.book.uses_of("sauce")[0]) == fault
 }
