@@ -104,7 +104,8 @@ pub fn Use.is_weighed(self) -> Bool { @handling is not :discarded }
 // leaves out the name on a `use` line.
 pub data Step { text: Text, key: Text, place: Place, preparation: Preparation? = none }
 
-// What follows the `;` on a `use` line, and the key of what that line is written to use.
+// What follows the `;` on a `use` line, or else that it's discarded, and the key of what that line
+// is written to use.
 pub data Preparation { of: Text, how: Text }
 
 pub fn Preparation.text(self, name: Str) -> Text { "{name}: {@how}" }

@@ -12,7 +12,7 @@ fn changed_use(diet: Diet, use: Use) -> Use? {
   Use { ..use, key: replacement.key, name: replacement.name }
 }
 
-// The text after a `;` goes with its line.
+// The text after a `;` goes with its line, and so does the step of discarding it.
 fn changed_step(diet: Diet, step: Step) -> Step? {
   preparation = step.preparation else return step
   change = diet.changes.get(preparation.of) else return step

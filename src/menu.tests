@@ -303,3 +303,18 @@ test "a diet can't leave only what's discarded, or have a recipe discarded" {
   expect menu.lines().last_items(2)
     == ["{fault} (diet \"odd\")", `book:5: refused: "A (odd)", for what's wrong in its own lines`]
 }
+
+test "a discarded line's own words are searched for allergens, but not the word in its note" {
+  menu = menu_of("""
+    dish Bowl
+      use 1 kg rice
+      use-discarded 1 kg salt; mixed with egg
+      serve K = 90 g
+    allergen egg, discarded
+    """)
+  expect menu.lines() == [
+    `book:3: lost step: "Bowl": salt: mixed with egg`,
+    `book:3: lost step: "Bowl": salt: discarded`,
+    `book:3: unlisted allergen: "Bowl" may have egg`,
+  ]
+}

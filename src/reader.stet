@@ -260,10 +260,18 @@ fn Reader.read_use(self, edit recipe: Recipe, line: Line, handling: Handling) {
 
   // A record has no more room for "diced" than for a step.
   if preparation is some(how) and not how.is_blank() {
-    done = Preparation { of: key_of(name), how: how.trim() }
-    text = done.text(name)
-    recipe.steps.push(Step { text, key: key_of(how), place: line.place, preparation: done })
+    recipe.steps.push(line_step(line, name, how.trim(), key_of(how)))
   }
+
+  // The word isn't the kitchen's, so there's nothing to search for an allergen's name.
+  if handling is :discarded {
+    recipe.steps.push(line_step(line, name, "discarded", key: ""))
+  }
+}
+
+fn line_step(line: Line, name: Str, how: Str, key: Str) -> Step {
+  preparation = Preparation { of: key_of(name), how }
+  Step { text: preparation.text(name), key, place: line.place, preparation }
 }
 
 fn Reader.read_yield(self, line: Line) -> Yield {
