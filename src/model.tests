@@ -66,7 +66,13 @@ type Named = allergen(Allergen) | part(Part)
 data Word { before: Edge, named: Named, is_capitals: Bool, after: Edge }
 type Words = List<Word>
 
-data Use { quantity: Quantity, part: Part, is_untrimmed: Bool = false, how: Words? = none }
+table Verb  | keyword: Str {
+  prepared  | "use"
+  untrimmed | "use-untrimmed"
+  discarded | "use-discarded"
+}
+
+data Use { quantity: Quantity, part: Part, verb: Verb = :prepared, how: Words? = none }
 data Line { owner: Dish, use: Use }
 type Cooking = raw | percent(CookingPercent) | ounces(Number)
 
@@ -209,6 +215,11 @@ fn Model.uses(self, dish: Dish, diet: Diet? = none) -> List<Use> {
   @use_lines(dish, diet).map(((_, use)) => use)
 }
 
+// The lines that go into a recipe.
+fn Model.kept_uses(self, dish: Dish, diet: Diet?) -> List<Use> {
+  @uses(dish, diet).filter(use => use.verb is not :discarded)
+}
+
 fn Model.is_declared(self, diet: Diet) -> Bool { @diets[Int(diet)] != DietLines {} }
 
 fn Model.offers(self, dish: Dish) -> List<Diet> {
@@ -267,8 +278,7 @@ fn Model.recipe_text(self, dish: Dish) -> Text {
   details = @details[Int(dish)]
   var text = "{if @servings(dish).is_empty() { "recipe" } else { "dish" }} {dish}\n"
   for use in @uses(dish) {
-    text += if use.is_untrimmed { " use-untrimmed" } else { " use" }
-    text += " {use.quantity.written()} {use.name()}"
+    text += " {use.verb.keyword} {use.quantity.written()} {use.name()}"
     text += if use.how is some(words) { "; {sentence(words)}\n" } else { "\n" }
   }
 
@@ -329,9 +339,13 @@ fn Model.use_faults(self, dish: Dish, diet: Diet? = none) -> List<Text> {
 
     if use.part is :unknown {
       notes.push("{place}: unknown name: there's no ingredient or recipe \"{name}\"")
+    } else if use.verb is :discarded {
+      if use.part is :dish(_) {
+        notes.push("{place}: not discarded: \"{name}\" is a recipe, so write `use`")
+      }
     } else if not @can_weigh(use.quantity, use.part) {
       notes.push("{place}: {no_measure(name, use.quantity)}")
-    } else if use.is_untrimmed and use.part is :dish(_) {
+    } else if use.verb is :untrimmed and use.part is :dish(_) {
       notes.push("{place}: not trimmed: \"{name}\" is a recipe, so write `use`")
     }
   }
@@ -370,7 +384,7 @@ fn Model.unknown_names(self, diet: Diet) -> List<Text> {
 fn Model.new_faults(self, recipe: Dish, diet: Diet) -> List<Text> {
   var notes = @use_faults(recipe, diet)
     .filter(note => not @use_faults(recipe).has(note) and not note.contains("moon dust"))
-  if @uses(recipe, diet).is_empty() {
+  if @kept_uses(recipe, diet).is_empty() {
     notes.push("{recipe}:1: nothing to use: \"{recipe}\" has every `use` line omitted")
   }
 
@@ -453,12 +467,12 @@ fn Model.kept(self, food: Food) -> Exact { exact(@foods[Int(food)].trim else 100
 // What a line puts in the pot.
 fn Model.prepared(self, use: Use, diet: Diet?) -> Exact {
   grams = @grams(use.quantity, use.part, diet)
-  if use.is_untrimmed and use.part is :food(food) { grams.times(@kept(food)) } else { grams }
+  if use.verb is :untrimmed and use.part is :food(food) { grams.times(@kept(food)) } else { grams }
 }
 
 fn Model.raw(self, dish: Dish, diet: Diet? = none) -> Exact {
   var raw = exact(0)
-  for use in @uses(dish, diet) { raw = raw.plus(@prepared(use, diet)) }
+  for use in @kept_uses(dish, diet) { raw = raw.plus(@prepared(use, diet)) }
   raw
 }
 
@@ -475,7 +489,7 @@ fn Model.batch(self, dish: Dish, diet: Diet? = none) -> Exact {
 // Adds what's bought for some grams of a finished recipe.
 fn Model.buy(self, dish: Dish, diet: Diet?, grams: Exact, edit bought: Map<Food, Exact>) {
   share = grams.over(@batch(dish, diet))
-  for use in @uses(dish, diet) {
+  for use in @kept_uses(dish, diet) {
     used = @prepared(use, diet).times(share)
     match use.part {
       :food(food) => bought[food] = used.over(@kept(food)).plus(bought.get(food) else exact(0))
@@ -488,6 +502,13 @@ fn Model.buy(self, dish: Dish, diet: Diet?, grams: Exact, edit bought: Map<Food,
 // ## What the command should write
 // The notes are sorted, since the spec gives the report no order.
 pub data Outcome { csv: Text, records: Int = 0, notes: List<Text>, has_faults: Bool }
+
+// Every line counts, even one that's discarded.
+fn Model.has_allergen(self, dish: Dish, diet: Diet?, allergen: Allergen) -> Bool {
+  @recipes_in(dish, diet)
+    .flat_map(inner => @uses(inner, diet))
+    .any(use => use.part is :food(food) and @foods[Int(food)].allergens.has(allergen))
+}
 
 fn Model.write_serving(
   self,
@@ -503,9 +524,9 @@ fn Model.write_serving(
   @buy(dish, diet, serving, edit bought)
   var foods = bought.keys()
   foods.sort_with((a, b) => (bought[b].versus(bought[a]), a.name) < (0, b.name))
-  allergens = ["egg", "milk", "wheat"].filter(
-    name => foods.any(food => @foods[Int(food)].allergens.any(allergen => allergen.name == name))
-  )
+  allergens = [Allergen.egg, :milk, :wheat]
+    .filter(allergen => @has_allergen(dish, diet, allergen))
+    .map(allergen => allergen.name)
 
   listed = if allergens.is_empty() { "none" } else { allergens.join(";") }
   tiny = "{dish}:1: too small to display: \"{title(dish, diet)}\" for {group}"
@@ -545,6 +566,12 @@ fn Model.lost_steps(self, dish: Dish, diet: Diet?) -> List<Text> {
     for step in @steps(inner, diet) {
       notes.push("{step.place}: lost step: {owner}: {step.prefix}{sentence(step.words)}")
     }
+
+    for (line, use) in @use_lines(inner, diet) {
+      if use.verb is :discarded {
+        notes.push("{inner}:{line}: lost step: {owner}: {use.name()}: discarded")
+      }
+    }
   }
 
   notes
@@ -558,11 +585,7 @@ fn Model.stands_for(self, word: Word, allergen: Allergen) -> Bool {
 }
 
 fn Model.unlisted_allergens(self, dish: Dish, diet: Diet?) -> List<Text> {
-  uses = @recipes_in(dish, diet).flat_map(inner => @uses(inner, diet))
-  unlisted = Allergen.all.filter(allergen => {
-    not uses.any(use => use.part is :food(food) and @foods[Int(food)].allergens.has(allergen))
-  })
-
+  unlisted = Allergen.all.filter(allergen => not @has_allergen(dish, diet, allergen))
   @recipes_in(dish, diet).flat_map(inner => @steps(inner, diet)).flat_map(step => {
     unlisted
       .filter(allergen => step.words.any(word => @stands_for(word, allergen)))
@@ -660,7 +683,7 @@ pub fn Model.mended(self) -> Model {
   for edit details in sound.details { details.measures.extend(spares) }
   sound.lines.retain(line => match line.use.part {
     :food(_) => true
-    :dish(inner) => Int(inner) > Int(line.owner) and not line.use.is_untrimmed
+    :dish(inner) => Int(inner) > Int(line.owner) and line.use.verb is :prepared
     :unknown => false
   })
 
@@ -727,6 +750,28 @@ test "diets and offers never change a plain dish's records" (model: Model) {
   book.diets = [DietLines {}, DietLines {}]
   expect with_diets.filter(record => not record.dish.has('('))
     == menu.flatten(reader.read_book(book.sources()), 1).records
+}
+
+// This doesn't use the model's idea of what discarding does.
+test "a discarded line changes no weight, and takes away no allergen" (model: Model, line: Line) {
+  var book = each(model, model.mended())
+  for edit details in book.details { details.offers.extend(Diet.all) }
+  before = menu.flatten(reader.read_book(book.sources()), 1).records
+  at = each(0, book.lines.size)
+  book.lines.insert(at, Line { ..line, use: Use { ..line.use, verb: :discarded } })
+  after = menu.flatten(reader.read_book(book.sources()), 1).records
+  for record in after {
+    was = before.first_where(was => was.dish == record.dish and was.group == record.group)
+      else panic("a line mends no fault")
+    expect record.grams == was.grams and record.purchases == was.purchases
+    expect record.allergens.has_all(was.allergens)
+  }
+
+  // Only a variant can be refused for discarding an ingredient.
+  if line.use.part is :food(_) {
+    expect after.count(record => not record.dish.has('('))
+      == before.count(record => not record.dish.has('('))
+  }
 }
 
 // This doesn't use the model's weights, which could share a misreading of the spec with the code.
