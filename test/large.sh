@@ -25,6 +25,12 @@ awk 'BEGIN {
 "$PROGRAM" district.txt -o district.csv 2> report
 expect_same "$(tail -n 1 report)" "portions: wrote 8,000 records, and refused 0 dishes"
 
+# Each recipe and dish discards a food that has no allergen, in a unit that has no measure.
+awk '{ print } /^(recipe|dish) / { print " use-discarded 2 sprig food " $3 % 89 + 1 }' district.txt > drained.txt
+"$PROGRAM" drained.txt -o drained.csv 2> report
+cmp drained.csv district.csv
+expect_same "$(grep -c ': discarded$' report)" "$(grep -c ': Stir\.$' report)"
+
 # Gives each dish of a book an offer of one of so many diets, which all have the same lines.
 with_diets() {
   awk -v count="$2" -v lines="$3" '
