@@ -21,6 +21,10 @@ pub spec fn uses_after(book: Book, diet: Diet, key: Text) -> [Use] {
   book.uses_of(key).filter(use => not omits(diet, use.key)).map(use => after_swap(diet, use))
 }
 
+pub spec fn has_nothing_to_use(book: Book, diet: Diet, key: Text) -> Bool {
+  every use in uses_after(book, diet, key) { use.handling is :discarded }
+}
+
 // A step is gone only with its line, and is reworded only if that line is swapped.
 pub spec fn keeps_steps(diet: Diet, before: [Step], after: [Step]) -> Bool {
   every step in before {
@@ -52,7 +56,7 @@ pub spec fn is_changed_item(book: Book, diet: Diet, key: Text, after: Item) -> B
 // A recipe with nothing to use has no place in a book, so what uses it isn't sound.
 pub spec fn is_kept(book: Book, diet: Diet, changed: Book, key: Text) -> Bool {
   item = book.items.get(key) else return true
-  changed.items.has(key) or (item.kind is :recipe(_) and uses_after(book, diet, key).is_empty())
+  changed.items.has(key) or (item.kind is :recipe(_) and has_nothing_to_use(book, diet, key))
 }
 
 // Whether each item in `changed` is the book's under the diet, and so is all that it uses.

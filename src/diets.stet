@@ -55,7 +55,7 @@ fn changed_item(kitchen: Kitchen, diet: Diet, key: Text) -> Item? {
       and after.has_fitting_measures()
       and not after.is_empty_recipe()
     none => kitchen.screening.book.items[key].kind is :recipe(_)
-      and uses_after(kitchen.screening.book, diet, key).is_empty()
+      and diet_rules.has_nothing_to_use(kitchen.screening.book, diet, key)
   }
 
   proof screening.passes_if_sound(kitchen.screening, key)

@@ -7,7 +7,7 @@ import ./ratio { Ratio, total }
 import ./rules
 import ./screening { Screening }
 import ./units { Amount }
-import ./weights { batch_grams, batch_within, into_pot_of, per_gram, per_gram_within }
+import ./weights { batch_grams, batch_within, into_pot_of, per_gram, per_gram_within, weighed }
 
 // One age group's serving of a dish. Its purchases have the heaviest first.
 pub data Record {
@@ -35,7 +35,7 @@ pub type Kitchen { pub readonly screening: Screening, batches: Map<Text, Batch> 
 spec fn are_weighed(book: Book, batches: Map<Text, Batch>) -> Bool {
   every key, batch in batches {
     batch.finished_grams.value() == batch_grams(book, key)
-      and are_taken(book, book.uses_of(key), batch.parts)
+      and are_taken(book, weighed(book.uses_of(key)), batch.parts)
       and book.items.get(key)?.kind is some(:recipe(recipe))
       and batch.yield_share.value() == weights.yield_share(book, recipe)
   }
@@ -72,19 +72,19 @@ pub fn Kitchen.new(take book: Book) -> Kitchen {
 }
 
 fn weigh_batch(book: Book, batches: Map<Text, Batch>, recipe: Recipe) -> Batch {
-  proved require are_weighed(book, batches), not recipe.uses.is_empty()
+  proved require are_weighed(book, batches), any use in recipe.uses { use.is_weighed() }
   proved require every use in recipe.uses {
     rules.is_usable(book, use) and has_batch(book, batches, use.key)
   }
 
   claim result.finished_grams.value() == weights.cooked(recipe, into_pot_of(book, recipe.uses))
   claim result.yield_share.value() == weights.yield_share(book, recipe)
-  claim are_taken(book, recipe.uses, result.parts)
+  claim are_taken(book, weighed(recipe.uses), result.parts)
 
   var parts = List<(Text, Fraction)>(), into_pot: Fraction? = none
   for at, use in recipe.uses {
-    invariant are_taken(book, recipe.uses[..at], parts)
-    invariant at == 0 or into_pot is not none
+    invariant are_taken(book, weighed(recipe.uses[..at]), parts)
+    invariant into_pot is not none or every done in recipe.uses[..at] { not done.is_weighed() }
     invariant amount_of(into_pot) == into_pot_of(book, recipe.uses[..at])
 
     if not use.is_weighed() { continue }
@@ -156,10 +156,10 @@ fn Kitchen.open_up(self, recipe: Text, edit needed: Needs, keys: ProofOnly<List<
     @batches.has(recipe),
     needed.has(recipe)
   claim every key, _ in old needed { key == recipe or needed.has(key) }
-  claim every use in book.uses_of(recipe) { needed.has(use.key) }
+  claim every use in weighed(book.uses_of(recipe)) { needed.has(use.key) }
   claim owe_the_same(book, keys, needed, old needed)
   claim every key, _ in needed {
-    (key != recipe and (old needed).has(key)) or is_below(@screening, key, recipe)
+    (key != recipe and (old needed).has(key)) or is_weighed_into(@screening, key, recipe)
   }
 
   batch = @batches[recipe]
@@ -171,8 +171,10 @@ fn Kitchen.open_up(self, recipe: Text, edit needed: Needs, keys: ProofOnly<List<
   for at, (part, part_grams) in batch.parts {
     invariant has_opened(book, start, at, needed)
     invariant every key, _ in start.rest { needed.has(key) }
-    invariant every use in book.uses_of(recipe)[..at] { needed.has(use.key) }
-    invariant every key, _ in needed { start.rest.has(key) or is_below(@screening, key, recipe) }
+    invariant every use in weighed(book.uses_of(recipe))[..at] { needed.has(use.key) }
+    invariant every key, _ in needed {
+      start.rest.has(key) or is_weighed_into(@screening, key, recipe)
+    }
 
     spec before = needed
     needed[part] = added(needed.get(part), part_grams.times(share))
@@ -185,12 +187,16 @@ fn Kitchen.open_up(self, recipe: Text, edit needed: Needs, keys: ProofOnly<List<
 // Returns what's purchased of each ingredient for one gram of the finished dish.
 fn Kitchen.expand(self, dish: Text, contents: [Text]) -> Needs {
   spec book = @screening.book
-  proved require are_closed(@screening, contents), contents.has(dish)
+  proved require are_closed(@screening, contents), contents.has(dish), @batches.has(dish)
   proved require every inner in contents {
     inner == dish or any outer in contents { rules.has_line_for(book, outer, inner) }
   }
 
-  claim every food in contents { book.items[food].kind is :recipe(_) or result.has(food) }
+  claim every food in contents {
+    book.items[food].kind is :recipe(_)
+      or result.has(food) == any outer in contents { rules.has_weighed_line_for(book, outer, food) }
+  }
+
   claim every food in contents {
     book.items[food].kind is :recipe(_) or amount_of(result.get(food)) == per_gram(book, dish, food)
   }
@@ -209,9 +215,14 @@ fn Kitchen.expand(self, dish: Text, contents: [Text]) -> Needs {
   for at, key in order {
     invariant owe_the_same(book, contents, needed, start)
     invariant every later, inner in order {
-      if inner == dish or any earlier in 0..at { rules.has_line_for(book, order[earlier], inner) } {
+      if inner == dish
+          or any earlier in 0..at { rules.has_weighed_line_for(book, order[earlier], inner) } {
         needed.has(inner) or (later < at and @batches.has(inner))
       }
+    }
+
+    invariant every inner, _ in needed {
+      inner == dish or any outer in contents { rules.has_weighed_line_for(book, outer, inner) }
     }
 
     invariant every done in order[..at] { not (@batches.has(done) and needed.has(done)) }
@@ -226,11 +237,12 @@ fn Kitchen.expand(self, dish: Text, contents: [Text]) -> Needs {
 
 // Returns what's purchased for one gram of the finished dish, with the heaviest first.
 fn Kitchen.purchases_per_gram(self, dish: Text) -> List<Purchase> {
-  proved require @screening.passed.has(dish)
+  proved require @screening.passed.has(dish), @batches.has(dish)
   claim rules.lists_ingredients(@screening.book, dish, Ratio.one(), result)
 
   book = @screening.book
   contents = book.contents(dish)
+  prove every key in contents { book.items.has(key) }
   proof contents_are_closed(@screening, dish, contents)
   needed = @expand(dish, contents)
 

@@ -19,6 +19,10 @@ pub spec fn has_note(notes: [Note], topic: Topic, place: Place) -> Bool {
 // Whatever is wrong with a `use` line is reported at that line.
 pub spec fn has_fault_of(book: Book, use: Use, notes: [Note]) -> Bool {
   item = book.items.get(use.key) else return has_note(notes, :unknown_name, use.helping.place)
+  if use.handling is :discarded {
+    return item.kind is :ingredient(_) or has_note(notes, :not_discarded, use.helping.place)
+  }
+
   if not can_weigh(item, use.helping.amount) {
     return has_note(notes, :missing_conversion, use.helping.place)
   }

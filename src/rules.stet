@@ -32,6 +32,10 @@ pub spec fn has_line_for(book: Book, outer: Text, inner: Text) -> Bool {
   any use in book.uses_of(outer) { use.key == inner }
 }
 
+pub spec fn has_weighed_line_for(book: Book, outer: Text, inner: Text) -> Bool {
+  any use in book.uses_of(outer) { use.key == inner and use.handling is not :discarded }
+}
+
 pub spec fn contains_itself(book: Book, recipe: Text) -> Bool {
   any use in book.uses_of(recipe) { holds(book, use.key, recipe) }
 }
@@ -43,7 +47,7 @@ pub spec fn can_weigh(item: Item, amount: Amount) -> Bool {
 
 pub spec fn is_usable(book: Book, use: Use) -> Bool {
   book.items.get(use.key) is some(item)
-    and can_weigh(item, use.helping.amount)
+    and (use.handling is :discarded or can_weigh(item, use.helping.amount))
     and (item.kind is :ingredient(_) or use.handling is :prepared)
 }
 
@@ -60,6 +64,7 @@ pub spec fn is_sound(book: Book, outer: Text) -> Bool {
   }
 }
 
+// An ingredient counts even if it's discarded.
 pub spec fn has_allergen(book: Book, dish: Text, allergen: Text) -> Bool {
   opaque
 
@@ -92,24 +97,42 @@ pub spec fn has_no_repeats(keys: [Text]) -> Bool {
   }
 }
 
-pub spec fn is_ingredient_of(book: Book, dish: Text, key: Text) -> Bool {
-  book.items.get(key) is some(item) and item.kind is :ingredient(_) and holds(book, dish, key)
+// Whether it's an ingredient that some line in the dish, at any depth, doesn't discard.
+pub spec fn is_served_in(book: Book, dish: Text, key: Text) -> Bool {
+  opaque
+
+  claim if result {
+    book.items.get(key) is some(item) and item.kind is :ingredient(_) and holds(book, dish, key)
+  } by {
+    prove every outer, _ in book.items {
+      if holds(book, dish, outer) and has_weighed_line_for(book, outer, key) {
+        holds(book, dish, key)
+      }
+    } by {
+      holds_its_parts(book, outer)
+      holds_through(book, dish, outer, key)
+    }
+  }
+
+  book.items.get(key) is some(item) and item.kind is :ingredient(_) and any outer, _ in book.items {
+    holds(book, dish, outer) and has_weighed_line_for(book, outer, key)
+  }
 }
 
-// Whether there's one purchase for each ingredient of the dish and no other, and each is what it
-// takes to make this many grams.
+// Whether there's one purchase for each ingredient that's served in the dish and no other, and each
+// is what it takes to make this many grams.
 pub spec fn lists_ingredients(book: Book, dish: Text, grams: Ratio, purchases: [Purchase]) -> Bool {
   opaque
 
   (every purchase in purchases {
     any key, item in book.items {
-      is_ingredient_of(book, dish, key)
+      is_served_in(book, dish, key)
         and purchase.name == item.name
         and purchase.grams.value() == weights.per_gram(book, dish, key).times(grams)
     }
   })
     and (every key, item in book.items {
-      if is_ingredient_of(book, dish, key) {
+      if is_served_in(book, dish, key) {
         any purchase in purchases { purchase.name == item.name }
       }
     })

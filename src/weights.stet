@@ -17,6 +17,9 @@ pub spec fn grams_of(item: Item, amount: Amount, batch: Ratio) -> Ratio {
   }
 }
 
+// The lines that count toward any weight.
+pub spec fn weighed(uses: [Use]) -> [Use] { uses.filter(use => use.handling is not :discarded) }
+
 // What a line puts in the pot, which is after trimming.
 pub spec fn prepared(book: Book, use: Use, batch: Ratio) -> Ratio {
   item = book.items.get(use.key) else return Ratio.zero()
@@ -53,7 +56,9 @@ pub spec fn batch_within(book: Book, key: Text, levels: Int) -> Ratio {
   some(:recipe(recipe)) = book.items.get(key)?.kind else return Ratio.zero()
   cooked(
     recipe,
-    total(recipe.uses.map(use => prepared(book, use, batch_within(book, use.key, levels - 1)))),
+    total(
+      weighed(recipe.uses).map(use => prepared(book, use, batch_within(book, use.key, levels - 1)))
+    ),
   )
 }
 
@@ -65,7 +70,7 @@ pub spec fn cooked(recipe: Recipe, into_pot: Ratio) -> Ratio {
 }
 
 pub spec fn into_pot_of(book: Book, uses: [Use]) -> Ratio {
-  total(uses.map(use => prepared(book, use, batch_grams(book, use.key))))
+  total(weighed(uses).map(use => prepared(book, use, batch_grams(book, use.key))))
 }
 
 // What a recipe finishes at, as a share of all that goes into it after trimming.
@@ -92,7 +97,7 @@ pub spec fn per_gram_within(book: Book, key: Text, ingredient: Text, levels: Int
   some(:recipe(recipe)) = book.items.get(key)?.kind
     else return if key == ingredient { Ratio.one() } else { Ratio.zero() }
   total(
-    recipe.uses.map(
+    weighed(recipe.uses).map(
       use => taken(book, use)
         .over(batch_grams(book, key))
         .times(per_gram_within(book, use.key, ingredient, levels - 1))

@@ -15,7 +15,7 @@ proof fn batch_ignores_spare_levels(screened: Screening, key: Text, a: Int, b: I
   decreases a
 
   book = screened.book
-  uses = book.uses_of(key)
+  uses = weighed(book.uses_of(key))
   prove every use in uses {
     batch_within(book, use.key, a - 1) == batch_within(book, use.key, b - 1)
   } by {
@@ -39,7 +39,7 @@ proof fn batch_is_cooked(screened: Screening, key: Text) {
 
 // What each of a recipe's lines adds to its `per_gram` of an ingredient.
 spec fn by_line(book: Book, key: Text, food: Text) -> [Ratio] {
-  book.uses_of(key).map(
+  weighed(book.uses_of(key)).map(
     use => weights.taken(book, use)
       .over(batch_grams(book, key))
       .times(per_gram(book, use.key, food))
@@ -185,6 +185,10 @@ spec fn is_below(screened: Screening, inner: Text, outer: Text) -> Bool {
     and low.rank < high.rank
 }
 
+spec fn is_weighed_into(screened: Screening, inner: Text, outer: Text) -> Bool {
+  is_below(screened, inner, outer) and rules.has_weighed_line_for(screened.book, outer, inner)
+}
+
 spec fn owe_the_same(book: Book, keys: [Text], a: Needs, b: Needs) -> Bool {
   every food: Text {
     total(owed(book, keys, a, food)) == total(owed(book, keys, b, food))
@@ -221,9 +225,9 @@ proof fn opens_no_lines(book: Book, start: Opening) {
 }
 
 proof fn opens_a_line(book: Book, start: Opening, at: Int, before: Needs, after: Needs) {
-  require 0 <= at < book.uses_of(start.recipe).size, has_opened(book, start, at, before)
+  require 0 <= at < weighed(book.uses_of(start.recipe)).size, has_opened(book, start, at, before)
 
-  spec use = book.uses_of(start.recipe)[at]
+  spec use = weighed(book.uses_of(start.recipe))[at]
   spec batch = batch_grams(book, start.recipe)
   spec more = weights.taken(book, use).times(start.grams.over(batch))
 
@@ -255,13 +259,13 @@ proof fn opens_every_line(screened: Screening, start: Opening, before: Needs, af
     start.keys.has(start.recipe),
     book.items[start.recipe].kind is :recipe(_)
   require needs_more(start.rest, before, start.recipe, start.grams)
-  require has_opened(book, start, book.uses_of(start.recipe).size, after)
+  require has_opened(book, start, weighed(book.uses_of(start.recipe)).size, after)
 
   claim owe_the_same(book, start.keys, after, before)
 
   prove every food: Text {
     total(owed(book, start.keys, before, food))
-      == owed_after(book, start, book.uses_of(start.recipe).size, food)
+      == owed_after(book, start, weighed(book.uses_of(start.recipe)).size, food)
   } by {
     owes_more(book, start.keys, start.rest, before, start.recipe, start.grams, food)
     per_gram_adds_up(screened, start.recipe, food)
@@ -293,7 +297,7 @@ proof fn leaves_the_purchases(
   }
 }
 
-// In order of falling rank, whatever is in a dish comes after a recipe that uses it.
+// In order of falling rank, each recipe in a dish comes after one that weighs some of it.
 proof fn users_come_first(screened: Screening, dish: Text, keys: [Text], order: [Text]) {
   spec book = screened.book
 
@@ -308,11 +312,15 @@ proof fn users_come_first(screened: Screening, dish: Text, keys: [Text], order: 
   }
 
   claim every later, inner in order {
-    inner == dish or any earlier in 0..later { rules.has_line_for(book, order[earlier], inner) }
+    inner == dish
+      or book.items[inner].kind is :ingredient(_)
+      or any earlier in 0..later { rules.has_weighed_line_for(book, order[earlier], inner) }
   } by {
     prove keys.has(inner)
     if keys.first_where(outer => rules.has_line_for(book, outer, inner)) is some(outer) {
       prove order.has(outer), is_below(screened, inner, outer)
+      prove book.items[inner].kind is :ingredient(_)
+        or rules.has_weighed_line_for(book, outer, inner)
     }
   }
 }
@@ -320,12 +328,10 @@ proof fn users_come_first(screened: Screening, dish: Text, keys: [Text], order: 
 // A purchase for each ingredient's key is a right list, since different keys have different names.
 proof fn lists_each_once(book: Book, dish: Text, keys: [Text], purchases: [Purchase]) {
   require rules.has_no_repeats(keys), purchases.size == keys.size
-  require every key, _ in book.items {
-    not rules.is_ingredient_of(book, dish, key) or keys.has(key)
-  }
+  require every key, _ in book.items { not rules.is_served_in(book, dish, key) or keys.has(key) }
 
   require every at, key in keys {
-    rules.is_ingredient_of(book, dish, key)
+    rules.is_served_in(book, dish, key)
       and purchases[at].name == book.items[key].name
       and purchases[at].grams.value() == per_gram(book, dish, key)
   }

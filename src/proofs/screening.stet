@@ -70,12 +70,15 @@ pub proof fn refuses_cycles(
   }
 }
 
-// At every level of a dish that passed, each name is known, and each volume has its item's measure.
+// At every level of a dish that passed, each name is known, and each volume that's weighed has its
+// item's measure.
 pub proof fn needs_measures(screening: Screening, dish: Text, recipe: Text, levels: Int) {
   require screening.passed.has(dish), levels >= 0, contains(screening.book, dish, recipe, levels)
   claim every use in screening.book.uses_of(recipe) {
     screening.book.items.get(use.key) is some(item)
-      and (use.helping.amount is not :measured(_, base) or item.measures.has(base))
+      and (use.handling is :discarded
+        or use.helping.amount is not :measured(_, base)
+        or item.measures.has(base))
   }
 
   contents_passed(screening, dish, recipe, levels)
