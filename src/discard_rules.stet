@@ -109,7 +109,6 @@ proof fn same_per_gram(a: Book, b: Book, key: Text, food: Text, levels: Int) {
         and per_gram_within(a, use.key, food, levels - 1)
           == per_gram_within(b, theirs[at].key, food, levels - 1)
     } by {
-      same_batch(a, b, use.key, a.items.size)
       same_line(a, b, use, theirs[at], Ratio.zero())
       same_per_gram(a, b, use.key, food, levels - 1)
     }

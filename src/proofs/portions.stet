@@ -316,7 +316,6 @@ proof fn users_come_first(screened: Screening, dish: Text, keys: [Text], order: 
       or book.items[inner].kind is :ingredient(_)
       or any earlier in 0..later { rules.has_weighed_line_for(book, order[earlier], inner) }
   } by {
-    prove keys.has(inner)
     if keys.first_where(outer => rules.has_line_for(book, outer, inner)) is some(outer) {
       prove order.has(outer), is_below(screened, inner, outer)
       prove book.items[inner].kind is :ingredient(_)
