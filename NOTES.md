@@ -32,7 +32,7 @@ In rules 1 to 9, a variant is a dish whose lines are the changed ones. For rules
 - `use-discarded` of a recipe is reported as "not discarded", whatever its unit, and so is a swap that puts a recipe on such a line.
 - A `use-discarded` line's amount has to be readable, though it's never weighed.
 - An ingredient's row has just the weight of its `use` and `use-untrimmed` lines, and it has no row if there are none. Only those lines count as what goes into a recipe.
-- A recipe with only `use-discarded` lines is a mistake. One that a diet leaves with only those has nothing to use.
+- A recipe with only `use-discarded` lines is a mistake. One that a diet leaves with only those has nothing to use. Any fault in those lines is reported too, even a cycle.
 - A `use-discarded` line's lost step comes after the one for its text after `;`, and has the name as the line or its swap spells it. It isn't searched for allergens.
 - An amount that's too small to display is reported to two significant digits.
 - A refused dish's steps, tiny amounts and warnings aren't reported until it's mended.

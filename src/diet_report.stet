@@ -18,18 +18,12 @@ pub fn unknown_names(book: Book, diet: Diet) -> List<Note> {
 }
 
 // Returns the faults that a diet's changes give to these dishes and the recipes in them.
-pub fn Faults.of_changes(
-  self,
-  book: Book,
-  changed: Screening,
-  diet: Diet,
-  dishes: [Text],
-) -> Faults {
-  cycle_of = number_cycles(changed)
+pub fn Faults.of_changes(self, book: Book, diet: Diet, dishes: [Text]) -> Faults {
+  recipes = diets.changed_contents(book, diet, dishes).filter(key => is_recipe(book, key))
+  cycle_of = number_cycles(changed_groups(book, diet, recipes))
   var by_recipe = Map<Text, List<Note>>()
-  for key in diets.changed_contents(book, diet, dishes) {
+  for key in recipes {
     item = book.items[key]
-    if item.kind is :ingredient(_) { continue }
 
     // An unknown name is reported where it's written, and so is a fault that the line had already.
     known = Set.of(@by_recipe.get(key) else [])
@@ -47,6 +41,21 @@ pub fn Faults.of_changes(
 
   Faults { by_recipe }
 }
+
+// Groups the recipes that contain one another once they're changed. The diet's own book can't tell,
+// since it leaves out a recipe that has only discarded lines, and one of those may close a cycle.
+fn changed_groups(book: Book, diet: Diet, recipes: [Text]) -> List<List<Text>> {
+  var edges = List<(Text, Text)>()
+  for key in recipes {
+    for use in diets.changed_uses(book, diet, key) {
+      if is_recipe(book, use.key) { edges.push((key, use.key)) }
+    }
+  }
+
+  graph.strongly_connected_components(recipes, edges)
+}
+
+fn is_recipe(book: Book, key: Text) -> Bool { book.items.get(key)?.kind is some(:recipe(_)) }
 
 // Returns the notes for a refused variant. `changes` has the faults that its diet's changes give.
 pub fn Faults.variant_refusal(

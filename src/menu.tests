@@ -318,3 +318,24 @@ test "a discarded line's own words are searched for allergens, but not the word 
     `book:3: unlisted allergen: "Bowl" may have egg`,
   ]
 }
+
+test "a cycle is reported even if it runs through a recipe that has nothing to use" {
+  (to, cycle, blamed) = each(
+    ("B", `book:7: cycle: "B" contains itself, by using "B"`, `"B"`),
+    ("A", `book:2: cycle: "A" contains itself, by using "B"`, `its own lines, "B"`),
+  )
+  menu = menu_of("""
+    dish A
+      use 1 kg B
+      serve K = 90 g
+      offer odd
+    recipe B
+      use 1 kg rice
+      use-discarded 1 g salt
+    diet odd
+      omit rice
+      swap salt = {to}
+    """)
+  expect menu.lines().has("{cycle} (diet \"odd\")")
+  expect menu.lines().last() == "book:4: refused: \"A (odd)\", for what's wrong in {blamed}"
+}

@@ -208,7 +208,7 @@ spec fn are_listed(book: Book, uses: [Use], notes: [Note]) -> Bool {
 pub fn Faults.new(screened: Screening) -> Faults {
   claim result.cover(screened.book)
 
-  cycle_of = number_cycles(screened)
+  cycle_of = number_cycles(screened.cycles)
   var by_recipe = Map<Text, List<Note>>()
   for key, _ in screened.book.items {
     invariant every done, _ in screened.book.items {
@@ -223,9 +223,9 @@ pub fn Faults.new(screened: Screening) -> Faults {
   Faults { by_recipe }
 }
 
-fn number_cycles(screened: Screening) -> Map<Text, Int> {
+fn number_cycles(cycles: [List<Text>]) -> Map<Text, Int> {
   var cycle_of = Map<Text, Int>()
-  for number, cycle in screened.cycles {
+  for number, cycle in cycles {
     for key in cycle { cycle_of[key] = number }
   }
 

@@ -39,7 +39,7 @@ pub fn add(
   unknown = report.unknown_names(book, diet)
   dishes = offered.map(variant => variant.dish)
   kitchen = Kitchen(diets.changed_book(plain, diet, dishes))
-  changes = faults.of_changes(book, kitchen.screening, diet, dishes)
+  changes = faults.of_changes(book, diet, dishes)
   draft.report(unknown + changes.notes())
 
   mentions = Mentions(names, kitchen.screening.book)
