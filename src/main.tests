@@ -1,6 +1,6 @@
 // These tests run the real main on a simulated machine.
 import unix { FakeStderr }
-import server/scenarios { CommandResult, check_all_or_nothing, read_file, run_command }
+import server/scenarios { CommandResult, check_all_or_nothing, read_file, run_command, write_file }
 import ./model { Model, in_model_order }
 import ./syntax { Place }
 
@@ -1121,5 +1121,84 @@ test "a recipe that's left with only discarded lines has nothing to use" with sc
 
         """,
     }
+  })
+}
+
+fn fries(amount: Str) -> Text {
+  """
+    group K-5
+    allergen peanuts
+    ingredient potato
+      allergens none
+    ingredient oil
+      allergens none
+    ingredient peanut oil
+      allergens peanuts
+    diet peanut-free
+      without peanuts
+    dish Fries
+      use 1 kg potato
+      use-discarded {amount} peanut oil; for frying
+      serve K-5 = 100 g
+      offer peanut-free
+
+    """
+}
+
+test "a discarded line that has lost its unit is a mistake" with scenarios {
+  with_book(fries("5"), () => {
+    expect run_command("book.txt") == CommandResult {
+      exit_code: 2,
+      stderr: """
+        book.txt:13: mistake: expected a unit before "peanut oil"
+        portions: nothing was written, since the book has 1 mistake
+
+        """,
+    }
+  })
+}
+
+test "a lost unit is found by the names in a later file too" with scenarios {
+  book = """
+    dish Soup
+      use 1 kg stock
+      use-discarded 1 1/2 FISH   Stock
+      use-discarded 2 bay leaf
+      use-discarded 2 each bay leaf
+      serve K-5 = 100 g
+    """
+  later = """
+    group K-5
+    allergen fish
+    ingredient stock
+      allergens none
+    ingredient cod
+      allergens fish
+    ingredient bay leaf
+      allergens none
+    recipe fish stock
+      use 1 kg cod
+    """
+  with_book(book, () => {
+    write_file("pantry.txt", later)
+    expect run_command("book.txt pantry.txt") == CommandResult {
+      exit_code: 2,
+      stderr: """
+        book.txt:3: mistake: expected a unit before "FISH Stock"
+        book.txt:4: mistake: expected a unit before "bay leaf"
+        portions: nothing was written, since the book has 2 mistakes
+
+        """,
+    }
+  })
+}
+
+test "any unit will do on a discarded line, and a `use` line needs a measure" with scenarios {
+  crisps = "dish Crisps\n  use 1 kg potato\n  use 5 peanut oil\n  serve K-5 = 30 g\n"
+  with_book(fries("5 jug") + crisps, () => {
+    result = run_command("book.txt")
+    expect result.exit_code == 1
+    expect result.stdout == header + "Fries,K-5,100.0,peanuts,potato,100.0\n"
+    expect result.stderr.ends_with("wrote 1 record, and refused 2 dishes\n")
   })
 }
