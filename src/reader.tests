@@ -220,6 +220,57 @@ test "a word is a unit on every kind of line, or else on none" {
   if mark is 'a'..='z' | '#' | '-' | '.' | '/' { expect is_used }
 }
 
+// Few words, so that one name is often the end of another.
+table Word | written: Str | can_be_unit: Bool {
+  oil      | "oil"        | true
+  liter    | "l"          | true
+  fine     | "00"         | false
+}
+
+type Name = List<Word> where 1 <= it.size <= 3
+
+table Named  | lines: Str {
+  ingredient | " allergens none"
+  recipe     | " use 1 g leek"
+  dish       | " use 1 g leek\n serve K = 1 g"
+  diet       | " omit leek"
+}
+
+test "no word of an item's name is ever taken for a discarded line's unit" (
+  entries: Map<Name, Named>,
+  other: Name,
+  is_shouted: Bool,
+  is_first: Bool,
+) {
+  var rest = "group K\n"
+  for name, kind in entries {
+    rest += "{kind} {name.map(word => word.written).join(" ")}\n{kind.lines}\n"
+  }
+
+  name = each(entries.keys() + [other])
+  words = name.map(word => if is_shouted { word.written.upper_ascii() } else { Text(word.written) })
+  verb = each("use-discarded", "use", "use-untrimmed")
+  (number, ending) = each(("5", ""), ("2.5", "; hot"), ("1/2", " ;"), ("1 1/2", ""))
+  line = "{verb} {number} {words.join(if is_shouted { " \t" } else { " " })}{ending}"
+  var sources: List<Source> = [
+    Source { file: "rest", text: rest },
+    Source { file: "pot", text: "recipe pot\n {line}\n use 1 g leek" },
+  ]
+  if is_first { sources.reverse() }
+
+  found = Text(read_book(sources).uses_of("pot")[0].name) catch e {
+    e.mistakes.map(mistake => "{mistake.place}: {mistake.message}").join("\n")
+  }
+
+  if verb == "use-discarded" and entries.get(name) is some(:ingredient | :recipe | :dish) {
+    expect found == "pot:2: expected a unit before \"{words.join(" ")}\""
+  } else if name[0].can_be_unit and name.size > 1 {
+    expect found == words[1..].join(" ")
+  } else {
+    expect found == "pot:2: expected an amount above zero, a unit and a name, as in `2 kg onion`"
+  }
+}
+
 // ## Diets
 const leek_soup = "group K\nallergen milk, egg\ndish Leek  soup\n  use 1 g leek\n  serve K = 1 g\n"
 
