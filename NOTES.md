@@ -30,7 +30,7 @@ In rules 1 to 9, a variant is a dish whose lines are the changed ones. For rules
 - A dish with no serving for a declared age group is written for the others, and reported.
 - A `use` line that has no measure and is also `use-untrimmed` of a recipe is reported just for the measure.
 - `use-discarded` of a recipe is reported as "not discarded", whatever its unit, and so is a swap that puts a recipe on such a line.
-- A `use-discarded` line's amount has to be readable, though it's never weighed.
+- A `use-discarded` line's amount has to be readable, though it's never weighed. Its unit counts as forgotten even if the entry that its words name has a mistake, but not if they name only a diet or a variant.
 - An ingredient's row has just the weight of its `use` and `use-untrimmed` lines, and it has no row if there are none. Only those lines count as what goes into a recipe.
 - A recipe with only `use-discarded` lines is a mistake. One that a diet leaves with only those has nothing to use. Any fault in those lines is reported too, even a cycle.
 - A `use-discarded` line's lost step comes after the one for its text after `;`, and has the name as the line or its swap spells it. It isn't searched for allergens.

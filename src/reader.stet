@@ -19,9 +19,10 @@ pub fn read_book(sources: [Source]) -> Book {
     entries.append(syntax.entries(source.file, source.text, edit reader.mistakes))
   }
 
-  // Declarations are read first, so that they can be anywhere in any of the files.
+  // Declarations and names are read first, so that they can be anywhere in any of the files.
   for entry in entries {
     if is_declaration(entry) { reader.declare(entry) }
+    if is_item(entry) { reader.item_keys.add(key_of(entry.head.rest)) }
   }
 
   for entry in entries {
@@ -52,12 +53,14 @@ pub fn read_book(sources: [Source]) -> Book {
 type Reader {
   book: Book = Book(),
   units: Units = Units(),
+  item_keys: Set<Text> = Set(),      // Of every item, even one that's yet to be read.
   places: Map<Text, Place> = Map(),  // Where each item or variant is defined, even with a mistake.
   diet_places: Map<Text, Place> = Map(),
   mistakes: List<Mistake> = [],
 }
 
 fn is_declaration(entry: Entry) -> Bool { entry.head.keyword is "group" | "allergen" | "unit" }
+fn is_item(entry: Entry) -> Bool { entry.head.keyword is "ingredient" | "recipe" | "dish" }
 
 fn is_offer(entry: Entry, line: Line) -> Bool {
   entry.head.keyword == "dish" and line.keyword == "offer"
@@ -253,6 +256,15 @@ fn Reader.helping(self, quantity: syntax.Quantity, line: Line) -> Helping {
 fn Reader.read_use(self, edit recipe: Recipe, line: Line, handling: Handling) {
   expected = line.mistake("expected an amount above zero, a unit and a name, as in `2 kg onion`")
   (what, preparation) = line.rest.cut(';')
+
+  // On a line that's weighed, "5 peanut oil" needs a measure of oil by the "peanut". Nothing like
+  // that would show the slip here.
+  if handling is :discarded
+      and syntax.after_number(what.trim()) is some(words)
+      and @item_keys.has(key_of(words)) {
+    fail line.mistake("expected a unit before \"{words}\"")
+  }
+
   (quantity, name) = syntax.leading_quantity(what.trim()) else fail expected
   if name.is_empty() { fail expected }
 

@@ -83,6 +83,18 @@ fn parse_number(text: Str) -> Fraction? {
   (try Fraction.parse(whole)).plus(part)
 }
 
+// Returns all the words after the number that the text starts with, or none if it lacks either.
+pub fn after_number(text: Str) -> Text? {
+  words = text.split(' ').list()
+  for size in [2, 1] {
+    if words.size > size and parse_number(words[..size].join(" ")) is not none {
+      return words[size..].join(" ")
+    }
+  }
+
+  none
+}
+
 // A number and a unit. `text` is how they were written.
 pub data Quantity { number: Fraction, unit: Text, text: Text }
 
