@@ -823,6 +823,61 @@ test "a variant is refused for an emptied recipe, or for a misspelling in its di
   })
 }
 
+test "a variant is refused if its diet swaps or omits the dish itself" with scenarios {
+  book = """
+    group K-5
+    ingredient beef
+      allergens none
+    ingredient beans
+      allergens none
+    diet vegetarian
+      swap Beef stew = Bean stew
+    diet light
+      omit BEEF STEW
+    dish Beef stew
+      use 1 kg beef
+      serve K-5 = 100 g
+      offer vegetarian
+      offer light
+      offer same
+    recipe Bean stew
+      use 1 kg beans
+    ingredient rice
+      allergens none
+    dish Bowl
+      use 3 kg Beef stew
+      use 1 kg rice
+      serve K-5 = 200 g
+      offer vegetarian
+      offer light
+    diet same
+      swap Beef stew = beef  stew
+    """
+  with_book(book, () => {
+    expect run_command("book.txt") == CommandResult {
+      exit_code: 1,
+      stdout: header + """
+        Beef stew,K-5,100.0,none,beef,100.0
+        Beef stew (same),K-5,100.0,none,beef,100.0
+        Bowl,K-5,200.0,none,beef,150.0
+        Bowl,K-5,200.0,none,rice,50.0
+        Bowl (vegetarian),K-5,200.0,none,beans,150.0
+        Bowl (vegetarian),K-5,200.0,none,rice,50.0
+        Bowl (light),K-5,200.0,none,rice,200.0
+
+        """,
+      stderr: """
+        book.txt:13: ruled out: diet "vegetarian" swaps or omits "Beef stew" itself
+        book.txt:13: refused: "Beef stew (vegetarian)", for what's wrong in diet "vegetarian"
+        book.txt:14: ruled out: diet "light" swaps or omits "Beef stew" itself
+        book.txt:14: refused: "Beef stew (light)", for what's wrong in diet "light"
+        portions: wrote 5 records, and refused 2 dishes
+
+        """,
+    }
+  })
+}
+
 // ## What's discarded
 test "a recipe that only discards things is a mistake" with scenarios {
   book = """
