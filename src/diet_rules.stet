@@ -9,6 +9,12 @@ pub spec fn omits(diet: Diet, key: Text) -> Bool {
   diet.changes.get(key) is some(change) and change.replacement is none
 }
 
+// Whether the diet neither omits this, nor swaps it for something else.
+pub spec fn allows(diet: Diet, key: Text) -> Bool {
+  change = diet.changes.get(key) else return true
+  change.replacement is some(other) and other.key == key
+}
+
 pub spec fn after_swap(diet: Diet, use: Use) -> Use {
   other = diet.changes.get(use.key)?.replacement else return use
   Use { key: other.key, name: other.name, helping: use.helping, handling: use.handling }

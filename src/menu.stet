@@ -36,6 +36,15 @@ pub fn flatten(take book: Book, places: Size) -> Menu {
     }
   }
 
+  // No variant is written of a dish that its diet omits, or swaps for something else.
+  claim every record in result.records {
+    every _, variant in (old book).variants {
+      if record.dish == variant.name {
+        diet_rules.allows((old book).diets[variant.diet], variant.dish)
+      }
+    }
+  }
+
   // Every dish that has no fault in it is written, whatever is wrong with the others.
   claim every dish, item in (old book).items {
     if rules.can_serve(old book, dish) {
