@@ -1,7 +1,7 @@
 # Notes
 
 ## Open questions about the spec
-- Does a discarded ingredient's allergen still count? The ticket says that a `use-discarded` line "adds nothing to any row", and each row has the dish's allergens. But stock from fish bones has fish in it, and rules 1 and 10 outrank the ticket. So it's listed, even though no row names the ingredient, and it refuses a variant whose diet is without it.
+None.
 
 ## Rules that must always hold
 1. A dish lists exactly the allergens of all its ingredients, at any depth, even those that are discarded or whose weight rounds to zero.
@@ -16,7 +16,8 @@
 10. A variant is never written with an allergen that its diet is without, however deep or tiny the amount, and even if the ingredient is discarded.
 11. Diets and offers that can be read never change a plain dish's records.
 12. Adding a `use-discarded` line never changes a weight in a record that's still written.
-13. A book with no `use-discarded` line gives the same records as it did before there were such lines.
+13. A book with no `use-discarded` line gives the same records as it did before there were such lines, unless rule 14 holds them back.
+14. No variant is written of a dish that its diet omits or swaps for something else.
 
 In rules 1 to 9, a variant is a dish whose lines are the changed ones. For rules 3 and 6, it also counts as using its dish and each replacement that it takes, as they're written.
 
@@ -50,7 +51,8 @@ In rules 1 to 9, a variant is a dish whose lines are the changed ones. For rules
 - `--out` can't be one of the book's files.
 - If the report can't be written, the records still are, and the exit code is 3, even if all that was lost is a warning.
 - Each `offer` line gives a dish a variant, in which the diet's swaps and omissions change each line once, at any depth. A yield from the scales keeps the share that it had as written.
-- A variant is refused at its `offer` line if it still has an allergen that its diet is without, if its dish is refused, if a replacement that it takes has a fault as written, if its changes give a fault or empty a recipe, or if its diet names something unknown. All of its reasons are reported at once. A replacement's own servings don't matter.
+- A variant is refused at its `offer` line if it still has an allergen that its diet is without, if its diet omits the dish or swaps it for something else, if its dish is refused, if a replacement that it takes has a fault as written, if its changes give a fault or empty a recipe, or if its diet names something unknown. All of its reasons are reported at once. A replacement's own servings don't matter.
+- The refusal of a variant that's ruled out blames its diet. What the dish is swapped for isn't taken, so its faults aren't among the reasons.
 - A forbidden allergen is reported at the `use` line, even where a swap put the ingredient there. It names the ingredient as its entry spells it.
 - A fault that a diet's changes give is reported once for that diet, however many variants have it, and only if one does. One that a line already has as written isn't reported again.
 - A variant's tiny amounts and missing age groups are reported at its dish's first line. The text after a swapped line's `;` is reported under the replacement's name.

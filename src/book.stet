@@ -116,6 +116,11 @@ pub type Yield = share(Fraction) | grams(Fraction)
 // `changes` is by the key of what's swapped or omitted.
 pub data Diet { name: Text, without: Set<Text> = Set(), changes: Map<Text, Change> = Map() }
 
+// Whether it omits this, or swaps it for something else.
+pub fn Diet.rules_out(self, key: Text) -> Bool {
+  @changes.get(key) is some(change) and change.replacement?.key != key
+}
+
 // A `swap` line, or an `omit` line if it has no replacement. The book may have no such items.
 pub data Change { name: Text, replacement: Replacement?, place: Place }
 pub data Replacement { key: Text, name: Text }

@@ -79,12 +79,18 @@ pub fn Faults.variant_refusal(
     notes.append(forbidden)
   }
 
+  is_ruled_out = diet.rules_out(variant.dish)
+  if is_ruled_out {
+    message = "diet \"{diet.name}\" swaps or omits \"{book.items[variant.dish].name}\" itself"
+    notes.push(Note { place: variant.place, topic: :ruled_out, message })
+  }
+
   // It counts as using its dish and its replacements as they're written, too.
   used = graph.reachable(contents, key => book.uses_of(key).map(use => use.key)).into_list()
   var culprits = used
     .filter(key => book.items.has(key) and (at_fault.has(key) or @by_recipe.has(key)))
     .map(key => culprit(book, variant.dish, key))
-  if has_unknown_names { culprits.push("diet \"{diet.name}\"") }
+  if has_unknown_names or is_ruled_out { culprits.push("diet \"{diet.name}\"") }
   notes.push(refused(variant.name, variant.place, culprits))
   notes
 }

@@ -88,6 +88,7 @@ pub spec fn can_offer(book: Book, diet: Diet, changed: Book, dish: Text) -> Bool
   opaque
 
   has_known_names(book, diet)
+    and allows(diet, dish)
     and can_serve(book, dish)
     and can_serve(changed, dish)
     and (every key, _ in changed.items { not holds(changed, dish, key) or is_sound(book, key) })

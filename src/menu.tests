@@ -255,6 +255,28 @@ test "a dish can be emptied, or swapped into itself, but a variant can't be name
   expect menu.lines()[1].starts_with(`book:4: refused: "A (odd)"`)
 }
 
+test "a variant that's ruled out gets its other reasons too, and blames its diet once" {
+  menu = menu_of("""
+    dish Flan
+      use 1 kg egg
+      serve K = 90 g
+      offer VEGAN
+    diet Vegan
+      without egg
+      swap FLAN = jelly
+    allergen egg
+    ingredient egg
+      allergens egg
+    """)
+  expect menu.dishes() == ["Flan"]
+  expect menu.lines() == [
+    `book:7: unknown name: there's no ingredient or recipe "jelly"`,
+    `book:2: forbidden allergen: "Flan (Vegan)" has egg from "egg"`,
+    `book:4: ruled out: diet "Vegan" swaps or omits "Flan" itself`,
+    `book:4: refused: "Flan (Vegan)", for what's wrong in its own lines, diet "Vegan"`,
+  ]
+}
+
 // ## What's discarded
 test "a variant is refused for a forbidden allergen that's only discarded" {
   menu = menu_of("""

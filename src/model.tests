@@ -426,14 +426,19 @@ fn Model.variant_refusal(self, dish: Dish, diet: Diet) -> List<Text> {
           and not (@new_faults(recipe, diet) + @forbidden(dish, recipe, diet)).is_empty())
     })
     .map(recipe => if recipe == dish { "its own lines" } else { "\"{recipe}\"" })
-  if not @unknown_names(diet).is_empty() { culprits.push("diet \"{diet}\"") }
+  is_ruled_out = @changes(diet).any(c => c.from == :dish(dish) and c.to != some(c.from))
+  if is_ruled_out or not @unknown_names(diet).is_empty() { culprits.push("diet \"{diet}\"") }
   if culprits.is_empty() { return [] }
 
   offer = " offer {diet.name.upper_ascii()}"
   at = @recipe_text(dish).lines().find_where(line => line == offer) else panic("it's offered")
   message = "\"{title(dish, diet)}\", for what's wrong in {culprits.sorted().join(", ")}"
-  recipes.flat_map(recipe => @forbidden(dish, recipe, diet))
-    + ["{dish}:{at + 1}: refused: {message}"]
+  var notes = recipes.flat_map(recipe => @forbidden(dish, recipe, diet))
+  if is_ruled_out {
+    notes.push("{dish}:{at + 1}: ruled out: diet \"{diet}\" swaps or omits \"{dish}\" itself")
+  }
+
+  notes + ["{dish}:{at + 1}: refused: {message}"]
 }
 
 // The dishes and variants that are to be written, in order.

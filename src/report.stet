@@ -32,6 +32,7 @@ pub table Topic      | label: Str             | severity: Severity {
   cycle              | "cycle"                | :fault
   nothing_to_use     | "nothing to use"       | :fault
   forbidden_allergen | "forbidden allergen"   | :fault
+  ruled_out          | "ruled out"            | :fault
   refused            | "refused"              | :fault
 }
 

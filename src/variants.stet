@@ -84,6 +84,8 @@ fn records_of(plain: Kitchen, changed: Kitchen, diet: Diet, variant: Variant) ->
       and every record in records { diet_rules.is_called_for(book, record) }
   }
 
+  if diet.rules_out(variant.dish) { return none }
+
   proof screening.passes_if_sound(changed.screening, variant.dish)
   pass = try changed.screening.passed.get(variant.dish)
   prove every allergen: Text {

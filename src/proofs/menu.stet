@@ -62,7 +62,10 @@ proof fn names_tell_records_apart(book: Book, records: [Record]) {
 
   claim every record in records {
     every _, variant in book.variants {
-      if record.dish == variant.name { diet_rules.is_safe(book, book.diets[variant.diet], record) }
+      if record.dish == variant.name {
+        diet_rules.is_safe(book, book.diets[variant.diet], record)
+          and diet_rules.allows(book.diets[variant.diet], variant.dish)
+      }
     }
   } by {
     variants.is_always_safe(book, book.diets[variant.diet], variant.dish, record)
