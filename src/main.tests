@@ -1257,3 +1257,26 @@ test "any unit will do on a discarded line, and a `use` line needs a measure" wi
     expect result.stderr.ends_with("wrote 1 record, and refused 2 dishes\n")
   })
 }
+
+// ## What --out may replace
+const bowl = "dish Bowl\n  use 1 kg rice\n  serve K-5 = 100 g\n"
+const bowl_records = "{header}Bowl,K-5,100.0,none,rice,100.0\n"
+
+const not_records = CommandResult {
+  exit_code: 2,
+  stderr: "portions: --out would replace a file that isn't records\n",
+}
+
+test "the records don't replace recipes that weren't given as the book" with scenarios {
+  slices = "dish Apple slices\n  use 1 kg apple\n  serve K-5 = 60 g\n"
+  with_book("ingredient apple\n  allergens none\n  trim-yield 80%\n{bowl}", () => {
+    write_file("apple.txt", slices)
+    expect run_command("-o apple.txt book.txt pantry.txt") == not_records
+    expect read_file("apple.txt") == slices
+    expect run_command("apple.txt book.txt pantry.txt") == CommandResult {
+      exit_code: 0,
+      stdout: "{header}Apple slices,K-5,60.0,none,apple,75.0\nBowl,K-5,100.0,none,rice,100.0\n",
+      stderr: "portions: wrote 2 records, and refused 0 dishes\n",
+    }
+  })
+}
