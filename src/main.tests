@@ -1,6 +1,11 @@
 // These tests run the real main on a simulated machine.
+import file_details
+import sim
 import unix { FakeStderr }
-import server/scenarios { CommandResult, check_all_or_nothing, read_file, run_command, write_file }
+import server/scenarios {
+  CommandResult, check_all_or_nothing, main_host, read_file, read_file_bytes, run_command,
+  write_file,
+}
 import ./model { Model, in_model_order }
 import ./syntax { Place }
 
@@ -1277,6 +1282,57 @@ test "the records don't replace recipes that weren't given as the book" with sce
       exit_code: 0,
       stdout: "{header}Apple slices,K-5,60.0,none,apple,75.0\nBowl,K-5,100.0,none,rice,100.0\n",
       stderr: "portions: wrote 2 records, and refused 0 dishes\n",
+    }
+  })
+}
+
+fn is_empty_or_records(contents: [u8]) -> Bool {
+  text = contents.utf8_lossy().replace("\r\n", "\n")
+  text.is_empty() or "{text.trim_prefix("\u{feff}")}\n".starts_with(header)
+}
+
+// Makes the changes to files on the machine that runs the command.
+fn on_disk(change: fn() fails io.Error) {
+  main_host().run_function(() => change() catch e { panic("{e}") })
+}
+
+fn check_saving_over(contents: [u8]) {
+  with_book(bowl, () => {
+    write_file("out", contents)
+    on_disk(() => file_details.make_symlink("out", "link"))
+    result = run_command("pantry.txt book.txt -o {each("out", "link")}")
+    if is_empty_or_records(contents) {
+      expect result.exit_code == 0 and read_file("out") == bowl_records
+    } else {
+      expect result == not_records and read_file_bytes("out") == copy contents
+    }
+  })
+}
+
+test "a file is replaced just if it's empty or its first line is the header" with scenarios {
+  start = each("", "\u{feff}", "\u{feff}\u{feff}", "\n")
+  line = each("", header.trim(), header[..header.size - 2])
+  ending = each("", "\n", "\r\n", "\r", "\rOld", ",cost\n", "\r\nOld,K-5,1.0,none,rice,1.0\r\n")
+  check_saving_over("{start}{line}{ending}")
+}
+
+test "the same goes for records with any part changed" (at: u8, cut: u8, insert: List<u8>)
+    with scenarios {
+  records = bowl_records.bytes
+  start = Int(at) % records.size
+  check_saving_over(concat([records[..start], insert, records[min(start + cut, records.size)..]]))
+}
+
+test "a file that can't be read is replaced only if it's empty" with scenarios {
+  contents = each("", header, bowl)
+  with_book(bowl, () => {
+    write_file("out", contents)
+    on_disk(() => file_details.chmod("out", 0o200))
+    result = run_command("pantry.txt book.txt -o out")
+    if contents.is_empty() {
+      expect result.exit_code == 0 and read_file("out") == bowl_records
+    } else {
+      expect result == not_records and read_file("out") == contents
     }
   })
 }
