@@ -3,6 +3,23 @@ import csv
 import ./fraction { shows }
 import ./portions { Purchase, Record }
 
+const columns: List<Text> = [
+  "dish", "age_group", "serving_g", "allergens", "ingredient", "purchased_g",
+]
+
+const header = columns.join(",")
+const byte_order_mark = "\u{feff}"
+
+// How much of a file `starts_with_header` has to be given.
+pub const max_header_bytes = "{byte_order_mark}{header}\r\n".size
+
+// A spreadsheet may have saved the records again, with a byte-order mark or CR LF.
+pub fn starts_with_header(contents: [u8]) -> Bool {
+  rest =
+    (contents.strip_prefix(byte_order_mark) else contents).strip_prefix(header) else return false
+  rest.is_empty() or rest.starts_with("\n") or rest.starts_with("\r\n")
+}
+
 // Whether these are the cells of that purchase's row.
 spec fn is_row(cells: [Text], record: Record, purchase: Purchase, places: Int) -> Bool {
   cells is [dish, group, serving, allergens, ingredient, purchased]
@@ -37,7 +54,7 @@ pub fn to_csv(records: [Record], places: Size) -> Text {
   }
 
   var out = csv.Writer.for_programs(',', line_ending: :lf)
-  out.write_row(["dish", "age_group", "serving_g", "allergens", "ingredient", "purchased_g"])
+  out.write_row(columns)
   for record in records {
     serving = record.grams.to_fixed(places)
     allergens = allergen_cell(record.allergens)

@@ -9,6 +9,13 @@ import ./menu { Menu }
 import ./reader { Source }
 import ./report { Note }
 
+// The one way that a file is changed is by writing the records to it, once it's been checked.
+claim never uses files except [files.read, io.save_or_print]
+
+claim before io.save_or_print(path, _) {
+  last is_safe_to_write(out) returned true and path == out?.path()
+}
+
 // Flattens nested batch recipes into purchased ingredients by weight per portion, as CSV.
 data Options {
   files: Files,
@@ -37,6 +44,23 @@ fn overwrites_input(options: Options) -> Bool {
   options.files.any(file => io.is_same_file(file.path(), out.path()))
 }
 
+const would_replace = "--out would replace a file that isn't records"
+
+// Whether writing there would destroy nothing but records.
+fn is_safe_to_write(out: cli.File?) -> Bool {
+  file = out else return true
+
+  // These are added to and never replaced, even if the shell has sent them to a file.
+  if file.text() is "/dev/stdout" | "/dev/stderr" | "/dev/fd/1" | "/dev/fd/2" { return true }
+
+  stat = (io.stat(file.path()) catch _ { return false }) else return true
+  if stat.kind is not :file { return true }
+
+  var start = List.filled(export.max_header_bytes, u8(0))
+  size = io.open(file.path()).read_at(0, edit start) catch _ { return stat.size == 0 }
+  size == 0 or export.starts_with_header(start[..size])
+}
+
 fn stop(exit: Exit, message: Str) -> Exit {
   Log.line("portions: {system.unquoted_line(message)}")
   exit
@@ -60,17 +84,21 @@ fn run(options: Options) -> Exit {
     return stop(:bad_input, "nothing was written, since the book has no dish")
   }
 
+  if not is_safe_to_write(options.out) { return stop(:bad_input, would_replace) }
   write_menu(menu.flatten(book, options.places), options)
 }
 
 fn write_menu(flat: Menu, options: Options) -> Exit {
-  // Any other exit code means that nothing was lost, of the report or of the records.
-  claim if result is not :not_written {
+  // These exit codes mean that nothing was lost, of the report or of the records.
+  claim if result is :done | :refusals {
     Stderr.write never returned :failed(_) and io.save_or_print returned _
   }
 
   is_reported = write_report(flat.notes)
   text = export.to_csv(flat.records, options.places)
+
+  // The file may have changed while the report was being read.
+  if not is_safe_to_write(options.out) { return stop(:bad_input, would_replace) }
   io.save_or_print(options.out?.path(), add => add(text)) catch e {
     return stop(:not_written, "couldn't write the records: {e}")
   }

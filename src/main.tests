@@ -13,10 +13,11 @@ const pantry: Str = embed "../examples/pantry.txt"
 const pie: Str = embed "../examples/pie.txt"
 
 const header = "dish,age_group,serving_g,allergens,ingredient,purchased_g\n"
+const old_records = "{header}Old,K-5,1.0,none,rice,1.0\n"
 const onions = "dish Onions, \"melted\"\n use 1 kg onion\n serve K-5 = 44 g\n serve 6-8 = 50 g\n"
 
 fn with_recipes(recipes: Str, scene: fn()) {
-  files: List<(Str, Str)> = [("pantry", pantry), ("recipes", recipes), ("old.csv", "old")]
+  files: List<(Str, Str)> = [("pantry", pantry), ("recipes", recipes), ("old.csv", old_records)]
   scenarios.run(main, autostart: false, files: files.map(x => (x.0, x.1.bytes)), scene)
 }
 
@@ -130,7 +131,7 @@ test "a mistake in the book leaves the old records alone" with scenarios {
         """,
     }
 
-    expect read_file("old.csv") == "old"
+    expect read_file("old.csv") == old_records
   })
 }
 
@@ -206,7 +207,11 @@ const small_pantry = """
   """
 
 fn with_book(book: Str, scene: fn()) {
-  files: List<(Str, Str)> = [("pantry.txt", small_pantry), ("book.txt", book), ("old.csv", "old")]
+  files: List<(Str, Str)> = [
+    ("pantry.txt", small_pantry),
+    ("book.txt", book),
+    ("old.csv", old_records),
+  ]
   scenarios.run(main, autostart: false, files: files.map(x => (x.0, x.1.bytes)), scene)
 }
 
@@ -398,7 +403,7 @@ test "an empty book leaves the old records alone" with scenarios {
   with_book("", () => {
     expect run_command("pantry.txt book.txt") == no_dish
     expect run_command("book.txt -o old.csv") == no_dish
-    expect read_file("old.csv") == "old"
+    expect read_file("old.csv") == old_records
   })
 }
 
@@ -411,7 +416,7 @@ test "wherever a book is cut off, it gives some records or leaves the old ones" 
     if kept.any(line => line.contains("serve K-5")) {
       expect result.exit_code == 0 and saved.starts_with("{header}Chicken pie,K-5,")
     } else {
-      expect result.exit_code == 2 and saved == "old"
+      expect result.exit_code == 2 and saved == old_records
     }
   })
 }
@@ -1296,8 +1301,9 @@ fn on_disk(change: fn() fails io.Error) {
   main_host().run_function(() => change() catch e { panic("{e}") })
 }
 
+// The step would give a note, if the report were written before a refusal.
 fn check_saving_over(contents: [u8]) {
-  with_book(bowl, () => {
+  with_book("{bowl}  step Boil.", () => {
     write_file("out", contents)
     on_disk(() => file_details.make_symlink("out", "link"))
     result = run_command("pantry.txt book.txt -o {each("out", "link")}")
@@ -1334,5 +1340,14 @@ test "a file that can't be read is replaced only if it's empty" with scenarios {
     } else {
       expect result == not_records and read_file("out") == contents
     }
+  })
+}
+
+test "a new file is made, and a folder is still a failure to write" with scenarios {
+  with_book(bowl, () => {
+    on_disk(() => io.make_folders("folder"))
+    expect run_command("pantry.txt book.txt -o folder").exit_code == 3
+    expect run_command("pantry.txt book.txt -o folder/new").exit_code == 0
+    expect read_file("folder/new") == bowl_records
   })
 }
