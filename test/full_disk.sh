@@ -24,3 +24,10 @@ expect_same "$(tail -n 1 records.csv)" "Bowl,K,90.0,none,rice,90.0"
 code=0
 "$PROGRAM" book.txt > /dev/full 2> report || code=$?
 expect_same "$code" 3
+
+# With no note, the whole report is its last line.
+grep -v step book.txt > quiet.txt
+code=0
+"$PROGRAM" quiet.txt -o quiet.csv 2> /dev/full || code=$?
+expect_same "$code" 3
+cmp quiet.csv records.csv
