@@ -94,6 +94,13 @@ fn write_menu(flat: Menu, options: Options) -> Exit {
     Stderr.write never returned :failed(_) and io.save_or_print returned _
   }
 
+  // No line of the report goes by a way that would hide a failure.
+  claim if result is :done | :refusals {
+    Stderr.write.calls.size == flat.notes.size + 1
+      and last Stderr.write(line) returned _
+      and line == "portions: {flat.summary()}\n".bytes
+  }
+
   is_reported = write_report(flat.notes)
   text = export.to_csv(flat.records, options.places)
 
