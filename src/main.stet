@@ -61,12 +61,15 @@ fn is_safe_to_write(out: cli.File?) -> Bool {
   size == 0 or export.starts_with_header(start[..size])
 }
 
+// The message may be lost, so this is only for a run that has failed anyway.
 fn stop(exit: Exit, message: Str) -> Exit {
   Log.line("portions: {system.unquoted_line(message)}")
   exit
 }
 
 fn run(options: Options) -> Exit {
+  claim if result.code is 0 | 1 { write_menu returned :done | :refusals }
+
   sources = read_sources(options) catch e { return stop(:bad_input, "{e}") }
   is_input = overwrites_input(options) catch e { return stop(:not_written, "{e}") }
   if is_input { return stop(:bad_input, "--out is one of the book's files") }
@@ -110,8 +113,11 @@ fn write_menu(flat: Menu, options: Options) -> Exit {
     return stop(:not_written, "couldn't write the records: {e}")
   }
 
-  if not is_reported { return stop(:not_written, "couldn't write the report") }
-  stop(if flat.has_faults() { :refusals } else { :done }, flat.summary())
+  if not is_reported or Stderr.write("portions: {flat.summary()}\n") is :failed(_) {
+    return stop(:not_written, "couldn't write the report")
+  }
+
+  if flat.has_faults() { :refusals } else { :done }
 }
 
 // Returns false if a note was lost, which `io.print_error` wouldn't tell.
