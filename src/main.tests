@@ -888,6 +888,33 @@ test "a variant is refused if its diet swaps or omits the dish itself" with scen
   })
 }
 
+test "swapping a thing for itself in other capitals doesn't repeat its fault" with scenarios {
+  book = """
+    group K-5
+    ingredient oil
+      allergens none
+    diet same
+      swap oil = Oil
+    dish Dip
+      use 1 l oil
+      serve K-5 = 10 g
+      offer same
+    """
+  with_book(book, () => {
+    expect run_command("book.txt") == CommandResult {
+      exit_code: 1,
+      stdout: header,
+      stderr: """
+        book.txt:7: missing conversion: "oil" has no measure to weigh 1 l by
+        book.txt:6: refused: "Dip", for what's wrong in its own lines
+        book.txt:9: refused: "Dip (same)", for what's wrong in its own lines
+        portions: wrote 0 records, and refused 2 dishes
+
+        """,
+    }
+  })
+}
+
 // ## What's discarded
 test "a recipe that only discards things is a mistake" with scenarios {
   book = """
