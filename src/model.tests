@@ -757,6 +757,47 @@ test "diets and offers never change a plain dish's records" (model: Model) {
     == menu.flatten(reader.read_book(book.sources()), 1).records
 }
 
+// Gives each item's name a second word. Each line shouts its names and spaces them out, or doesn't.
+fn Model.respelled(self, shouts: [Bool]) -> List<Source> {
+  names = Food.all.map(food => Text(food.name)) + Dish.all.map(dish => Text(dish.name))
+  var sources = @sources(), count = 0
+  for edit source in sources {
+    var lines = source.text.lower_ascii().lines().map(line => Text(line))
+    for edit line in lines {
+      for name in names {
+        spelled = if shouts[count % shouts.size] {
+          "{name.upper_ascii()} \t MIX"
+        } else {
+          "{name} mix"
+        }
+
+        line = line.replace(name, spelled)
+      }
+
+      count += 1
+    }
+
+    source.text = lines.join("\n")
+  }
+
+  sources
+}
+
+fn lower_case_notes(sources: [Source]) -> List<Text> {
+  menu.flatten(reader.read_book(sources), 1).notes.map(note => "{note}".lower_ascii())
+}
+
+test "a name's capitals and spacing change nothing in the report but its spelling" (
+  model: Model,
+  swapped_for_itself: List<Part>,
+  shouts: [Bool; 23],
+) {
+  var book = each(model, model.mended())
+  book.diets[0].changes.extend(swapped_for_itself.map(part => Change { from: part, to: part }))
+  for edit details in book.details { details.offers.extend(Diet.all) }
+  expect lower_case_notes(book.respelled(shouts)) == lower_case_notes(book.respelled([false]))
+}
+
 // This doesn't use the model's idea of what discarding does.
 test "a discarded line changes no weight, and takes away no allergen" (model: Model, line: Line) {
   var book = each(model, model.mended())
