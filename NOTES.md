@@ -58,7 +58,7 @@ In rules 1 to 9, a variant is a dish whose lines are the changed ones. For rules
 - A variant is refused at its `offer` line if it still has an allergen that its diet is without, if its diet omits the dish or swaps it for something else, if its dish is refused, if a replacement that it takes has a fault as written, if its changes give a fault or empty a recipe, or if its diet names something unknown. All of its reasons are reported at once. A replacement's own servings don't matter.
 - The refusal of a variant that's ruled out blames its diet. What the dish is swapped for isn't taken, so its faults aren't among the reasons.
 - A forbidden allergen is reported at the `use` line, even where a swap put the ingredient there. It names the ingredient as its entry spells it.
-- A fault that a diet's changes give is reported once for that diet, however many variants have it, and only if one does. One that a line already has as written isn't reported again.
+- A fault that a diet's changes give is reported once for that diet, however many variants have it, and only if one does. One that a line already has as written isn't reported again. A name's capitals and spacing never change how many notes there are.
 - A variant's tiny amounts and missing age groups are reported at its dish's first line. The text after a swapped line's `;` is reported under the replacement's name.
 - A variant's steps are searched for the names of all the book's ingredients, including those that it has swapped out.
 - In each part of the report, the plain dishes come first, and then each diet's variants.

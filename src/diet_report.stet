@@ -26,10 +26,10 @@ pub fn Faults.of_changes(self, book: Book, diet: Diet, dishes: [Text]) -> Faults
     item = book.items[key]
 
     // An unknown name is reported where it's written, and so is a fault that the line had already.
-    known = Set.of(@by_recipe.get(key) else [])
+    known = Set.of((@by_recipe.get(key) else []).map(note => note.key()))
     uses = diets.changed_uses(book, diet, key)
     var notes = line_faults(book, key, uses, cycle_of)
-      .filter(note => note.topic is not :unknown_name and not known.has(note))
+      .filter(note => note.topic is not :unknown_name and not known.has(note.key()))
     if not uses.any(use => use.is_weighed()) {
       message = "\"{item.name}\" has every `use` line omitted"
       notes.push(Note { place: item.place, topic: :nothing_to_use, message })
@@ -41,6 +41,9 @@ pub fn Faults.of_changes(self, book: Book, diet: Diet, dishes: [Text]) -> Faults
 
   Faults { by_recipe }
 }
+
+// The form of a note that it's compared by, since a swap may spell a line's name in another way.
+fn Note.key(self) -> (Place, Topic, Text) { (@place, @topic, key_of(@message)) }
 
 // Groups the recipes that contain one another once they're changed. The diet's own book can't tell,
 // since it leaves out a recipe that has only discarded lines, and one of those may close a cycle.

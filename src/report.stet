@@ -3,7 +3,7 @@
 part diet_report
 
 import graph
-import ./book { Book, Diet, Helping, Use, Variant }
+import ./book { Book, Diet, Helping, Use, Variant, key_of }
 import ./diet_rules
 import ./diets
 import ./fraction { Fraction }
