@@ -54,6 +54,7 @@ In rules 1 to 9, a variant is a dish whose lines are the changed ones. For rules
 - `--out` is checked before the report, and again just before the save. Only a file with no bytes is empty, whether or not it can be read.
 - `/dev/stdout`, `/dev/stderr`, `/dev/fd/1` and `/dev/fd/2` count as devices, wherever the shell has sent them. Any other link is judged by what it leads to.
 - If the report can't be written, the records still are, and the exit code is 3, even if all that was lost is the end of its last line. A run that exits with 2 does so even if its message is lost.
+- A report counts as written once standard error has taken it. So with `-o out.csv 2> out.csv`, a report that's only its last line goes to the file that the records replaced. One with a note stops the save.
 - Each `offer` line gives a dish a variant, in which the diet's swaps and omissions change each line once, at any depth. A yield from the scales keeps the share that it had as written.
 - A variant is refused at its `offer` line if it still has an allergen that its diet is without, if its diet omits the dish or swaps it for something else, if its dish is refused, if a replacement that it takes has a fault as written, if its changes give a fault or empty a recipe, or if its diet names something unknown. All of its reasons are reported at once. A replacement's own servings don't matter.
 - The refusal of a variant that's ruled out blames its diet. What the dish is swapped for isn't taken, so its faults aren't among the reasons.

@@ -1,4 +1,5 @@
 # Reviews
+Each review describes the program as it was then. Bugs 1 to 3 have since been fixed, and so have two of the points for the owner: a diet that swaps or omits the offered dish itself, and `-o` replacing a recipe file. The owner has decided that the other points stay as they are.
 
 ## 2027-01-07, at f7d1983
 Two bugs were found. The first can hide an allergen, and the second only repeats a note.
