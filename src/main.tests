@@ -16,13 +16,15 @@ const header = "dish,age_group,serving_g,allergens,ingredient,purchased_g\n"
 const old_records = "{header}Old,K-5,1.0,none,rice,1.0\n"
 const onions = "dish Onions, \"melted\"\n use 1 kg onion\n serve K-5 = 44 g\n serve 6-8 = 50 g\n"
 
-fn with_recipes(recipes: Str, scene: fn()) {
-  files: List<(Str, Str)> = [("pantry", pantry), ("recipes", recipes), ("old.csv", old_records)]
+// Runs the scene on a machine that has just these files, each a name and its text.
+fn with_files(files: [(Str, Str)], scene: fn()) {
   scenarios.run(main, autostart: false, files: files.map(x => (x.0, x.1.bytes)), scene)
 }
 
+fn with_book(book: Str, scene: fn()) { with_files([("book.txt", book)], scene) }
+
 test "flattens a sauce inside a filling inside a pie, and again without milk" with scenarios {
-  with_recipes(pie, () => {
+  with_files([("pantry", pantry), ("recipes", pie)], () => {
     result = run_command("pantry recipes")
     expect result.exit_code == 0
     expect result.stderr == """
@@ -76,14 +78,15 @@ test "a measure and an ounce weigh what README.md says" with scenarios {
     ("use-untrimmed 10 each onion", "1320.0", "onion,1500.0"),
     ("use 8 oz milk", "226.8", "milk,226.8"),
   )
-  with_recipes("dish Pot\n {line}\n measure 1 pot = batch\n serve K-5 = 1 pot", () => {
+  recipes = "dish Pot\n {line}\n measure 1 pot = batch\n serve K-5 = 1 pot"
+  with_files([("pantry", pantry), ("recipes", recipes)], () => {
     rows = run_command("pantry recipes").stdout
     expect rows.starts_with("{header}Pot,K-5,{in_pot},") and rows.ends_with(",{bought}\n")
   })
 }
 
 test "saves to a file, with the places that were asked for" with scenarios {
-  with_recipes(onions, () => {
+  with_files([("pantry", pantry), ("recipes", onions), ("old.csv", old_records)], () => {
     result = run_command("recipes pantry -o old.csv --places 3")
     expect result.exit_code == 0 and result.stdout == ""
     expect read_file("old.csv")
@@ -106,7 +109,7 @@ test "a refused dish has no rows, and the exit code says so" with scenarios {
       serve K-5 = 1 cup
       serve 6-8 = 1 cup
     """
-  with_recipes(recipes, () => {
+  with_files([("pantry", pantry), ("recipes", recipes)], () => {
     expect run_command("pantry recipes") == CommandResult {
       exit_code: 1,
       stdout: header + "Drink,K-5,247.2,milk,milk,247.2\nDrink,6-8,247.2,milk,milk,247.2\n",
@@ -121,7 +124,8 @@ test "a refused dish has no rows, and the exit code says so" with scenarios {
 }
 
 test "a mistake in the book leaves the old records alone" with scenarios {
-  with_recipes(onions + " usee 1 g flour", () => {
+  recipes = onions + " usee 1 g flour"
+  with_files([("pantry", pantry), ("recipes", recipes), ("old.csv", old_records)], () => {
     expect run_command("pantry recipes -o old.csv") == CommandResult {
       exit_code: 2,
       stderr: """
@@ -136,7 +140,7 @@ test "a mistake in the book leaves the old records alone" with scenarios {
 }
 
 test "the records never replace the book" with scenarios {
-  with_recipes(onions, () => {
+  with_files([("pantry", pantry), ("recipes", onions)], () => {
     expect run_command("pantry recipes -o ./recipes")
       == CommandResult { exit_code: 2, stderr: "portions: --out is one of the book's files\n" }
     expect read_file("recipes") == onions
@@ -144,7 +148,7 @@ test "the records never replace the book" with scenarios {
 }
 
 test "says when a file can't be read or written" with scenarios {
-  with_recipes(onions, () => {
+  with_files([("pantry", pantry), ("recipes", onions)], () => {
     expect run_command("pantry x")
       == CommandResult { exit_code: 2, stderr: "portions: \"x\": no such file or folder\n" }
     expect run_command("").exit_code == 2
@@ -159,7 +163,10 @@ test "a file's name can't put a control character in the report" with Stderr = F
 }
 
 test "whatever fails, the saved records are the old ones or the new ones" with scenarios {
-  with_recipes(onions, () => check_all_or_nothing("pantry recipes -o old.csv"))
+  with_files(
+    [("pantry", pantry), ("recipes", onions), ("old.csv", old_records)],
+    () => check_all_or_nothing("pantry recipes -o old.csv"),
+  )
 }
 
 test "the command's output and exit code match the model's" (book: Model) with scenarios {
@@ -206,15 +213,6 @@ const small_pantry = """
 
   """
 
-fn with_book(book: Str, scene: fn()) {
-  files: List<(Str, Str)> = [
-    ("pantry.txt", small_pantry),
-    ("book.txt", book),
-    ("old.csv", old_records),
-  ]
-  scenarios.run(main, autostart: false, files: files.map(x => (x.0, x.1.bytes)), scene)
-}
-
 test "a recipe whose first line is commented out doesn't join the one above" with scenarios {
   book = """
     dish Plain rice
@@ -224,7 +222,7 @@ test "a recipe whose first line is commented out doesn't join the one above" wit
     # recipe satay sauce
       use 1 kg satay paste
     """
-  with_book(book, () => {
+  with_files([("pantry.txt", small_pantry), ("book.txt", book)], () => {
     expect run_command("pantry.txt book.txt") == CommandResult {
       exit_code: 2,
       stderr: """
@@ -253,7 +251,7 @@ test "indented comments and blank lines end nothing" with scenarios {
       step Stir in the butter, and no more milk.
       serve K-5 = 100 g
     """
-  with_book(book, () => {
+  with_files([("pantry.txt", small_pantry), ("book.txt", book)], () => {
     result = run_command("pantry.txt book.txt")
     expect result.exit_code == 0
     expect result.stderr.ends_with("wrote 2 records, and refused 0 dishes\n")
@@ -274,7 +272,7 @@ test "warns of an allergen that's named only in a step, or after a semicolon" wi
       step Top with peanuts.
       serve K-5 = 100 g
     """
-  with_book(book, () => {
+  with_files([("pantry.txt", small_pantry), ("book.txt", book)], () => {
     expect run_command("pantry.txt book.txt") == CommandResult {
       exit_code: 0,
       stdout: header + "Pilaf,K-5,100.0,none,onion,62.5\nPilaf,K-5,100.0,none,rice,50.0\n",
@@ -307,7 +305,7 @@ test "warns once for each written dish, line and allergen that it doesn't list" 
       use 2 each onion
       serve K-5 = 100 g
     """
-  with_book(book, () => {
+  with_files([("pantry.txt", small_pantry), ("book.txt", book)], () => {
     result = run_command("pantry.txt book.txt")
     expect result.exit_code == 1
     expect result.stdout == header + """
@@ -340,7 +338,7 @@ test "warns once of an unlikely yield, however many dishes use its recipe" with 
       use 940 g rice
       serve K-5 = 95 g
     """
-  with_book(book, () => {
+  with_files([("pantry.txt", small_pantry), ("book.txt", book)], () => {
     expect run_command("pantry.txt book.txt") == CommandResult {
       exit_code: 0,
       stdout: header + """
@@ -376,7 +374,7 @@ test "a yield of just 10% or 1000% passes, and so does one that no dish uses" wi
       cooking-yield 10.01 kg
       serve K-5 = 200 g
     """
-  with_book(book, () => {
+  with_files([("pantry.txt", small_pantry), ("book.txt", book)], () => {
     expect run_command("pantry.txt book.txt") == CommandResult {
       exit_code: 0,
       stdout: header + """
@@ -400,7 +398,7 @@ const no_dish = CommandResult {
 }
 
 test "an empty book leaves the old records alone" with scenarios {
-  with_book("", () => {
+  with_files([("pantry.txt", small_pantry), ("book.txt", ""), ("old.csv", old_records)], () => {
     expect run_command("pantry.txt book.txt") == no_dish
     expect run_command("book.txt -o old.csv") == no_dish
     expect read_file("old.csv") == old_records
@@ -410,7 +408,8 @@ test "an empty book leaves the old records alone" with scenarios {
 test "wherever a book is cut off, it gives some records or leaves the old ones" with scenarios {
   lines = "{pantry}{pie}".lines().map(line => Text(line))
   kept = lines[..each(0..=lines.size)]
-  with_book(kept.join("\n"), () => {
+  book = kept.join("\n")
+  with_files([("book.txt", book), ("old.csv", old_records)], () => {
     result = run_command("book.txt -o old.csv")
     saved = read_file("old.csv") else panic("the file is never removed")
     if kept.any(line => line.contains("serve K-5")) {
@@ -422,19 +421,22 @@ test "wherever a book is cut off, it gives some records or leaves the old ones" 
 }
 
 test "a book whose one dish can't be read isn't said to have none" with scenarios {
-  with_book("dsh Rice\n  use 1 kg rice\n  serve K-5 = 100 g", () => {
+  book = "dsh Rice\n  use 1 kg rice\n  serve K-5 = 100 g"
+  with_files([("pantry.txt", small_pantry), ("book.txt", book)], () => {
     expect run_command("pantry.txt book.txt").stderr.ends_with("since the book has 1 mistake\n")
   })
 }
 
 test "recipes alone aren't a dish, whether or not they have faults" with scenarios {
-  with_book("recipe stock\n  use 1 kg {each("rice", "stock")}", () => {
+  book = "recipe stock\n  use 1 kg {each("rice", "stock")}"
+  with_files([("pantry.txt", small_pantry), ("book.txt", book)], () => {
     expect run_command("pantry.txt book.txt") == no_dish
   })
 }
 
 test "a tiny amount that rounds up to the next place still has two digits" with scenarios {
-  with_book("dish Side\n  use 99.99004 g rice\n  use 9.96 mg butter\n  serve K-5 = 100 g\n", () => {
+  book = "dish Side\n  use 99.99004 g rice\n  use 9.96 mg butter\n  serve K-5 = 100 g\n"
+  with_files([("pantry.txt", small_pantry), ("book.txt", book)], () => {
     expect run_command("pantry.txt book.txt") == CommandResult {
       exit_code: 0,
       stdout: header + "Side,K-5,100.0,milk,rice,100.0\nSide,K-5,100.0,milk,butter,0.0\n",
@@ -1271,9 +1273,8 @@ test "a lost unit is found by the names in a later file too" with scenarios {
     recipe fish stock
       use 1 kg cod
     """
-  with_book(book, () => {
-    write_file("pantry.txt", later)
-    expect run_command("book.txt pantry.txt") == CommandResult {
+  with_files([("book.txt", book), ("later.txt", later)], () => {
+    expect run_command("book.txt later.txt") == CommandResult {
       exit_code: 2,
       stderr: """
         book.txt:3: mistake: expected a unit before "FISH Stock"
@@ -1296,7 +1297,16 @@ test "any unit will do on a discarded line, and a `use` line needs a measure" wi
 }
 
 // ## What --out may replace
-const bowl = "dish Bowl\n  use 1 kg rice\n  serve K-5 = 100 g\n"
+const bowl = """
+  group K-5
+  ingredient rice
+    allergens none
+  dish Bowl
+    use 1 kg rice
+    serve K-5 = 100 g
+
+  """
+
 const bowl_records = "{header}Bowl,K-5,100.0,none,rice,100.0\n"
 
 const not_records = CommandResult {
@@ -1308,9 +1318,9 @@ test "the records don't replace recipes that weren't given as the book" with sce
   slices = "dish Apple slices\n  use 1 kg apple\n  serve K-5 = 60 g\n"
   with_book("ingredient apple\n  allergens none\n  trim-yield 80%\n{bowl}", () => {
     write_file("apple.txt", slices)
-    expect run_command("-o apple.txt book.txt pantry.txt") == not_records
+    expect run_command("-o apple.txt book.txt") == not_records
     expect read_file("apple.txt") == slices
-    expect run_command("apple.txt book.txt pantry.txt") == CommandResult {
+    expect run_command("apple.txt book.txt") == CommandResult {
       exit_code: 0,
       stdout: "{header}Apple slices,K-5,60.0,none,apple,75.0\nBowl,K-5,100.0,none,rice,100.0\n",
       stderr: "portions: wrote 2 records, and refused 0 dishes\n",
@@ -1333,7 +1343,7 @@ fn check_saving_over(contents: [u8]) {
   with_book("{bowl}  step Boil.", () => {
     write_file("out", contents)
     on_disk(() => file_details.make_symlink("out", "link"))
-    result = run_command("pantry.txt book.txt -o {each("out", "link")}")
+    result = run_command("book.txt -o {each("out", "link")}")
     if is_empty_or_records(contents) {
       expect result.exit_code == 0 and read_file("out") == bowl_records
     } else {
@@ -1361,7 +1371,7 @@ test "a file that can't be read is replaced only if it's empty" with scenarios {
   with_book(bowl, () => {
     write_file("out", contents)
     on_disk(() => file_details.chmod("out", 0o200))
-    result = run_command("pantry.txt book.txt -o out")
+    result = run_command("book.txt -o out")
     if contents.is_empty() {
       expect result.exit_code == 0 and read_file("out") == bowl_records
     } else {
@@ -1373,8 +1383,8 @@ test "a file that can't be read is replaced only if it's empty" with scenarios {
 test "a new file is made, and a folder is still a failure to write" with scenarios {
   with_book(bowl, () => {
     on_disk(() => io.make_folders("folder"))
-    expect run_command("pantry.txt book.txt -o folder").exit_code == 3
-    expect run_command("pantry.txt book.txt -o folder/new").exit_code == 0
+    expect run_command("book.txt -o folder").exit_code == 3
+    expect run_command("book.txt -o folder/new").exit_code == 0
     expect read_file("folder/new") == bowl_records
   })
 }
