@@ -127,6 +127,145 @@ test "a refused dish has no rows, and the exit code says so" with scenarios {
   })
 }
 
+test "a name with a comma or a quote is quoted, and pounds and ounces are exact" with scenarios {
+  book = """
+    group K-5
+    allergen wheat, milk
+    ingredient pasta
+      allergens wheat
+    ingredient cheese, grated
+      allergens milk
+    dish Mac "n" cheese, baked
+      use 1 lb pasta
+      use 4 oz cheese, grated
+      serve K-5 = 5 oz
+    """
+  with_book(book, () => {
+    expect run_command("book.txt --places 3") == CommandResult {
+      exit_code: 0,
+      stdout: header + """
+        "Mac ""n"" cheese, baked",K-5,141.748,milk;wheat,pasta,113.398
+        "Mac ""n"" cheese, baked",K-5,141.748,milk;wheat,"cheese, grated",28.350
+
+        """,
+      stderr: """
+        portions: wrote 1 record, and refused 0 dishes
+
+        """,
+    }
+  })
+}
+
+test "units keep their case, and a plural is another unit" with scenarios {
+  book = """
+    group K-5
+    unit cup = 240 ml
+    unit T = 1/16 cup
+    unit t = 1/3 T
+    ingredient rice
+      allergens none
+    ingredient oil
+      allergens none
+      measure 1 cup = 216 g
+    ingredient salt
+      allergens none
+      measure 1 t = 6 g
+    dish Pilaf
+      use 955 g rice
+      use 2 T oil
+      use 1 T salt
+      serve K-5 = 100 g
+    dish Dressing
+      use 2 cups oil
+      serve K-5 = 10 g
+    """
+  with_book(book, () => {
+    expect run_command("book.txt") == CommandResult {
+      exit_code: 1,
+      stdout: header + """
+        Pilaf,K-5,100.0,none,rice,95.5
+        Pilaf,K-5,100.0,none,oil,2.7
+        Pilaf,K-5,100.0,none,salt,1.8
+
+        """,
+      stderr: """
+        book.txt:19: missing conversion: "oil" has no measure to weigh 2 cups by
+        book.txt:18: refused: "Dressing", for what's wrong in its own lines
+        portions: wrote 1 record, and refused 1 dish
+
+        """,
+    }
+  })
+}
+
+test "a cycle refuses the dish that uses it, and no other" with scenarios {
+  book = """
+    group K-5
+    ingredient rice
+      allergens none
+    recipe stock
+      use 1 kg gravy
+    recipe gravy
+      use 1 kg stock
+    dish Stew
+      use 1 kg gravy
+      use 1 kg rice
+      serve K-5 = 100 g
+    dish Bowl
+      use 1 kg rice
+      serve K-5 = 90 g
+    """
+  with_book(book, () => {
+    expect run_command("book.txt") == CommandResult {
+      exit_code: 1,
+      stdout: header + """
+        Bowl,K-5,90.0,none,rice,90.0
+
+        """,
+      stderr: """
+        book.txt:5: cycle: "stock" contains itself, by using "gravy"
+        book.txt:7: cycle: "gravy" contains itself, by using "stock"
+        book.txt:8: refused: "Stew", for what's wrong in "gravy", "stock"
+        portions: wrote 1 record, and refused 1 dish
+
+        """,
+    }
+  })
+}
+
+test "age groups are in the book's order, equal weights go by name, and a half rounds up"
+    with scenarios {
+  book = """
+    group K-5, 6-8, staff
+    ingredient peas
+      allergens none
+    ingredient corn
+      allergens none
+    dish Side
+      use 1 kg peas
+      use 1 kg corn
+      serve 6-8 = 45 g
+      serve K-5 = 25 g
+    """
+  with_book(book, () => {
+    expect run_command("book.txt --places 0") == CommandResult {
+      exit_code: 0,
+      stdout: header + """
+        Side,K-5,25,none,corn,13
+        Side,K-5,25,none,peas,13
+        Side,6-8,45,none,corn,23
+        Side,6-8,45,none,peas,23
+
+        """,
+      stderr: """
+        book.txt:6: not served: "Side" has no serving for staff
+        portions: wrote 2 records, and refused 0 dishes
+
+        """,
+    }
+  })
+}
+
 test "says when a file can't be read or written" with scenarios {
   with_files([("pantry", pantry), ("recipes", onions)], () => {
     expect run_command("pantry x")

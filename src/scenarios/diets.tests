@@ -468,3 +468,82 @@ test "swapping a thing for itself in other capitals doesn't repeat its fault" wi
     }
   })
 }
+
+test "a dish that's refused for a serving can still be used, or be a replacement" with scenarios {
+  book = """
+    group K-5, 6-8
+    ingredient beans
+      allergens none
+    ingredient beef
+      allergens none
+    dish Chili
+      use 1 kg beans
+      cooking-yield 200%
+      serve K-5 = 100 g
+      serve 6-8 = 1 ladle
+    dish Dip
+      use 1 kg Chili
+      serve K-5 = 30 g
+      serve 6-8 = 40 g
+    dish Taco
+      use 1 kg beef
+      serve K-5 = 60 g
+      serve 6-8 = 80 g
+      offer vegetarian
+    diet vegetarian
+      swap beef = Chili
+    """
+  with_book(book, () => {
+    expect run_command("book.txt") == CommandResult {
+      exit_code: 1,
+      stdout: header + """
+        Dip,K-5,30.0,none,beans,15.0
+        Dip,6-8,40.0,none,beans,20.0
+        Taco,K-5,60.0,none,beef,60.0
+        Taco,6-8,80.0,none,beef,80.0
+        Taco (vegetarian),K-5,60.0,none,beans,30.0
+        Taco (vegetarian),6-8,80.0,none,beans,40.0
+
+        """,
+      stderr: """
+        book.txt:10: missing conversion: "Chili" has no measure to weigh 1 ladle by
+        book.txt:6: refused: "Chili", for what's wrong in its own lines
+        portions: wrote 6 records, and refused 1 dish
+
+        """,
+    }
+  })
+}
+
+test "all of a variant's reasons are reported at once" with scenarios {
+  book = """
+    group K-5
+    allergen egg
+    ingredient yolk
+      allergens egg
+    diet vegan
+      without egg
+      swap Flan = jelly
+    dish Flan
+      use 1 kg yolk
+      serve K-5 = 90 g
+      offer vegan
+    """
+  with_book(book, () => {
+    expect run_command("book.txt") == CommandResult {
+      exit_code: 1,
+      stdout: header + """
+        Flan,K-5,90.0,egg,yolk,90.0
+
+        """,
+      stderr: """
+        book.txt:7: unknown name: there's no ingredient or recipe "jelly"
+        book.txt:9: forbidden allergen: "Flan (vegan)" has egg from "yolk"
+        book.txt:11: ruled out: diet "vegan" swaps or omits "Flan" itself
+        book.txt:11: refused: "Flan (vegan)", for what's wrong in its own lines, diet "vegan"
+        portions: wrote 1 record, and refused 1 dish
+
+        """,
+    }
+  })
+}

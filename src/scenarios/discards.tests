@@ -379,3 +379,67 @@ test "any unit will do on a discarded line, and a `use` line needs a measure" wi
     expect result.stderr.ends_with("wrote 1 record, and refused 2 dishes\n")
   })
 }
+
+test "a swap on a discarded line can close a cycle in a recipe with nothing to use" with scenarios {
+  book = """
+    group K-5
+    ingredient ham
+      allergens none
+    ingredient bay leaf
+      allergens none
+    recipe broth
+      use 1 kg ham
+      use-discarded 2 each bay leaf
+    dish Soup
+      use 1 kg broth
+      serve K-5 = 100 g
+      offer plain
+    diet plain
+      omit ham
+      swap bay leaf = broth
+    """
+  with_book(book, () => {
+    expect run_command("book.txt") == CommandResult {
+      exit_code: 1,
+      stdout: header + """
+        Soup,K-5,100.0,none,ham,100.0
+
+        """,
+      stderr: """
+        book.txt:8: lost step: "Soup", in "broth": bay leaf: discarded
+        book.txt:8: cycle: "broth" contains itself, by using "broth" (diet "plain")
+        book.txt:8: not discarded: "broth" is a recipe, so write `use` (diet "plain")
+        book.txt:6: nothing to use: "broth" has every `use` line omitted (diet "plain")
+        book.txt:12: refused: "Soup (plain)", for what's wrong in "broth"
+        portions: wrote 1 record, and refused 1 dish
+
+        """,
+    }
+  })
+}
+
+test "a lost unit is found before a name that starts with a digit" with scenarios {
+  book = """
+    group K-5
+    allergen wheat
+    ingredient 00 flour
+      allergens wheat
+    dish Noodles
+      use 1 1/2 kg 00 flour
+      use 2 00 flour
+      use-discarded 1 1/2 00 flour; for dusting
+      use-discarded 1 1/2 cup 00 flour
+      serve K-5 = 100 g
+    """
+  with_book(book, () => {
+    expect run_command("book.txt") == CommandResult {
+      exit_code: 2,
+      stderr: """
+        book.txt:7: mistake: expected an amount above zero, a unit and a name, as in `2 kg onion`
+        book.txt:8: mistake: expected a unit before "00 flour"
+        portions: nothing was written, since the book has 2 mistakes
+
+        """,
+    }
+  })
+}
