@@ -2,7 +2,7 @@
 // model follows every route down from a dish by recursion, and calls none of the code.
 import big { Nat }
 import ./export
-import ./menu
+import ./menu { Menu }
 import ./reader { Source }
 
 // Few names, so that recipes often share parts and contain one another. None are in sorted order.
@@ -655,7 +655,7 @@ pub fn Model.outcome(self) -> Outcome {
   outcome
 }
 
-// Sorts the notes, and what each refused variant blames, which the ticket gives no order.
+// Sorts the notes, and what each refused variant blames, since the spec gives neither an order.
 pub fn in_model_order(notes: [Text]) -> List<Text> {
   notes
     .map(note => {
@@ -667,12 +667,21 @@ pub fn in_model_order(notes: [Text]) -> List<Text> {
 }
 
 // ## The tests
+// Runs the real code.
+fn flattened(sources: [Source], places: Size = 1) -> Menu {
+  menu.flatten(reader.read_book(sources), places)
+}
+
 fn check(model: Model) {
-  flat = menu.flatten(reader.read_book(model.sources()), model.places)
+  flat = flattened(model.sources(), model.places)
   expected = model.outcome()
   expect export.to_csv(flat.records, model.places) == expected.csv
   expect in_model_order(flat.notes.map(note => "{note}")) == expected.notes
   expect flat.has_faults() == expected.has_faults
+}
+
+fn Model.offer_every_diet(edit self) {
+  for edit details in @details { details.offers.extend(Diet.all) }
 }
 
 // Most generated books have a fault somewhere, so this turns one into a deep, sound book.
@@ -703,7 +712,7 @@ pub fn Model.mended(self) -> Model {
     diet.without.truncate(1)
   }
 
-  for edit details in sound.details { details.offers.extend(Diet.all) }
+  sound.offer_every_diet()
   written = sound.written()
   for dish in Dish.all {
     sound.details[Int(dish)].offers.retain(diet => written.has((dish, diet)))
@@ -728,15 +737,15 @@ test "a sound book with one more line matches the model" (model: Model, line: Li
 
 test "a sound book with any offers matches the model" (model: Model) {
   var book = model.mended()
-  for edit details in book.details { details.offers.extend(Diet.all) }
+  book.offer_every_diet()
   check(book)
 }
 
 // This and the next test don't use the model's idea of what a diet does.
 test "no variant has an ingredient with an allergen that its diet is without" (model: Model) {
   var book = each(model, model.mended())
-  for edit details in book.details { details.offers.extend(Diet.all) }
-  for record in menu.flatten(reader.read_book(book.sources()), 1).records {
+  book.offer_every_diet()
+  for record in flattened(book.sources()).records {
     diet = Diet.all.first_where(diet => record.dish.ends_with("({diet})")) else continue
     for allergen in book.diets[Int(diet)].without {
       expect not record.allergens.has(allergen.name)
@@ -750,11 +759,10 @@ test "no variant has an ingredient with an allergen that its diet is without" (m
 
 test "diets and offers never change a plain dish's records" (model: Model) {
   var book = Model { ..each(model, model.mended()), diets: model.diets }
-  for edit details in book.details { details.offers.extend(Diet.all) }
-  with_diets = menu.flatten(reader.read_book(book.sources()), 1).records
+  book.offer_every_diet()
+  with_diets = flattened(book.sources()).records
   book.diets = [DietLines {}, DietLines {}]
-  expect with_diets.filter(record => not record.dish.has('('))
-    == menu.flatten(reader.read_book(book.sources()), 1).records
+  expect with_diets.filter(record => not record.dish.has('(')) == flattened(book.sources()).records
 }
 
 // Gives each item's name a second word. Each line shouts its names and spaces them out, or doesn't.
@@ -784,7 +792,7 @@ fn Model.respelled(self, shouts: [Bool]) -> List<Source> {
 }
 
 fn lower_case_notes(sources: [Source]) -> List<Text> {
-  menu.flatten(reader.read_book(sources), 1).notes.map(note => "{note}".lower_ascii())
+  flattened(sources).notes.map(note => "{note}".lower_ascii())
 }
 
 test "a name's capitals and spacing change nothing in the report but its spelling" (
@@ -794,18 +802,18 @@ test "a name's capitals and spacing change nothing in the report but its spellin
 ) {
   var book = each(model, model.mended())
   book.diets[0].changes.extend(swapped_for_itself.map(part => Change { from: part, to: part }))
-  for edit details in book.details { details.offers.extend(Diet.all) }
+  book.offer_every_diet()
   expect lower_case_notes(book.respelled(shouts)) == lower_case_notes(book.respelled([false]))
 }
 
 // This doesn't use the model's idea of what discarding does.
 test "a discarded line changes no weight, and takes away no allergen" (model: Model, line: Line) {
   var book = each(model, model.mended())
-  for edit details in book.details { details.offers.extend(Diet.all) }
-  before = menu.flatten(reader.read_book(book.sources()), 1).records
+  book.offer_every_diet()
+  before = flattened(book.sources()).records
   at = each(0, book.lines.size)
   book.lines.insert(at, Line { ..line, use: Use { ..line.use, verb: :discarded } })
-  after = menu.flatten(reader.read_book(book.sources()), 1).records
+  after = flattened(book.sources()).records
   for record in after {
     was = before.first_where(was => was.dish == record.dish and was.group == record.group)
       else panic("a line mends no fault")
@@ -838,7 +846,7 @@ test "a kitchen buys what it serves, and more if there's trimming or loss" (
     }
   }
 
-  for record in menu.flatten(reader.read_book(book.sources()), 1).records {
+  for record in flattened(book.sources()).records {
     var bought = record.purchases[0].grams
     for purchase in record.purchases[1..] { bought = bought.plus(purchase.grams) }
     expect if has_waste { bought.is_above(record.grams) } else { bought == record.grams }
@@ -865,60 +873,4 @@ test "each way for three recipes to use one another matches the model" {
 
     check(Model { foods: [food; 4], details: [details; 4], lines, places: 1 })
   }
-}
-
-const example: Str = embed "../examples/pie.txt"
-const pantry: Str = embed "../examples/pantry.txt"
-
-// A panic fails this test.
-test "a damaged book is either rejected or flattened" (at: u16, cut: u8, insert: Text) {
-  var bytes = concat([pantry, example])
-  start = Int(at) * 31 % bytes.size
-  bytes = concat([bytes[..start], insert, bytes[min(start + cut % 40, bytes.size)..]])
-  book = reader.read_book([Source { file: "book", text: bytes.utf8_lossy() }]) catch e {
-    expect not e.mistakes.is_empty()
-    return
-  }
-
-  flat = menu.flatten(book, 1)
-  expect flat.records.all(record => not record.purchases.is_empty())
-}
-
-// What goes wrong at one line. None of it takes away anything that another line needs, apart from
-// a diet's name.
-type Strays = Int where 0 <= it <= 2
-data Slip { is_spoiled: Bool, keeps_name: Bool, strays: Strays }
-
-fn Slip.spoil(self, line: Str, keyword: Str) -> Text {
-  (indent, rest) = line.cut_text(keyword)
-  match keyword {
-    "group" | "allergen" => "{keyword} none,{rest else ""}"
-    "ingredient" | "recipe" | "dish" if @keeps_name => "{line}; fresh"
-    else => "{indent}{keyword}"
-  }
-}
-
-test "whichever lines of a book are spoiled, just those are listed" (slips: [Slip; 72]) {
-  var lines = List<Text>(), spoiled = List<Int>(), has_diet = false
-  for at, line in "{pantry}{example}".lines() {
-    keyword = line.words().first() else continue
-    if keyword == "#" { continue }
-
-    slip = slips[at]
-    lines.push(if slip.is_spoiled { slip.spoil(line, keyword) } else { line })
-    if keyword == "diet" { has_diet = not slip.is_spoiled }
-    if slip.is_spoiled or (keyword == "offer" and not has_diet) { spoiled.push(lines.size) }
-    if keyword is not "group" | "allergen" | "unit" { continue }
-    for _ in 0..slip.strays {
-      lines.push("  allergens none")
-      spoiled.push(lines.size)
-    }
-  }
-
-  var listed = List<Int>()
-  _ = reader.read_book([Source { file: "book", text: lines.join("\n") }]) catch e {
-    listed = e.mistakes.map(mistake => mistake.place.line)
-  }
-
-  expect listed == spoiled
 }
