@@ -1,10 +1,7 @@
 #!/bin/sh
 # Runs the built program with its report, and then its records, going to a full disk.
 set -eu
-
-expect_same() {
-  [ "$1" = "$2" ] || { echo "expected '$2', but got '$1'"; exit 1; }
-}
+. "$(dirname "$0")/helpers.sh"
 
 cat > book.txt <<END
 group K

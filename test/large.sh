@@ -2,10 +2,7 @@
 # Runs the built program on a large district's book, a wordy one, a very deep recipe and a very long
 # cycle, each with diets and without.
 set -eu
-
-expect_same() {
-  [ "$1" = "$2" ] || { echo "expected '$2', but got '$1'"; exit 1; }
-}
+. "$(dirname "$0")/helpers.sh"
 
 # There are 2,000 dishes on top of four levels of 500 recipes, and 2,000 ingredients.
 awk 'BEGIN {

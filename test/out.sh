@@ -1,10 +1,7 @@
 #!/bin/sh
 # Runs the built program with --out as things that the simulated machine doesn't have.
 set -eu
-
-expect_same() {
-  [ "$1" = "$2" ] || { echo "expected '$2', but got '$1'"; exit 1; }
-}
+. "$(dirname "$0")/helpers.sh"
 
 # Its report is too long for a pipe to hold.
 awk 'BEGIN {
