@@ -68,6 +68,6 @@ proof fn names_tell_records_apart(book: Book, records: [Record]) {
       }
     }
   } by {
-    variants.is_always_safe(book, book.diets[variant.diet], variant.dish, record)
+    variants.is_safe_and_allowed(book, book.diets[variant.diet], variant.dish, record)
   }
 }

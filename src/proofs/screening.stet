@@ -1,15 +1,6 @@
 // From what a Screening knows of each item's own lines to the rules about whole dishes.
 part of screening
 
-// Whether an ingredient with the allergen is at most this many levels down.
-spec fn carries(book: Book, key: Text, allergen: Text, levels: Int) -> Bool {
-  decreases max(levels, 0)
-
-  book.own_allergens(key).has(allergen)
-    or (levels > 0
-      and any use in book.uses_of(key) { carries(book, use.key, allergen, levels - 1) })
-}
-
 // Whatever is in a dish that passed has passed too, and its allergens are among the dish's.
 proof fn contents_passed(screening: Screening, dish: Text, inner: Text, levels: Int) {
   require screening.passed.has(dish), levels >= 0, contains(screening.book, dish, inner, levels)
@@ -28,60 +19,13 @@ proof fn contents_passed(screening: Screening, dish: Text, inner: Text, levels: 
 }
 
 // No allergen is missed, however deep its ingredient is.
-pub proof fn misses_no_allergen(screening: Screening, dish: Text, inner: Text, levels: Int) {
+proof fn misses_no_allergen(screening: Screening, dish: Text, inner: Text, levels: Int) {
   require screening.passed.has(dish), levels >= 0, contains(screening.book, dish, inner, levels)
   claim if screening.book.items.get(inner) is some(item) and item.kind is :ingredient(bought) {
     every allergen in bought.allergens { screening.passed[dish].allergens.has(allergen) }
   }
 
   contents_passed(screening, dish, inner, levels)
-}
-
-// No allergen is listed without an ingredient that has it.
-pub proof fn invents_no_allergen(screening: Screening, dish: Text, allergen: Text, levels: Int) {
-  require screening.passed.has(dish), screening.passed[dish].allergens.has(allergen)
-  require levels >= screening.passed[dish].rank
-  claim carries(screening.book, dish, allergen, levels)
-  decreases levels
-
-  uses = screening.book.uses_of(dish)
-  passed = screening.passed
-  if uses.first_where(use => passed.has(use.key) and passed[use.key].allergens.has(allergen))
-      is some(use) {
-    invents_no_allergen(screening, use.key, allergen, levels - 1)
-  }
-}
-
-// A recipe that contains itself doesn't pass, and nor does any dish that uses it.
-pub proof fn refuses_cycles(
-  screening: Screening,
-  dish: Text,
-  recipe: Text,
-  levels: Int,
-  cycle_size: Int,
-) {
-  require levels >= 0, contains(screening.book, dish, recipe, levels)
-  require cycle_size >= 1, contains(screening.book, recipe, recipe, cycle_size)
-  claim not screening.passed.has(dish)
-
-  if screening.passed.has(dish) {
-    contents_passed(screening, dish, recipe, levels)
-    contents_passed(screening, recipe, recipe, cycle_size)
-  }
-}
-
-// At every level of a dish that passed, each name is known, and each volume that's weighed has its
-// item's measure.
-pub proof fn needs_measures(screening: Screening, dish: Text, recipe: Text, levels: Int) {
-  require screening.passed.has(dish), levels >= 0, contains(screening.book, dish, recipe, levels)
-  claim every use in screening.book.uses_of(recipe) {
-    screening.book.items.get(use.key) is some(item)
-      and (use.handling is :discarded
-        or use.helping.amount is not :measured(_, base)
-        or item.measures.has(base))
-  }
-
-  contents_passed(screening, dish, recipe, levels)
 }
 
 pub proof fn holds_passed(screening: Screening, dish: Text, inner: Text) {

@@ -13,7 +13,7 @@ proof fn has_the_same_servings(book: Book, diet: Diet, changed: Book, dish: Text
   rules.holds_its_parts(changed, dish)
 }
 
-pub proof fn is_always_safe(book: Book, diet: Diet, dish: Text, record: Record) {
+pub proof fn is_safe_and_allowed(book: Book, diet: Diet, dish: Text, record: Record) {
   require diet_rules.is_variant_record(book, diet, dish, record)
   claim diet_rules.is_safe(book, diet, record), diet_rules.allows(diet, dish)
 

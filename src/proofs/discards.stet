@@ -1,10 +1,10 @@
 // Shows that `use-discarded` lines have no say in a dish's weights. It compares two books, and
 // ignores places, since a line that's added moves those below it.
-import ./book { Book, Item, Use }
-import ./portions { Record }
-import ./ratio { Ratio }
-import ./rules
-import ./weights { batch_within, per_gram_within, prepared, taken, weighed }
+import ../book { Book, Item, Use }
+import ../portions { Record }
+import ../ratio { Ratio }
+import ../rules
+import ../weights { batch_within, per_gram_within, prepared, taken, weighed }
 
 spec fn are_same_lines(a: [Use], b: [Use]) -> Bool {
   a.size == b.size and every at, use in a {
