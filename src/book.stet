@@ -9,7 +9,10 @@ import ./units { Amount, Measures }
 // The form of a name that it's looked up by.
 pub fn key_of(name: Str) -> Text { unicode.name_key(name) }
 
-// All are by key, and in the order that they were written.
+// Wherever a Book is named `original`, it's the one that the kitchen wrote, and `changed` is what a
+// diet makes of that. One that's just named `book` may be either.
+//
+// Its fields are all by key, and in the order that they were written.
 pub type Book {
   pub groups: Map<Text, Text>,
   pub allergens: Map<Text, Text>,

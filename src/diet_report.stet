@@ -2,14 +2,16 @@
 part of report
 
 // Returns a note for each name in the diet's lines that isn't in the book.
-pub fn unknown_names(book: Book, diet: Diet) -> List<Note> {
-  claim result.is_empty() == diet_rules.has_known_names(book, diet)
-  claim reported.has_unknown_names(book, diet, result)
+pub fn unknown_names(original: Book, diet: Diet) -> List<Note> {
+  claim result.is_empty() == diet_rules.has_known_names(original, diet)
+  claim reported.has_unknown_names(original, diet, result)
 
   var notes = List<Note>()
   for key, change in diet.changes {
-    if not book.items.has(key) { notes.push(unknown_name(change.name, change.place)) }
-    if change.replacement is some(other) and other.key != key and not book.items.has(other.key) {
+    if not original.items.has(key) { notes.push(unknown_name(change.name, change.place)) }
+    if change.replacement is some(other)
+        and other.key != key
+        and not original.items.has(other.key) {
       notes.push(unknown_name(other.name, change.place))
     }
   }
@@ -18,17 +20,17 @@ pub fn unknown_names(book: Book, diet: Diet) -> List<Note> {
 }
 
 // Returns the faults that a diet's changes give to these dishes and the recipes in them.
-pub fn Faults.of_changes(self, book: Book, diet: Diet, dishes: [Text]) -> Faults {
-  recipes = diets.changed_contents(book, diet, dishes).filter(key => is_recipe(book, key))
-  cycle_of = number_cycles(changed_groups(book, diet, recipes))
+pub fn Faults.of_changes(self, original: Book, diet: Diet, dishes: [Text]) -> Faults {
+  recipes = diets.changed_contents(original, diet, dishes).filter(key => is_recipe(original, key))
+  cycle_of = number_cycles(changed_groups(original, diet, recipes))
   var by_recipe = Map<Text, List<Note>>()
   for key in recipes {
-    item = book.items[key]
+    item = original.items[key]
 
     // An unknown name is reported where it's written, and so is a fault that the line had already.
     known = Set.of((@by_recipe.get(key) else []).map(note => note.key()))
-    uses = diets.changed_uses(book, diet, key)
-    var notes = line_faults(book, key, uses, cycle_of)
+    uses = diets.changed_uses(original, diet, key)
+    var notes = line_faults(original, key, uses, cycle_of)
       .filter(note => note.topic is not :unknown_name and not known.has(note.key()))
     if not uses.any(use => use.is_weighed()) {
       message = "\"{item.name}\" has every `use` line omitted"
@@ -47,62 +49,64 @@ fn Note.key(self) -> (Place, Topic, Text) { (@place, @topic, key_of(@message)) }
 
 // Groups the recipes that contain one another once they're changed. The diet's own book can't tell,
 // since it leaves out a recipe that has only discarded lines, and one of those may close a cycle.
-fn changed_groups(book: Book, diet: Diet, recipes: [Text]) -> List<List<Text>> {
+fn changed_groups(original: Book, diet: Diet, recipes: [Text]) -> List<List<Text>> {
   var edges = List<(Text, Text)>()
   for key in recipes {
-    for use in diets.changed_uses(book, diet, key) {
-      if is_recipe(book, use.key) { edges.push((key, use.key)) }
+    for use in diets.changed_uses(original, diet, key) {
+      if is_recipe(original, use.key) { edges.push((key, use.key)) }
     }
   }
 
   graph.strongly_connected_components(recipes, edges)
 }
 
-fn is_recipe(book: Book, key: Text) -> Bool { book.items.get(key)?.kind is some(:recipe(_)) }
+fn is_recipe(original: Book, key: Text) -> Bool {
+  original.items.get(key)?.kind is some(:recipe(_))
+}
 
 // Returns the notes for a refused variant. `changes` has the faults that its diet's changes give.
 pub fn Faults.variant_refusal(
   self,
-  book: Book,
+  original: Book,
   changes: Faults,
   variant: Variant,
   has_unknown_names: Bool,
 ) -> List<Note> {
-  proved require rules.is_dish(book, variant.dish), book.diets.has(variant.diet)
+  proved require rules.is_dish(original, variant.dish), original.diets.has(variant.diet)
   claim reported.has_note(result, :refused, variant.place)
 
-  diet = book.diets[variant.diet]
-  contents = diets.changed_contents(book, diet, [variant.dish])
+  diet = original.diets[variant.diet]
+  contents = diets.changed_contents(original, diet, [variant.dish])
   var notes = List<Note>(), at_fault = Set<Text>()
-  if not serving_faults(book, variant.dish).is_empty() { at_fault.add(variant.dish) }
+  if not serving_faults(original, variant.dish).is_empty() { at_fault.add(variant.dish) }
   for key in contents {
-    forbidden = diets.changed_uses(book, diet, key)
-      .flat_map(use => forbidden_allergens(book, diet, variant.name, use))
+    forbidden = diets.changed_uses(original, diet, key)
+      .flat_map(use => forbidden_allergens(original, diet, variant.name, use))
     if changes.by_recipe.has(key) or not forbidden.is_empty() { at_fault.add(key) }
     notes.append(forbidden)
   }
 
   is_ruled_out = diet.rules_out(variant.dish)
   if is_ruled_out {
-    message = "diet \"{diet.name}\" swaps or omits \"{book.items[variant.dish].name}\" itself"
+    message = "diet \"{diet.name}\" swaps or omits \"{original.items[variant.dish].name}\" itself"
     notes.push(Note { place: variant.place, topic: :ruled_out, message })
   }
 
   // It counts as using its dish and its replacements as they're written, too.
-  used = graph.reachable(contents, key => book.uses_of(key).map(use => use.key)).into_list()
+  used = graph.reachable(contents, key => original.uses_of(key).map(use => use.key)).into_list()
   var culprits = used
-    .filter(key => book.items.has(key) and (at_fault.has(key) or @by_recipe.has(key)))
-    .map(key => culprit(book, variant.dish, key))
+    .filter(key => original.items.has(key) and (at_fault.has(key) or @by_recipe.has(key)))
+    .map(key => culprit(original, variant.dish, key))
   if has_unknown_names or is_ruled_out { culprits.push("diet \"{diet.name}\"") }
   notes.push(refused(variant.name, variant.place, culprits))
   notes
 }
 
 // Returns a note for each allergen of the line's ingredient that the diet is without.
-fn forbidden_allergens(book: Book, diet: Diet, name: Str, use: Use) -> List<Note> {
-  item = book.items.get(use.key) else return []
+fn forbidden_allergens(original: Book, diet: Diet, name: Str, use: Use) -> List<Note> {
+  item = original.items.get(use.key) else return []
   diet.without.filter_map(allergen => {
-    if not book.own_allergens(use.key).has(allergen) { return none }
+    if not original.own_allergens(use.key).has(allergen) { return none }
     message = "\"{name}\" has {allergen} from \"{item.name}\""
     Note { place: use.helping.place, topic: :forbidden_allergen, message }
   })

@@ -21,14 +21,14 @@ pub spec fn after_swap(diet: Diet, use: Use) -> Use {
 }
 
 // The lines that an item has under the diet.
-pub spec fn uses_after(book: Book, diet: Diet, key: Text) -> [Use] {
+pub spec fn uses_after(original: Book, diet: Diet, key: Text) -> [Use] {
   opaque
 
-  book.uses_of(key).filter(use => not omits(diet, use.key)).map(use => after_swap(diet, use))
+  original.uses_of(key).filter(use => not omits(diet, use.key)).map(use => after_swap(diet, use))
 }
 
-pub spec fn has_nothing_to_use(book: Book, diet: Diet, key: Text) -> Bool {
-  every use in uses_after(book, diet, key) { use.handling is :discarded }
+pub spec fn has_nothing_to_use(original: Book, diet: Diet, key: Text) -> Bool {
+  every use in uses_after(original, diet, key) { use.handling is :discarded }
 }
 
 // A step is gone only with its line, and is reworded only if that line is swapped.
@@ -45,75 +45,78 @@ pub spec fn keeps_steps(diet: Diet, before: [Step], after: [Step]) -> Bool {
 }
 
 // Whether `after` is what the diet makes of the item with this key.
-pub spec fn is_changed_item(book: Book, diet: Diet, key: Text, after: Item) -> Bool {
-  before = book.items.get(key) else return false
-  :recipe(written) = before.kind else return identical(after, before)
+pub spec fn is_changed_item(original: Book, diet: Diet, key: Text, after: Item) -> Bool {
+  before = original.items.get(key) else return false
+  :recipe(was) = before.kind else return identical(after, before)
   after.kind is :recipe(recipe)
     and after.name == before.name
     and identical(after.measures, before.measures)
-    and identical(recipe.servings, written.servings)
-    and recipe.uses[..] == uses_after(book, diet, key)
-    and keeps_steps(diet, written.steps, recipe.steps)
-    and (not is_sound(book, key)
+    and identical(recipe.servings, was.servings)
+    and recipe.uses[..] == uses_after(original, diet, key)
+    and keeps_steps(diet, was.steps, recipe.steps)
+    and (not is_sound(original, key)
       or (recipe.cooking_yield is :share(share)
-        and share.value() == weights.yield_share(book, written)))
+        and share.value() == weights.yield_share(original, was)))
 }
 
 // A recipe with nothing to use has no place in a book, so what uses it isn't sound.
-pub spec fn is_kept(book: Book, diet: Diet, changed: Book, key: Text) -> Bool {
-  item = book.items.get(key) else return true
-  changed.items.has(key) or (item.kind is :recipe(_) and has_nothing_to_use(book, diet, key))
+pub spec fn is_kept(original: Book, diet: Diet, changed: Book, key: Text) -> Bool {
+  item = original.items.get(key) else return true
+  changed.items.has(key) or (item.kind is :recipe(_) and has_nothing_to_use(original, diet, key))
 }
 
 // Whether each item in `changed` is the book's under the diet, and so is all that it uses.
-pub spec fn is_changed_book(book: Book, diet: Diet, changed: Book) -> Bool {
+pub spec fn is_changed_book(original: Book, diet: Diet, changed: Book) -> Bool {
   opaque
 
-  identical(changed.groups, book.groups) and every key, item in changed.items {
-    is_changed_item(book, diet, key, item)
-      and every use in changed.uses_of(key) { is_kept(book, diet, changed, use.key) }
+  identical(changed.groups, original.groups) and every key, item in changed.items {
+    is_changed_item(original, diet, key, item)
+      and every use in changed.uses_of(key) { is_kept(original, diet, changed, use.key) }
   }
 }
 
-pub spec fn is_known(book: Book, key: Text, change: Change) -> Bool {
-  book.items.has(key) and (change.replacement is not some(other) or book.items.has(other.key))
+pub spec fn is_known(original: Book, key: Text, change: Change) -> Bool {
+  original.items.has(key)
+    and (change.replacement is not some(other) or original.items.has(other.key))
 }
 
-pub spec fn has_known_names(book: Book, diet: Diet) -> Bool {
-  every key, change in diet.changes { is_known(book, key, change) }
+pub spec fn has_known_names(original: Book, diet: Diet) -> Bool {
+  every key, change in diet.changes { is_known(original, key, change) }
 }
 
 // A variant is refused unless this is true of it.
-pub spec fn can_offer(book: Book, diet: Diet, changed: Book, dish: Text) -> Bool {
+pub spec fn can_offer(original: Book, diet: Diet, changed: Book, dish: Text) -> Bool {
   opaque
 
-  has_known_names(book, diet)
+  has_known_names(original, diet)
     and allows(diet, dish)
-    and can_serve(book, dish)
+    and can_serve(original, dish)
     and can_serve(changed, dish)
-    and (every key, _ in changed.items { not holds(changed, dish, key) or is_sound(book, key) })
+    and (every key, _ in changed.items { not holds(changed, dish, key) or is_sound(original, key) })
     and every allergen in diet.without { not rules.has_allergen(changed, dish, allergen) }
 }
 
 // Whether the diet allows a variant of the dish, and this is one of its records.
-pub spec fn is_variant_record(book: Book, diet: Diet, dish: Text, record: Record) -> Bool {
+pub spec fn is_variant_record(original: Book, diet: Diet, dish: Text, record: Record) -> Bool {
   opaque
 
   any changed: Book {
-    is_changed_book(book, diet, changed)
-      and can_offer(book, diet, changed, dish)
-      and any group, _ in book.groups { rules.is_record(changed, dish, record.dish, group, record) }
+    is_changed_book(original, diet, changed)
+      and can_offer(original, diet, changed, dish)
+      and any group, _ in original.groups {
+        rules.is_record(changed, dish, record.dish, group, record)
+      }
   }
 }
 
 // Whether the record lists no allergen that the diet is without, and buys nothing that has one.
 // This doesn't depend on how the diet's changes are made.
-pub spec fn is_safe(book: Book, diet: Diet, record: Record) -> Bool {
+pub spec fn is_safe(original: Book, diet: Diet, record: Record) -> Bool {
   opaque
 
   every allergen in diet.without {
     not record.allergens.has(allergen) and every purchase in record.purchases {
-      any _, item in book.items {
+      any _, item in original.items {
         item.name == purchase.name
           and item.kind is :ingredient(bought)
           and not bought.allergens.has(allergen)
@@ -123,14 +126,14 @@ pub spec fn is_safe(book: Book, diet: Diet, record: Record) -> Bool {
 }
 
 // Whether this is a record of a plain dish, or of a variant that's offered.
-pub spec fn is_called_for(book: Book, record: Record) -> Bool {
+pub spec fn is_called_for(original: Book, record: Record) -> Bool {
   opaque
 
-  (any dish, item in book.items {
-    record.dish == item.name and rules.is_dish_record(book, dish, record)
+  (any dish, item in original.items {
+    record.dish == item.name and rules.is_dish_record(original, dish, record)
   })
-    or any _, variant in book.variants {
+    or any _, variant in original.variants {
       record.dish == variant.name
-        and is_variant_record(book, book.diets[variant.diet], variant.dish, record)
+        and is_variant_record(original, original.diets[variant.diet], variant.dish, record)
     }
 }

@@ -19,32 +19,35 @@ fn changed_step(diet: Diet, step: Step) -> Step? {
   Step { ..step, text: preparation.text((try change.replacement).name) }
 }
 
-pub fn changed_uses(book: Book, diet: Diet, key: Text) -> List<Use> {
-  claim result[..] == uses_after(book, diet, key)
+pub fn changed_uses(original: Book, diet: Diet, key: Text) -> List<Use> {
+  claim result[..] == uses_after(original, diet, key)
 
-  book.uses_of(key).filter_map(use => changed_use(diet, use))
+  original.uses_of(key).filter_map(use => changed_use(diet, use))
 }
 
 // Returns these dishes and all that's in them once they're changed, nearest first. It leaves out
 // unknown names.
-pub fn changed_contents(book: Book, diet: Diet, dishes: [Text]) -> List<Text> {
-  claim every key in result { book.items.has(key) }
-  claim every dish in dishes { result.has(dish) == book.items.has(dish) }
+pub fn changed_contents(original: Book, diet: Diet, dishes: [Text]) -> List<Text> {
+  claim every key in result { original.items.has(key) }
+  claim every dish in dishes { result.has(dish) == original.items.has(dish) }
   claim every key in result {
-    every use in uses_after(book, diet, key) { result.has(use.key) == book.items.has(use.key) }
+    every use in uses_after(original, diet, key) {
+      result.has(use.key) == original.items.has(use.key)
+    }
   }
 
-  found =
-    graph.reachable(dishes, key => changed_uses(book, diet, key).map(use => use.key)).into_list()
+  found = graph
+    .reachable(dishes, key => changed_uses(original, diet, key).map(use => use.key))
+    .into_list()
   prove every key in found {
-    every use in changed_uses(book, diet, key) { found.has(use.key) }
+    every use in changed_uses(original, diet, key) { found.has(use.key) }
   }
 
   prove every key in found {
-    every use in uses_after(book, diet, key) { found.has(use.key) }
+    every use in uses_after(original, diet, key) { found.has(use.key) }
   }
 
-  found.filter(key => book.items.has(key))
+  found.filter(key => original.items.has(key))
 }
 
 // Returns none for a recipe that's left with nothing to use.
@@ -77,17 +80,17 @@ pub fn changed_book(kitchen: Kitchen, diet: Diet, dishes: [Text]) -> Book {
   claim is_changed_book(kitchen.screening.book, diet, result)
   claim every dish in dishes { is_kept(kitchen.screening.book, diet, result, dish) }
 
-  book = kitchen.screening.book
+  original = kitchen.screening.book
   var changed = Book()
-  changed.groups = book.groups
-  contents = changed_contents(book, diet, dishes)
+  changed.groups = original.groups
+  contents = changed_contents(original, diet, dishes)
   for at, key in contents {
-    invariant changed.variants.is_empty(), identical(changed.groups, book.groups)
+    invariant changed.variants.is_empty(), identical(changed.groups, original.groups)
     invariant every done, item in changed.items {
-      contents.has(done) and is_changed_item(book, diet, done, item)
+      contents.has(done) and is_changed_item(original, diet, done, item)
     }
 
-    invariant every done in contents[..at] { is_kept(book, diet, changed, done) }
+    invariant every done in contents[..at] { is_kept(original, diet, changed, done) }
 
     if changed_item(kitchen, diet, key) is some(item) { changed.add(item) }
   }

@@ -25,45 +25,45 @@ pub spec fn Draft.has_all(self, earlier: Draft) -> Bool {
 }
 
 // Whether there's nothing here that the book doesn't call for, and no tiny amount is unreported.
-pub spec fn Draft.is_right(self, book: Book, places: Int) -> Bool {
-  (every key in @in_written_dishes { rules.is_sound(book, key) }) and every record in @records {
-    diet_rules.is_called_for(book, record) and reported.has_tiny_amounts(record, places, @notes)
+pub spec fn Draft.is_right(self, original: Book, places: Int) -> Bool {
+  (every key in @in_written_dishes { rules.is_sound(original, key) }) and every record in @records {
+    diet_rules.is_called_for(original, record) and reported.has_tiny_amounts(record, places, @notes)
   }
 }
 
-// Whether a dish of `book` is written here. `pantry` is the book as the kitchen wrote it.
-pub spec fn Draft.has_written(self, pantry: Book, book: Book, dish: Text, name: Text) -> Bool {
+// Whether a dish of `book` is written here.
+pub spec fn Draft.has_written(self, original: Book, book: Book, dish: Text, name: Text) -> Bool {
   opaque
 
   rules.is_written(book, dish, name, @records)
     and reported.has_lost_steps(book, dish, name, @notes)
-    and reported.has_unlisted_allergens(pantry, book, dish, name, @notes)
+    and reported.has_unlisted_allergens(original, book, dish, name, @notes)
     and every key, _ in book.items {
       if rules.holds(book, dish, key) { @in_written_dishes.has(key) }
     }
 }
 
 // Whether the dish is written or refused, whichever it should be.
-pub spec fn Draft.has_dish(self, book: Book, dish: Text) -> Bool {
+pub spec fn Draft.has_dish(self, original: Book, dish: Text) -> Bool {
   opaque
 
-  item = book.items.get(dish) else return false
-  if rules.can_serve(book, dish) {
-    @has_written(book, book, dish, item.name)
+  item = original.items.get(dish) else return false
+  if rules.can_serve(original, dish) {
+    @has_written(original, original, dish, item.name)
   } else {
-    reported.has_refusal(book, dish, @notes)
+    reported.has_refusal(original, dish, @notes)
   }
 }
 
 // Whether the variant is written or refused, whichever it should be.
-pub spec fn Draft.has_variant(self, book: Book, diet: Diet, variant: Variant) -> Bool {
+pub spec fn Draft.has_variant(self, original: Book, diet: Diet, variant: Variant) -> Bool {
   opaque
 
   any changed: Book {
-    is_changed_book(book, diet, changed)
-      and is_kept(book, diet, changed, variant.dish)
-      and if can_offer(book, diet, changed, variant.dish) {
-        @has_written(book, changed, variant.dish, variant.name)
+    is_changed_book(original, diet, changed)
+      and is_kept(original, diet, changed, variant.dish)
+      and if can_offer(original, diet, changed, variant.dish) {
+        @has_written(original, changed, variant.dish, variant.name)
       } else {
         reported.has_note(@notes, :refused, variant.place)
       }
@@ -79,18 +79,18 @@ pub fn Draft.write(
   name: Text,
   take records: List<Record>,
   places: Size,
-  pantry: ProofOnly<Book>,
+  original: ProofOnly<Book>,
 ) {
   proved require rules.is_dish(screened.book, dish), screened.passed.has(dish)
-  proved require mentions.cover(pantry, screened.book), @is_right(pantry, places)
+  proved require mentions.cover(original, screened.book), @is_right(original, places)
   proved require rules.is_written(screened.book, dish, name, records)
-  proved require every record in records { diet_rules.is_called_for(pantry, record) }
+  proved require every record in records { diet_rules.is_called_for(original, record) }
   proved require every key, _ in screened.book.items {
-    if rules.holds(screened.book, dish, key) { rules.is_sound(pantry, key) }
+    if rules.holds(screened.book, dish, key) { rules.is_sound(original, key) }
   }
 
-  claim @has_all(old self), @is_right(pantry, places)
-  claim @has_written(pantry, screened.book, dish, name)
+  claim @has_all(old self), @is_right(original, places)
+  claim @has_written(original, screened.book, dish, name)
 
   contents = screened.book.contents(dish)
   @notes.append(report.losses(screened.book, dish, name, contents, records, places))
@@ -102,9 +102,9 @@ pub fn Draft.write(
 pub fn Draft.report(edit self, take notes: List<Note>) {
   claim @has_all(old self), every note in old notes { @notes.has(note) }
   claim identical(@in_written_dishes, old @in_written_dishes)
-  claim every book: Book {
+  claim every original: Book {
     every places: Int {
-      if (old self).is_right(book, places) { @is_right(book, places) }
+      if (old self).is_right(original, places) { @is_right(original, places) }
     }
   }
 

@@ -9,17 +9,17 @@ pub data Mention { place: Place, allergen: Text }
 // Each step is searched just once, however many dishes it's in.
 pub type Mentions { by_recipe: Map<Text, List<Mention>> }
 
-// Whether each of the pantry's names is found wherever it is in the book's steps.
-pub spec fn Mentions.cover(self, pantry: Book, book: Book) -> Bool {
+// Whether each of the original's names is found wherever it is in the book's steps.
+pub spec fn Mentions.cover(self, original: Book, book: Book) -> Bool {
   every key, item in book.items {
-    if item.kind is :recipe(recipe) { are_found(pantry, recipe.steps, @of(key)) }
+    if item.kind is :recipe(recipe) { are_found(original, recipe.steps, @of(key)) }
   }
 }
 
-spec fn are_found(book: Book, steps: [Step], found: [Mention]) -> Bool {
+spec fn are_found(original: Book, steps: [Step], found: [Mention]) -> Bool {
   every step in steps {
     every allergen: Text {
-      if reported.names_allergen(book, step, allergen) {
+      if reported.names_allergen(original, step, allergen) {
         any mention in found { mention.place == step.place and mention.allergen == allergen }
       }
     }
@@ -27,16 +27,16 @@ spec fn are_found(book: Book, steps: [Step], found: [Mention]) -> Bool {
 }
 
 pub fn Mentions.new(names: Names, book: Book) -> Mentions {
-  claim every pantry: Book {
-    if names.cover(pantry) { result.cover(pantry, book) }
+  claim every original: Book {
+    if names.cover(original) { result.cover(original, book) }
   }
 
   var by_recipe = Map<Text, List<Mention>>()
   for key, item in book.items {
     invariant every done, earlier in book.items {
       if not _rest.has(done) and earlier.kind is :recipe(recipe) {
-        by_recipe.has(done) and every pantry: Book {
-          if names.cover(pantry) { are_found(pantry, recipe.steps, by_recipe[done]) }
+        by_recipe.has(done) and every original: Book {
+          if names.cover(original) { are_found(original, recipe.steps, by_recipe[done]) }
         }
       }
     }
@@ -67,34 +67,37 @@ spec fn Names.has(self, name: [Char], allergen: Text) -> Bool {
   @allergens.get(name) is some(allergens) and allergens.has(allergen)
 }
 
-pub spec fn Names.cover(self, book: Book) -> Bool {
+pub spec fn Names.cover(self, original: Book) -> Bool {
   every name: Text {
     every allergen: Text {
-      if reported.stands_for(book, name, allergen) { @has(name.chars.remaining(), allergen) }
+      if reported.stands_for(original, name, allergen) { @has(name.chars.remaining(), allergen) }
     }
   }
 }
 
-pub fn Names.new(book: Book) -> Names {
-  claim result.cover(book)
+pub fn Names.new(original: Book) -> Names {
+  claim result.cover(original)
 
   var names = Names {}
-  for key, allergen in book.allergens {
-    invariant every done, declared in book.allergens {
+  for key, allergen in original.allergens {
+    invariant every done, declared in original.allergens {
       _rest.has(done) or names.has(done.chars.remaining(), declared)
     }
 
     names.add(key, [allergen])
   }
 
-  for key, _ in book.items {
-    invariant every done, declared in book.allergens { names.has(done.chars.remaining(), declared) }
-    invariant every done, _ in book.items {
-      _rest.has(done)
-        or every own in book.own_allergens(done) { names.has(done.chars.remaining(), own) }
+  for key, _ in original.items {
+    invariant every done, declared in original.allergens {
+      names.has(done.chars.remaining(), declared)
     }
 
-    names.add(key, book.own_allergens(key))
+    invariant every done, _ in original.items {
+      _rest.has(done)
+        or every own in original.own_allergens(done) { names.has(done.chars.remaining(), own) }
+    }
+
+    names.add(key, original.own_allergens(key))
   }
 
   names
@@ -113,8 +116,8 @@ fn Names.add(edit self, key: Text, allergens: [Text]) {
 }
 
 fn Names.mentions_in(self, step: Step) -> List<Mention> {
-  claim every book: Book {
-    if @cover(book) { are_found(book, [step], result) }
+  claim every original: Book {
+    if @cover(original) { are_found(original, [step], result) }
   }
 
   text = step.key.char_list()
@@ -130,9 +133,11 @@ fn Names.mentions_in(self, step: Step) -> List<Mention> {
     }
   }
 
-  prove every book: Book {
+  prove every original: Book {
     every allergen: Text {
-      if @cover(book) and reported.names_allergen(book, step, allergen) { found.has(allergen) }
+      if @cover(original) and reported.names_allergen(original, step, allergen) {
+        found.has(allergen)
+      }
     }
   }
 

@@ -126,9 +126,9 @@ pub fn unlisted_allergens(
   contents: [Text],
 ) -> List<Note> {
   proved require screened.passed.has(dish), rules.are_contents(screened.book, dish, contents)
-  claim every pantry: Book {
-    if mentions.cover(pantry, screened.book) {
-      reported.has_unlisted_allergens(pantry, screened.book, dish, name, result)
+  claim every original: Book {
+    if mentions.cover(original, screened.book) {
+      reported.has_unlisted_allergens(original, screened.book, dish, name, result)
     }
   }
 

@@ -107,16 +107,16 @@ pub spec fn has_name_at(text: [Char], start: Int, name: [Char]) -> Bool {
 }
 
 // Whether this is the key of the allergen, or of an ingredient that has it.
-pub spec fn stands_for(book: Book, name: Text, allergen: Text) -> Bool {
-  book.allergens.get(name) == allergen or book.own_allergens(name).has(allergen)
+pub spec fn stands_for(original: Book, name: Text, allergen: Text) -> Bool {
+  original.allergens.get(name) == allergen or original.own_allergens(name).has(allergen)
 }
 
-pub spec fn names_allergen(book: Book, step: Step, allergen: Text) -> Bool {
+pub spec fn names_allergen(original: Book, step: Step, allergen: Text) -> Bool {
   opaque
 
   text = step.key.chars.remaining()
   any name: Text {
-    stands_for(book, name, allergen)
+    stands_for(original, name, allergen)
       and any start in 0..text.size { has_name_at(text, start, name.chars.remaining()) }
   }
 }
@@ -130,9 +130,9 @@ pub spec fn has_warning(name: Text, allergen: Text, place: Place, notes: [Note])
 }
 
 // Each allergen that a step in the dish names is one of the dish's, or gets a warning at that line.
-// The names to look for are those of `pantry`.
+// The names to look for are those of `original`.
 pub spec fn has_unlisted_allergens(
-  pantry: Book,
+  original: Book,
   book: Book,
   dish: Text,
   name: Text,
@@ -144,7 +144,7 @@ pub spec fn has_unlisted_allergens(
     if holds(book, dish, key) and item.kind is :recipe(recipe) {
       every step in recipe.steps {
         every allergen: Text {
-          if names_allergen(pantry, step, allergen)
+          if names_allergen(original, step, allergen)
               and not rules.has_allergen(book, dish, allergen) {
             has_warning(name, allergen, step.place, notes)
           }
@@ -174,16 +174,16 @@ pub spec fn has_unlikely_yields(book: Book, dish: Text, notes: [Note]) -> Bool {
 }
 
 // Each line of the diet that names something unknown is reported.
-pub spec fn has_unknown_names(book: Book, diet: Diet, notes: [Note]) -> Bool {
+pub spec fn has_unknown_names(original: Book, diet: Diet, notes: [Note]) -> Bool {
   every key, change in diet.changes {
-    diet_rules.is_known(book, key, change) or has_note(notes, :unknown_name, change.place)
+    diet_rules.is_known(original, key, change) or has_note(notes, :unknown_name, change.place)
   }
 }
 
 // If the diet allows the variant, it's written and reported on like any dish. If not, it's said to
 // be refused.
 pub spec fn has_variant(
-  book: Book,
+  original: Book,
   diet: Diet,
   variant: Variant,
   records: [Record],
@@ -193,14 +193,14 @@ pub spec fn has_variant(
 
   (dish, name) = (variant.dish, variant.name)
   any changed: Book {
-    is_changed_book(book, diet, changed)
-      and is_kept(book, diet, changed, dish)
-      and if can_offer(book, diet, changed, dish) {
+    is_changed_book(original, diet, changed)
+      and is_kept(original, diet, changed, dish)
+      and if can_offer(original, diet, changed, dish) {
         rules.is_written(changed, dish, name, records)
           and has_lost_steps(changed, dish, name, notes)
-          and has_unlisted_allergens(book, changed, dish, name, notes)
+          and has_unlisted_allergens(original, changed, dish, name, notes)
           and every key, _ in changed.items {
-            if holds(changed, dish, key) { has_yield_of(book, key, notes) }
+            if holds(changed, dish, key) { has_yield_of(original, key, notes) }
           }
       } else {
         has_note(notes, :refused, variant.place)

@@ -4,31 +4,37 @@ part of draft
 proof fn keeps_written(
   earlier: Draft,
   later: Draft,
-  pantry: Book,
+  original: Book,
   book: Book,
   dish: Text,
   name: Text,
 ) {
-  require later.has_all(earlier), earlier.has_written(pantry, book, dish, name)
-  claim later.has_written(pantry, book, dish, name)
+  require later.has_all(earlier), earlier.has_written(original, book, dish, name)
+  claim later.has_written(original, book, dish, name)
 }
 
-pub proof fn keeps_dish(earlier: Draft, later: Draft, book: Book, dish: Text) {
-  require later.has_all(earlier), earlier.has_dish(book, dish)
-  claim later.has_dish(book, dish)
+pub proof fn keeps_dish(earlier: Draft, later: Draft, original: Book, dish: Text) {
+  require later.has_all(earlier), earlier.has_dish(original, dish)
+  claim later.has_dish(original, dish)
 
-  if rules.can_serve(book, dish) {
-    keeps_written(earlier, later, book, book, dish, book.items[dish].name)
+  if rules.can_serve(original, dish) {
+    keeps_written(earlier, later, original, original, dish, original.items[dish].name)
   }
 }
 
-pub proof fn keeps_variant(earlier: Draft, later: Draft, book: Book, diet: Diet, variant: Variant) {
-  require later.has_all(earlier), earlier.has_variant(book, diet, variant)
-  claim later.has_variant(book, diet, variant)
+pub proof fn keeps_variant(
+  earlier: Draft,
+  later: Draft,
+  original: Book,
+  diet: Diet,
+  variant: Variant,
+) {
+  require later.has_all(earlier), earlier.has_variant(original, diet, variant)
+  claim later.has_variant(original, diet, variant)
 
   prove every changed: Book {
-    if earlier.has_written(book, changed, variant.dish, variant.name) {
-      later.has_written(book, changed, variant.dish, variant.name)
+    if earlier.has_written(original, changed, variant.dish, variant.name) {
+      later.has_written(original, changed, variant.dish, variant.name)
     }
   }
 }

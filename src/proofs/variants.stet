@@ -1,49 +1,51 @@
 // From what's known of a diet's book to the rules about the book that the kitchen wrote.
 part of variants
 
-proof fn has_the_same_servings(book: Book, diet: Diet, changed: Book, dish: Text) {
-  require is_changed_book(book, diet, changed),
-    rules.is_dish(book, dish),
+proof fn has_the_same_servings(original: Book, diet: Diet, changed: Book, dish: Text) {
+  require is_changed_book(original, diet, changed),
+    rules.is_dish(original, dish),
     rules.is_sound(changed, dish)
   claim rules.is_dish(changed, dish), rules.holds(changed, dish, dish)
-  claim if rules.is_sound(book, dish) {
-    rules.can_serve(book, dish) == rules.can_serve(changed, dish)
+  claim if rules.is_sound(original, dish) {
+    rules.can_serve(original, dish) == rules.can_serve(changed, dish)
   }
 
   rules.holds_its_parts(changed, dish)
 }
 
-pub proof fn is_safe_and_allowed(book: Book, diet: Diet, dish: Text, record: Record) {
-  require diet_rules.is_variant_record(book, diet, dish, record)
-  claim diet_rules.is_safe(book, diet, record), diet_rules.allows(diet, dish)
+pub proof fn is_safe_and_allowed(original: Book, diet: Diet, dish: Text, record: Record) {
+  require diet_rules.is_variant_record(original, diet, dish, record)
+  claim diet_rules.is_safe(original, diet, record), diet_rules.allows(diet, dish)
 
   prove every changed: Book {
     every group: Text {
-      if is_changed_book(book, diet, changed)
-          and can_offer(book, diet, changed, dish)
+      if is_changed_book(original, diet, changed)
+          and can_offer(original, diet, changed, dish)
           and rules.is_record(changed, dish, record.dish, group, record) {
-        diet_rules.is_safe(book, diet, record)
+        diet_rules.is_safe(original, diet, record)
       }
     }
   } by {
-    buys_nothing_forbidden(book, diet, changed, dish, group, record)
+    buys_nothing_forbidden(original, diet, changed, dish, group, record)
   }
 }
 
 proof fn buys_nothing_forbidden(
-  book: Book,
+  original: Book,
   diet: Diet,
   changed: Book,
   dish: Text,
   group: Text,
   record: Record,
 ) {
-  require is_changed_book(book, diet, changed), can_offer(book, diet, changed, dish)
+  require is_changed_book(original, diet, changed), can_offer(original, diet, changed, dish)
   require rules.is_record(changed, dish, record.dish, group, record)
-  claim diet_rules.is_safe(book, diet, record)
+  claim diet_rules.is_safe(original, diet, record)
 
   prove every key, item in changed.items {
-    if item.kind is :ingredient(_) { book.items.has(key) and identical(book.items[key], item) }
+    if item.kind is :ingredient(_) {
+      original.items.has(key) and identical(original.items[key], item)
+    }
   }
 
   prove every allergen in diet.without { not rules.has_allergen(changed, dish, allergen) }
