@@ -23,7 +23,7 @@ pub type Book {
   claim every key, item in @items {
     if key_of(item.name) returns expected { key == expected }
   }
-  claim every _, item in @items { item.has_fitting_measures() and not item.is_empty_recipe() }
+  claim every _, item in @items { item.has_fitting_measures() }
   // No two items have the same name, so a name in a record can only mean one.
   claim every key, item in @items {
     every other_key, other in @items { key == other_key or item.name != other.name }
@@ -45,7 +45,7 @@ pub fn Book.new() -> Book {
 }
 
 pub fn Book.add(edit self, take item: Item) {
-  proved require item.has_fitting_measures(), not item.is_empty_recipe()
+  proved require item.has_fitting_measures()
   require @variants.is_empty()
 
   key = key_of(item.name)
@@ -75,8 +75,15 @@ pub spec fn Item.has_fitting_measures(self) -> Bool {
   @kind is :recipe(_) or every _, weight in @measures { weight is :grams(_) }
 }
 
+// The reader rejects such a recipe, so only a changed book can have one.
 pub spec fn Item.is_empty_recipe(self) -> Bool {
   @kind is :recipe(recipe) and every use in recipe.uses { use.handling is :discarded }
+}
+
+pub fn Item.has_nothing_to_use(self) -> Bool {
+  claim result == @is_empty_recipe()
+
+  @kind is :recipe(recipe) and not recipe.uses.any(use => use.is_weighed())
 }
 
 // Something that's purchased. `trim_yield` is the share of it that's left after trimming.

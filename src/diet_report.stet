@@ -19,24 +19,17 @@ pub fn unknown_names(original: Book, diet: Diet) -> List<Note> {
   notes
 }
 
-// Returns the faults that a diet's changes give to these dishes and the recipes in them.
-pub fn Faults.of_changes(self, original: Book, diet: Diet, dishes: [Text]) -> Faults {
-  recipes = diets.changed_contents(original, diet, dishes).filter(key => is_recipe(original, key))
-  cycle_of = number_cycles(changed_groups(original, diet, recipes))
+// Given the original's faults, returns those that the diet's changes add.
+pub fn Faults.of_changes(self, changed: Screening, diet: Diet) -> Faults {
+  cycle_of = number_cycles(changed.cycles)
   var by_recipe = Map<Text, List<Note>>()
-  for key in recipes {
-    item = original.items[key]
+  for key, _ in changed.book.items {
+    var notes = recipe_faults(changed.book, key, cycle_of)
+    if notes.is_empty() { continue }
 
     // An unknown name is reported where it's written, and so is a fault that the line had already.
     known = Set.of((@by_recipe.get(key) else []).map(note => note.key()))
-    uses = diets.changed_uses(original, diet, key)
-    var notes = line_faults(original, key, uses, cycle_of)
-      .filter(note => note.topic is not :unknown_name and not known.has(note.key()))
-    if not uses.any(use => use.is_weighed()) {
-      message = "\"{item.name}\" has every `use` line omitted"
-      notes.push(Note { place: item.place, topic: :nothing_to_use, message })
-    }
-
+    notes.retain(note => note.topic is not :unknown_name and not known.has(note.key()))
     for edit note in notes { note.message += " (diet \"{diet.name}\")" }
     if not notes.is_empty() { by_recipe[key] = notes }
   }
@@ -47,27 +40,11 @@ pub fn Faults.of_changes(self, original: Book, diet: Diet, dishes: [Text]) -> Fa
 // The form of a note that it's compared by, since a swap may spell a line's name in another way.
 fn Note.key(self) -> (Place, Topic, Text) { (@place, @topic, key_of(@message)) }
 
-// Groups the recipes that contain one another once they're changed. The diet's own book can't tell,
-// since it leaves out a recipe that has only discarded lines, and one of those may close a cycle.
-fn changed_groups(original: Book, diet: Diet, recipes: [Text]) -> List<List<Text>> {
-  var edges = List<(Text, Text)>()
-  for key in recipes {
-    for use in diets.changed_uses(original, diet, key) {
-      if is_recipe(original, use.key) { edges.push((key, use.key)) }
-    }
-  }
-
-  graph.strongly_connected_components(recipes, edges)
-}
-
-fn is_recipe(original: Book, key: Text) -> Bool {
-  original.items.get(key)?.kind is some(:recipe(_))
-}
-
 // Returns the notes for a refused variant. `changes` has the faults that its diet's changes give.
 pub fn Faults.variant_refusal(
   self,
   original: Book,
+  changed: Book,
   changes: Faults,
   variant: Variant,
   has_unknown_names: Bool,
@@ -76,12 +53,12 @@ pub fn Faults.variant_refusal(
   claim reported.has_note(result, :refused, variant.place)
 
   diet = original.diets[variant.diet]
-  contents = diets.changed_contents(original, diet, [variant.dish])
+  contents = changed.contents(variant.dish)
   var notes = List<Note>(), at_fault = Set<Text>()
   if not serving_faults(original, variant.dish).is_empty() { at_fault.add(variant.dish) }
   for key in contents {
-    forbidden = diets.changed_uses(original, diet, key)
-      .flat_map(use => forbidden_allergens(original, diet, variant.name, use))
+    forbidden =
+      changed.uses_of(key).flat_map(use => forbidden_allergens(original, diet, variant.name, use))
     if changes.by_recipe.has(key) or not forbidden.is_empty() { at_fault.add(key) }
     notes.append(forbidden)
   }

@@ -27,10 +27,6 @@ pub spec fn uses_after(original: Book, diet: Diet, key: Text) -> [Use] {
   original.uses_of(key).filter(use => not omits(diet, use.key)).map(use => after_swap(diet, use))
 }
 
-pub spec fn has_nothing_to_use(original: Book, diet: Diet, key: Text) -> Bool {
-  every use in uses_after(original, diet, key) { use.handling is :discarded }
-}
-
 // A step is gone only with its line, and is reworded only if that line is swapped.
 pub spec fn keeps_steps(diet: Diet, before: [Step], after: [Step]) -> Bool {
   every step in before {
@@ -59,10 +55,8 @@ pub spec fn is_changed_item(original: Book, diet: Diet, key: Text, after: Item) 
         and share.value() == weights.yield_share(original, was)))
 }
 
-// A recipe with nothing to use has no place in a book, so what uses it isn't sound.
-pub spec fn is_kept(original: Book, diet: Diet, changed: Book, key: Text) -> Bool {
-  item = original.items.get(key) else return true
-  changed.items.has(key) or (item.kind is :recipe(_) and has_nothing_to_use(original, diet, key))
+pub spec fn is_kept(original: Book, changed: Book, key: Text) -> Bool {
+  changed.items.has(key) or not original.items.has(key)
 }
 
 // Whether each item in `changed` is the book's under the diet, and so is all that it uses.
@@ -71,7 +65,7 @@ pub spec fn is_changed_book(original: Book, diet: Diet, changed: Book) -> Bool {
 
   identical(changed.groups, original.groups) and every key, item in changed.items {
     is_changed_item(original, diet, key, item)
-      and every use in changed.uses_of(key) { is_kept(original, diet, changed, use.key) }
+      and every use in changed.uses_of(key) { is_kept(original, changed, use.key) }
   }
 }
 

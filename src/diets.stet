@@ -1,4 +1,5 @@
-// Makes a diet's changes, in a book of their own. The book that the kitchen wrote is left alone.
+// Makes a diet's changes, in a book of their own, and leaves the original alone. Both the records
+// and the notes of its variants come from that book.
 import graph
 import ./book { Book, Diet, Item, Recipe, Step, Use }
 import ./diet_rules { is_changed_book, is_changed_item, is_kept, uses_after }
@@ -19,7 +20,7 @@ fn changed_step(diet: Diet, step: Step) -> Step? {
   Step { ..step, text: preparation.text((try change.replacement).name) }
 }
 
-pub fn changed_uses(original: Book, diet: Diet, key: Text) -> List<Use> {
+fn changed_uses(original: Book, diet: Diet, key: Text) -> List<Use> {
   claim result[..] == uses_after(original, diet, key)
 
   original.uses_of(key).filter_map(use => changed_use(diet, use))
@@ -27,7 +28,7 @@ pub fn changed_uses(original: Book, diet: Diet, key: Text) -> List<Use> {
 
 // Returns these dishes and all that's in them once they're changed, nearest first. It leaves out
 // unknown names.
-pub fn changed_contents(original: Book, diet: Diet, dishes: [Text]) -> List<Text> {
+fn changed_contents(original: Book, diet: Diet, dishes: [Text]) -> List<Text> {
   claim every key in result { original.items.has(key) }
   claim every dish in dishes { result.has(dish) == original.items.has(dish) }
   claim every key in result {
@@ -50,35 +51,27 @@ pub fn changed_contents(original: Book, diet: Diet, dishes: [Text]) -> List<Text
   found.filter(key => original.items.has(key))
 }
 
-// Returns none for a recipe that's left with nothing to use.
-fn changed_item(kitchen: Kitchen, diet: Diet, key: Text) -> Item? {
+fn changed_item(kitchen: Kitchen, diet: Diet, key: Text) -> Item {
   proved require kitchen.screening.book.items.has(key)
-  claim match result {
-    some(after) => is_changed_item(kitchen.screening.book, diet, key, after)
-      and after.has_fitting_measures()
-      and not after.is_empty_recipe()
-    none => kitchen.screening.book.items[key].kind is :recipe(_)
-      and diet_rules.has_nothing_to_use(kitchen.screening.book, diet, key)
-  }
+  claim is_changed_item(kitchen.screening.book, diet, key, result), result.has_fitting_measures()
 
   proof screening.passes_if_sound(kitchen.screening, key)
-  item = kitchen.screening.book.items[key]
+  original = kitchen.screening.book
+  item = original.items[key]
   :recipe(recipe) = item.kind else return item
-  uses = changed_uses(kitchen.screening.book, diet, key)
-  if not uses.any(use => use.is_weighed()) { return none }
-
+  uses = changed_uses(original, diet, key)
   steps = recipe.steps.filter_map(step => changed_step(diet, step))
-  var changed = Recipe { ..recipe, uses, steps }
+  var after = Recipe { ..recipe, uses, steps }
 
   // A recipe with a fault as written has no share, and any variant that has it is refused.
-  if kitchen.screening.passed.has(key) { changed.cooking_yield = :share(kitchen.yield_share(key)) }
-  Item { ..item, kind: :recipe(changed) }
+  if kitchen.screening.passed.has(key) { after.cooking_yield = :share(kitchen.yield_share(key)) }
+  Item { ..item, kind: :recipe(after) }
 }
 
 // It has just what these dishes need, so a diet costs nothing for the rest of the book.
 pub fn changed_book(kitchen: Kitchen, diet: Diet, dishes: [Text]) -> Book {
   claim is_changed_book(kitchen.screening.book, diet, result)
-  claim every dish in dishes { is_kept(kitchen.screening.book, diet, result, dish) }
+  claim every dish in dishes { is_kept(kitchen.screening.book, result, dish) }
 
   original = kitchen.screening.book
   var changed = Book()
@@ -90,9 +83,9 @@ pub fn changed_book(kitchen: Kitchen, diet: Diet, dishes: [Text]) -> Book {
       contents.has(done) and is_changed_item(original, diet, done, item)
     }
 
-    invariant every done in contents[..at] { is_kept(original, diet, changed, done) }
+    invariant every done in contents[..at] { is_kept(original, changed, done) }
 
-    if changed_item(kitchen, diet, key) is some(item) { changed.add(item) }
+    changed.add(changed_item(kitchen, diet, key))
   }
 
   changed

@@ -67,6 +67,8 @@ test "a yield from the scales keeps the share that it had as written" {
   expect recipe_of(book, "bake").cooking_yield == :share(Fraction(4, 5))
 }
 
-test "a recipe with nothing left to use is left out" {
-  expect bake_with("  omit butter").items.keys() == ["bake", "potato", "cheese"]
+test "a recipe with nothing left to use doesn't pass, and nor does one that uses it" {
+  book = bake_with("  omit butter")
+  expect book.items.keys() == ["bake", "potato", "cheese", "sauce"]
+  expect screening.screen(book).passed.keys() == ["potato", "cheese"]
 }

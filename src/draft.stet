@@ -61,7 +61,7 @@ pub spec fn Draft.has_variant(self, original: Book, diet: Diet, variant: Variant
 
   any changed: Book {
     is_changed_book(original, diet, changed)
-      and is_kept(original, diet, changed, variant.dish)
+      and is_kept(original, changed, variant.dish)
       and if can_offer(original, diet, changed, variant.dish) {
         @has_written(original, changed, variant.dish, variant.name)
       } else {

@@ -14,6 +14,8 @@ pub data Source { file: Text, text: Text }
 pub data Unreadable { mistakes: List<Mistake> }
 
 pub fn read_book(sources: [Source]) -> Book {
+  claim if succeeds { has_no_empty_recipe(result) }
+
   var reader = Reader {}, entries = List<Entry>()
   for source in sources {
     entries.append(syntax.entries(source.file, source.text, edit reader.mistakes))
@@ -57,6 +59,11 @@ type Reader {
   places: Map<Text, Place> = Map(),  // Where each item or variant is defined, even with a mistake.
   diet_places: Map<Text, Place> = Map(),
   mistakes: List<Mistake> = [],
+}
+  claim has_no_empty_recipe(@book)
+
+spec fn has_no_empty_recipe(book: Book) -> Bool {
+  every _, item in book.items { not item.is_empty_recipe() }
 }
 
 fn is_declaration(entry: Entry) -> Bool { entry.head.keyword is "group" | "allergen" | "unit" }

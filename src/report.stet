@@ -5,7 +5,6 @@ part diet_report
 import graph
 import ./book { Book, Diet, Helping, Use, Variant, key_of }
 import ./diet_rules
-import ./diets
 import ./fraction { Fraction }
 import ./mentions { Mention, Mentions }
 import ./portions { Kitchen, Record }
@@ -217,7 +216,7 @@ pub fn Faults.new(screened: Screening) -> Faults {
         or are_listed(screened.book, screened.book.uses_of(done), notes_of(by_recipe, done))
     }
 
-    notes = line_faults(screened.book, key, screened.book.uses_of(key), cycle_of)
+    notes = recipe_faults(screened.book, key, cycle_of)
     if not notes.is_empty() { by_recipe[key] = notes }
   }
 
@@ -233,20 +232,27 @@ fn number_cycles(cycles: [List<Text>]) -> Map<Text, Int> {
   cycle_of
 }
 
-fn line_faults(book: Book, key: Text, uses: [Use], cycle_of: Map<Text, Int>) -> List<Note> {
+fn recipe_faults(book: Book, key: Text, cycle_of: Map<Text, Int>) -> List<Note> {
   proved require book.items.has(key)
-  claim are_listed(book, uses, result)
+  claim are_listed(book, book.uses_of(key), result)
 
+  item = book.items[key]
+  uses = book.uses_of(key)
   var notes = List<Note>()
   for at, use in uses {
     invariant are_listed(book, uses[..at], notes)
 
     if cycle_of.has(key) and cycle_of.get(key) == cycle_of.get(use.key) {
-      message = "\"{book.items[key].name}\" contains itself, by using \"{use.name}\""
+      message = "\"{item.name}\" contains itself, by using \"{use.name}\""
       notes.push(Note { place: use.helping.place, topic: :cycle, message })
     }
 
     if use_note(book, use) is some(note) { notes.push(note) }
+  }
+
+  if item.has_nothing_to_use() {
+    message = "\"{item.name}\" has every `use` line omitted"
+    notes.push(Note { place: item.place, topic: :nothing_to_use, message })
   }
 
   notes

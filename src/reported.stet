@@ -194,7 +194,7 @@ pub spec fn has_variant(
   (dish, name) = (variant.dish, variant.name)
   any changed: Book {
     is_changed_book(original, diet, changed)
-      and is_kept(original, diet, changed, dish)
+      and is_kept(original, changed, dish)
       and if can_offer(original, diet, changed, dish) {
         rules.is_written(changed, dish, name, records)
           and has_lost_steps(changed, dish, name, notes)

@@ -51,15 +51,17 @@ pub spec fn is_usable(book: Book, use: Use) -> Bool {
     and (item.kind is :ingredient(_) or use.handling is :prepared)
 }
 
-// Whether there's no cycle and no faulty line anywhere in an item.
+// Whether there's no cycle, no faulty line and no empty recipe anywhere in an item.
 pub spec fn is_sound(book: Book, outer: Text) -> Bool {
   opaque
 
   claim if result { book.items.has(outer) }
 
-  book.items.has(outer) and every inner, _ in book.items {
+  book.items.has(outer) and every inner, item in book.items {
     if holds(book, outer, inner) {
-      not contains_itself(book, inner) and every use in book.uses_of(inner) { is_usable(book, use) }
+      not contains_itself(book, inner)
+        and not item.is_empty_recipe()
+        and every use in book.uses_of(inner) { is_usable(book, use) }
     }
   }
 }

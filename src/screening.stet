@@ -37,6 +37,7 @@ pub type Screening {
 
 spec fn is_earned(book: Book, passed: Map<Text, Pass>, key: Text, pass: Pass) -> Bool {
   book.items.has(key)
+    and not book.items[key].is_empty_recipe()
     and pass.rank < passed.size
     and is_union(pass.allergens, book.own_allergens(key), book.uses_of(key), passed)
     and every use in book.uses_of(key) {
@@ -50,6 +51,7 @@ spec fn are_in_order(passed: Map<Text, Pass>) -> Bool {
 
 spec fn is_ready(book: Book, passed: Map<Text, Pass>, key: Text) -> Bool {
   book.items.has(key)
+    and not book.items[key].is_empty_recipe()
     and not passed.has(key)
     and every use in book.uses_of(key) { is_usable(book, use) and passed.has(use.key) }
 }
@@ -108,7 +110,8 @@ fn can_pass(book: Book, passed: Map<Text, Pass>, key: Text) -> Bool {
   claim result == is_ready(book, passed, key)
 
   not passed.has(key)
-    and book.items.has(key)
+    and book.items.get(key) is some(item)
+    and not item.has_nothing_to_use()
     and book.uses_of(key).all(use => use_fault(book, use) is none and passed.has(use.key))
 }
 

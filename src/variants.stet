@@ -38,7 +38,7 @@ pub fn add(
   unknown = report.unknown_names(original_kitchen.screening.book, diet)
   dishes = offered.map(variant => variant.dish)
   changed_kitchen = Kitchen(diets.changed_book(original_kitchen, diet, dishes))
-  changes = faults.of_changes(original_kitchen.screening.book, diet, dishes)
+  changes = faults.of_changes(changed_kitchen.screening, diet)
   draft.report(unknown + changes.notes())
 
   mentions = Mentions(names, changed_kitchen.screening.book)
@@ -63,6 +63,7 @@ pub fn add(
       draft.report(
         faults.variant_refusal(
           original_kitchen.screening.book,
+          changed_kitchen.screening.book,
           changes,
           variant,
           not unknown.is_empty(),
