@@ -2,21 +2,10 @@
 part of report
 
 // Returns a note for each name in the diet's lines that isn't in the book.
-pub fn unknown_names(original: Book, diet: Diet) -> List<Note> {
-  claim result.is_empty() == diet_rules.has_known_names(original, diet)
-  claim reported.has_unknown_names(original, diet, result)
+pub fn unknown_names(compared: Comparison) -> List<Note> {
+  claim reported.has_unknown_names(compared.original.book, compared.diet, result)
 
-  var notes = List<Note>()
-  for key, change in diet.changes {
-    if not original.items.has(key) { notes.push(unknown_name(change.name, change.place)) }
-    if change.replacement is some(other)
-        and other.key != key
-        and not original.items.has(other.key) {
-      notes.push(unknown_name(other.name, change.place))
-    }
-  }
-
-  notes
+  compared.unknown_names.map(unknown => unknown_name(unknown.name, unknown.place))
 }
 
 // Given the original's faults, returns those that the diet's changes add.
@@ -40,51 +29,67 @@ pub fn Faults.of_changes(self, changed: Screening, diet: Diet) -> Faults {
 // The form of a note that it's compared by, since a swap may spell a line's name in another way.
 fn Note.key(self) -> (Place, Topic, Text) { (@place, @topic, key_of(@message)) }
 
-// Returns the notes for a refused variant. `changes` has the faults that its diet's changes give.
+// Returns the notes for a refused variant. `changes` has the faults that its diet's changes add.
 pub fn Faults.variant_refusal(
   self,
-  original: Book,
-  changed: Book,
   changes: Faults,
+  compared: Comparison,
   variant: Variant,
-  has_unknown_names: Bool,
+  refusal: Refusal,
 ) -> List<Note> {
-  proved require rules.is_dish(original, variant.dish), original.diets.has(variant.diet)
+  proved require compared.original.book.items.has(variant.dish)
   claim reported.has_note(result, :refused, variant.place)
 
-  diet = original.diets[variant.diet]
-  contents = changed.contents(variant.dish)
-  var notes = List<Note>(), at_fault = Set<Text>()
-  if not serving_faults(original, variant.dish).is_empty() { at_fault.add(variant.dish) }
-  for key in contents {
-    forbidden =
-      changed.uses_of(key).flat_map(use => forbidden_allergens(original, diet, variant.name, use))
-    if changes.by_recipe.has(key) or not forbidden.is_empty() { at_fault.add(key) }
-    notes.append(forbidden)
-  }
+  original = compared.original.book
+  diet = "diet \"{compared.diet.name}\""
+  blamed = @blame(changes, original, variant.dish, refusal)
+  var culprits = blamed.recipes.map(key => culprit(original, variant.dish, key))
+  if blamed.has_diet { culprits.push(diet) }
 
-  is_ruled_out = diet.rules_out(variant.dish)
-  if is_ruled_out {
-    message = "diet \"{diet.name}\" swaps or omits \"{original.items[variant.dish].name}\" itself"
-    notes.push(Note { place: variant.place, topic: :ruled_out, message })
-  }
-
-  // It counts as using its dish and its replacements as they're written, too.
-  used = graph.reachable(contents, key => original.uses_of(key).map(use => use.key)).into_list()
-  var culprits = used
-    .filter(key => original.items.has(key) and (at_fault.has(key) or @by_recipe.has(key)))
-    .map(key => culprit(original, variant.dish, key))
-  if has_unknown_names or is_ruled_out { culprits.push("diet \"{diet.name}\"") }
-  notes.push(refused(variant.name, variant.place, culprits))
-  notes
+  dish = original.items[variant.dish].name
+  refusal.reasons.filter_map(reason => reason_note(reason, variant, dish, diet))
+    + [refused(variant.name, variant.place, culprits)]
 }
 
-// Returns a note for each allergen of the line's ingredient that the diet is without.
-fn forbidden_allergens(original: Book, diet: Diet, name: Str, use: Use) -> List<Note> {
-  item = original.items.get(use.key) else return []
-  diet.without.filter_map(allergen => {
-    if not original.own_allergens(use.key).has(allergen) { return none }
-    message = "\"{name}\" has {allergen} from \"{item.name}\""
-    Note { place: use.helping.place, topic: :forbidden_allergen, message }
-  })
+// What's at fault in a variant. The recipes are keys, nearest first.
+data Blamed { recipes: List<Text>, has_diet: Bool }
+
+fn Faults.blame(self, changes: Faults, original: Book, dish: Text, refusal: Refusal) -> Blamed {
+  claim every key in result.recipes { original.items.has(key) }
+
+  // A variant counts as using its dish and its replacements as they're written, too.
+  used =
+    graph.reachable(refusal.contents, key => original.uses_of(key).map(use => use.key)).into_list()
+  var at_fault = Set<Text>(), has_diet = false
+  for reason in refusal.reasons {
+    match reason {
+      :fault_as_written => at_fault.extend(used.filter(key => @by_recipe.has(key)))
+      :fault_once_changed =>
+        at_fault.extend(refusal.contents.filter(key => changes.by_recipe.has(key)))
+      :unweighable_serving => at_fault.add(dish)
+      :forbidden_allergen(found) => at_fault.add(found.recipe)
+      :ruled_out | :unknown_name => has_diet = true
+    }
+  }
+
+  Blamed { recipes: used.filter(key => at_fault.has(key) and original.items.has(key)), has_diet }
+}
+
+fn reason_note(reason: Reason, variant: Variant, dish: Str, diet: Str) -> Note? {
+  match reason {
+    :forbidden_allergen(found) => {
+      message = "\"{variant.name}\" has {found.allergen} from \"{found.ingredient}\""
+      Note { place: found.place, topic: :forbidden_allergen, message }
+    }
+    :ruled_out => {
+      message = "{diet} swaps or omits \"{dish}\" itself"
+      Note { place: variant.place, topic: :ruled_out, message }
+    }
+
+    // The other reasons have one note, however many variants they refuse.
+    :fault_as_written => none     // `Faults.new` gives it, for the book.
+    :fault_once_changed => none   // `Faults.of_changes` gives it, for the diet.
+    :unweighable_serving => none  // `Faults.refusal` gives it, for the plain dish.
+    :unknown_name => none         // `unknown_names` gives it, for the diet.
+  }
 }

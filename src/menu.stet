@@ -98,11 +98,11 @@ pub fn flatten(take original: Book, places: Size) -> Menu {
     reported.has_unknown_names(old original, diet, result.notes)
   }
 
-  // It doesn't crash, unless a library's gcd or its search for cycles goes wrong. The recursion is
-  // in the library's long multiplication and division.
+  // It doesn't crash, unless a library's gcd or its search for cycles goes wrong, or a refusal has
+  // nothing to blame. The recursion is in the library's long multiplication and division.
   claim never panics except [
     fraction.cancel,
-    report.cycle_was_missed,
+    report.nothing_to_blame,
     graph.NamedGraph.of,
     graph.Graph.strongly_connected_components,
     graph.Graph.checked,

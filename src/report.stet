@@ -4,10 +4,10 @@ part diet_report
 
 import graph
 import ./book { Book, Diet, Helping, Use, Variant, key_of }
-import ./diet_rules
 import ./fraction { Fraction }
 import ./mentions { Mention, Mentions }
 import ./portions { Kitchen, Record }
+import ./refusals { Comparison, Reason, Refusal }
 import ./reported
 import ./rules
 import ./screening { Screening }
@@ -319,8 +319,10 @@ fn culprit(book: Book, dish: Text, key: Text) -> Text {
 }
 
 fn refused(name: Str, place: Place, culprits: [Text]) -> Note {
-  if culprits.is_empty() { cycle_was_missed() }
+  if culprits.is_empty() { nothing_to_blame() }
   Note { place, topic: :refused, message: "\"{name}\", for what's wrong in {culprits.join(", ")}" }
 }
 
-fn cycle_was_missed() -> never { panic("a dish is only refused for a fault") }
+// It isn't proved that each refusal leads to a reported fault. A cycle is reported only if the
+// graph library finds it, for one.
+fn nothing_to_blame() -> never { panic("a dish is only refused for a fault") }

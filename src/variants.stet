@@ -2,19 +2,19 @@
 part proofs/variants
 
 import ./book { Book, Diet, Variant }
-import ./diet_rules { can_offer, is_changed_book, is_kept }
+import ./diet_rules { can_offer, is_changed_book }
 import ./diets
 import ./draft as drafts { Draft }
 import ./mentions { Mentions, Names }
 import ./portions { Kitchen, Record }
+import ./refusals { Comparison }
 import ./report { Faults }
 import ./reported
 import ./rules
-import ./screening
 
-pub spec fn is_offered(book: Book, diet: Diet, variant: Variant) -> Bool {
-  (any _, other in book.variants { other == variant })
-    and book.diets.get(variant.diet) is some(same)
+pub spec fn is_offered(original: Book, diet: Diet, variant: Variant) -> Bool {
+  (any _, other in original.variants { other == variant })
+    and original.diets.get(variant.diet) is some(same)
     and identical(same, diet)
 }
 
@@ -35,11 +35,11 @@ pub fn add(
   claim reported.has_unknown_names(original, diet, draft.notes)
   claim every variant in offered { draft.has_variant(original, diet, variant) }
 
-  unknown = report.unknown_names(original_kitchen.screening.book, diet)
   dishes = offered.map(variant => variant.dish)
   changed_kitchen = Kitchen(diets.changed_book(original_kitchen, diet, dishes))
+  compared = Comparison(diet, original_kitchen.screening, changed_kitchen.screening)
   changes = faults.of_changes(changed_kitchen.screening, diet)
-  draft.report(unknown + changes.notes())
+  draft.report(report.unknown_names(compared) + changes.notes())
 
   mentions = Mentions(names, changed_kitchen.screening.book)
   for at, variant in offered {
@@ -48,8 +48,10 @@ pub fn add(
     invariant every done in offered[..at] { draft.has_variant(original, diet, done) }
 
     spec before = draft
-    if unknown.is_empty()
-        and records_of(original_kitchen, changed_kitchen, diet, variant) is some(records) {
+    if compared.refusal(variant.dish) is some(refusal) {
+      draft.report(faults.variant_refusal(changes, compared, variant, refusal))
+    } else {
+      records = records_of(changed_kitchen, variant, proof_only(original), proof_only(diet))
       draft.write(
         changed_kitchen.screening,
         mentions,
@@ -58,16 +60,6 @@ pub fn add(
         records,
         places,
         proof_only(original),
-      )
-    } else {
-      draft.report(
-        faults.variant_refusal(
-          original_kitchen.screening.book,
-          changed_kitchen.screening.book,
-          changes,
-          variant,
-          not unknown.is_empty(),
-        )
       )
     }
 
@@ -78,46 +70,18 @@ pub fn add(
   }
 }
 
-// Returns none if the variant is refused.
 fn records_of(
-  original_kitchen: Kitchen,
-  changed_kitchen: Kitchen,
-  diet: Diet,
+  kitchen: Kitchen,
   variant: Variant,
-) -> List<Record>? {
-  spec original = original_kitchen.screening.book
-  spec changed = changed_kitchen.screening.book
-  proved require is_offered(original, diet, variant), diet_rules.has_known_names(original, diet)
-  proved require is_changed_book(original, diet, changed)
-  claim (result is not none) == can_offer(original, diet, changed, variant.dish)
-  claim if result is some(records) {
-    rules.is_dish(changed, variant.dish)
-      and changed_kitchen.screening.passed.has(variant.dish)
-      and rules.is_written(changed, variant.dish, variant.name, records)
-      and every record in records { diet_rules.is_called_for(original, record) }
-  }
+  original: ProofOnly<Book>,
+  diet: ProofOnly<Diet>,
+) -> List<Record> {
+  spec changed = kitchen.screening.book
+  proved require is_offered(original, diet, variant), is_changed_book(original, diet, changed)
+  proved require can_offer(original, diet, changed, variant.dish)
+  claim rules.is_dish(changed, variant.dish), kitchen.screening.passed.has(variant.dish)
+  claim rules.is_written(changed, variant.dish, variant.name, result)
+  claim every record in result { diet_rules.is_called_for(original, record) }
 
-  if diet.rules_out(variant.dish) { return none }
-
-  proof screening.passes_if_sound(changed_kitchen.screening, variant.dish)
-  pass = try changed_kitchen.screening.passed.get(variant.dish)
-  prove every allergen: Text {
-    pass.allergens.has(allergen) == rules.has_allergen(changed, variant.dish, allergen)
-  } by {
-    screening.has_just_its_allergens(changed_kitchen.screening, variant.dish, allergen)
-  }
-
-  if pass.allergens.has_any(diet.without) { return none }
-
-  // These include the dish and each replacement, whose faults count even if they're changed away.
-  contents = changed_kitchen.screening.book.contents(variant.dish)
-  prove every key: Text {
-    original_kitchen.screening.passed.has(key) == rules.is_sound(original, key)
-  } by {
-    screening.passes_if_sound(original_kitchen.screening, key)
-  }
-
-  proof has_the_same_servings(original, diet, changed, variant.dish)
-  if not contents.all(key => original_kitchen.screening.passed.has(key)) { return none }
-  changed_kitchen.records(variant.dish, variant.name)
+  kitchen.records(variant.dish, variant.name) else panic("there's no reason to refuse it")
 }

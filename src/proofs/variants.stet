@@ -1,18 +1,6 @@
 // From what's known of a diet's book to the rules about the book that the kitchen wrote.
 part of variants
 
-proof fn has_the_same_servings(original: Book, diet: Diet, changed: Book, dish: Text) {
-  require is_changed_book(original, diet, changed),
-    rules.is_dish(original, dish),
-    rules.is_sound(changed, dish)
-  claim rules.is_dish(changed, dish), rules.holds(changed, dish, dish)
-  claim if rules.is_sound(original, dish) {
-    rules.can_serve(original, dish) == rules.can_serve(changed, dish)
-  }
-
-  rules.holds_its_parts(changed, dish)
-}
-
 pub proof fn is_safe_and_allowed(original: Book, diet: Diet, dish: Text, record: Record) {
   require diet_rules.is_variant_record(original, diet, dish, record)
   claim diet_rules.is_safe(original, diet, record), diet_rules.allows(diet, dish)
