@@ -110,9 +110,9 @@ pub type Handling = prepared | untrimmed | discarded
 
 pub fn Use.is_weighed(self) -> Bool { @handling is not :discarded }
 
-// `text` is for reports. `key` has just the step's own words, in the form of a name's key, so it
-// leaves out the name on a `use` line.
-pub data Step { text: Text, key: Text, place: Place, preparation: Preparation? = none }
+// `text` is for reports, and `key` is searched for allergens. It has any words of the step that are
+// the kitchen's own, in the form of a name's key, and leaves out the name on a `use` line.
+pub data Step { text: Text, key: Text? = none, place: Place, preparation: Preparation? = none }
 
 // What follows the `;` on a `use` line, or else that it's discarded, and the key of what that line
 // is written to use.

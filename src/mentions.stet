@@ -120,7 +120,8 @@ fn Names.mentions_in(self, step: Step) -> List<Mention> {
     if @cover(original) { are_found(original, [step], result) }
   }
 
-  text = step.key.char_list()
+  key = step.key else return []
+  text = key.char_list()
   found = @search(text)
   prove every name: Text {
     every start in 0..text.size {

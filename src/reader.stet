@@ -236,9 +236,9 @@ fn Reader.declared_allergens(self, line: Line) -> List<Text> {
 
 fn Reader.read_recipe_line(self, edit recipe: Recipe, line: Line) {
   match line.keyword {
-    "use" => @read_use(edit recipe, line, :prepared)
-    "use-untrimmed" => @read_use(edit recipe, line, :untrimmed)
-    "use-discarded" => @read_use(edit recipe, line, :discarded)
+    "use" => @add_use(edit recipe, line, :prepared)
+    "use-untrimmed" => @add_use(edit recipe, line, :untrimmed)
+    "use-discarded" => @add_use(edit recipe, line, :discarded)
     "step" => {
       if line.rest.is_empty() { fail line.mistake("this step is empty") }
       recipe.steps.push(Step { text: line.rest, key: key_of(line.rest), place: line.place })
@@ -260,37 +260,43 @@ fn Reader.helping(self, quantity: syntax.Quantity, line: Line) -> Helping {
   Helping { amount, text: quantity.text, place: line.place }
 }
 
-fn Reader.read_use(self, edit recipe: Recipe, line: Line, handling: Handling) {
+fn Reader.add_use(self, edit recipe: Recipe, line: Line, handling: Handling) {
+  (what, after) = line.rest.cut(';')
+  use = @read_use(what.trim(), line, handling)
+
+  // A record has no more room for "diced" or "discarded" than for a step.
+  if after is some(how) and not how.is_blank() { recipe.steps.push(preparing_step(use, how)) }
+  if handling is :discarded { recipe.steps.push(line_step(use, "discarded")) }
+  recipe.uses.push(use)
+}
+
+// Reads the part of a line that's before any `;`.
+fn Reader.read_use(self, text: Str, line: Line, handling: Handling) -> Use {
+  if handling is :discarded { @check_has_unit(text, line) }
+
   expected = line.mistake("expected an amount above zero, a unit and a name, as in `2 kg onion`")
-  (what, preparation) = line.rest.cut(';')
-
-  // On a line that's weighed, "5 peanut oil" needs a measure of oil by the "peanut". Nothing like
-  // that would show the slip here.
-  if handling is :discarded
-      and syntax.after_number(what.trim()) is some(words)
-      and @item_keys.has(key_of(words)) {
-    fail line.mistake("expected a unit before \"{words}\"")
-  }
-
-  (quantity, name) = syntax.leading_quantity(what.trim()) else fail expected
+  (quantity, name) = syntax.leading_quantity(text) else fail expected
   if name.is_empty() { fail expected }
+  Use { key: key_of(name), name, helping: @helping(quantity, line), handling }
+}
 
-  recipe.uses.push(Use { key: key_of(name), name, helping: @helping(quantity, line), handling })
-
-  // A record has no more room for "diced" than for a step.
-  if preparation is some(how) and not how.is_blank() {
-    recipe.steps.push(line_step(line, name, how.trim(), key_of(how)))
-  }
-
-  // The word isn't the kitchen's, so there's nothing to search for an allergen's name.
-  if handling is :discarded {
-    recipe.steps.push(line_step(line, name, "discarded", key: ""))
+// On a line that's weighed, "5 peanut oil" needs a measure of oil by the "peanut". Nothing like
+// that would show the slip on one that's discarded.
+fn Reader.check_has_unit(self, text: Str, line: Line) {
+  if syntax.leading_number(text) is some((_, words)) and @item_keys.has(key_of(words)) {
+    fail line.mistake("expected a unit before \"{words}\"")
   }
 }
 
-fn line_step(line: Line, name: Str, how: Str, key: Str) -> Step {
-  preparation = Preparation { of: key_of(name), how }
-  Step { text: preparation.text(name), key, place: line.place, preparation }
+// Makes a step that a diet swaps or omits along with this line.
+fn line_step(use: Use, how: Str) -> Step {
+  preparation = Preparation { of: use.key, how }
+  Step { text: preparation.text(use.name), place: use.helping.place, preparation }
+}
+
+// The words after a `;` are the kitchen's own, so they're searched for allergens.
+fn preparing_step(use: Use, how: Str) -> Step {
+  Step { ..line_step(use, how.trim()), key: key_of(how) }
 }
 
 fn Reader.read_yield(self, line: Line) -> Yield {

@@ -114,7 +114,8 @@ pub spec fn stands_for(original: Book, name: Text, allergen: Text) -> Bool {
 pub spec fn names_allergen(original: Book, step: Step, allergen: Text) -> Bool {
   opaque
 
-  text = step.key.chars.remaining()
+  key = step.key else return false
+  text = key.chars.remaining()
   any name: Text {
     stands_for(original, name, allergen)
       and any start in 0..text.size { has_name_at(text, start, name.chars.remaining()) }

@@ -76,23 +76,27 @@ pub fn entries(file: Str, text: Str, edit mistakes: List<Mistake>) -> List<Entry
 
 // Reads a number that's written as 2, 2.5, 1/2 or 1 1/2.
 fn parse_number(text: Str) -> Fraction? {
-  (whole, some(rest)) = text.cut(' ') else return Fraction.parse(text)
-  if not whole.bytes.all(b => b.is_digit()) or not rest.has('/') { return none }
-  part = try Fraction.parse(rest)
+  (whole, some(fraction)) = text.cut(' ') else return Fraction.parse(text)
+  parse_mixed(whole, fraction)
+}
+
+// Reads the two words of a number such as 1 1/2.
+fn parse_mixed(whole: Str, fraction: Str) -> Fraction? {
+  if not whole.bytes.all(b => b.is_digit()) or not fraction.has('/') { return none }
+  part = try Fraction.parse(fraction)
   if not Fraction(1).is_above(part) { return none }
   (try Fraction.parse(whole)).plus(part)
 }
 
-// Returns all the words after the number that the text starts with, or none if it lacks either.
-pub fn after_number(text: Str) -> Text? {
-  words = text.split(' ').list()
-  for size in [2, 1] {
-    if words.size > size and parse_number(words[..size].join(" ")) is not none {
-      return words[size..].join(" ")
-    }
+// Reads the number that the text starts with, and returns the words after it too. There has to be
+// at least one.
+pub fn leading_number(text: Str) -> (Fraction, Str)? {
+  (first, some(after_one)) = text.cut(' ') else return none
+  if after_one.cut(' ') is (second, some(after_two)) and parse_mixed(first, second) is some(mixed) {
+    return (mixed, after_two)
   }
 
-  none
+  (try Fraction.parse(first), after_one)
 }
 
 // A number and a unit. `text` is how they were written.
@@ -105,12 +109,10 @@ pub fn is_unit(word: Str) -> Bool {
 
 // Reads a quantity such as "2.5 kg" or "1 1/2 cup" from the start, and returns what follows it too.
 pub fn leading_quantity(text: Str) -> (Quantity, Text)? {
-  words = text.split(' ').list()
-  unit_at = if is_unit(try words.get(1)) { 1 } else { 2 }
-  number = try parse_number(words[..unit_at].join(" "))
-  unit = try words.get(unit_at)
+  (number, words) = try leading_number(text)
+  (unit, rest) = words.cut(' ')
   if not is_unit(unit) { return none }
-  (Quantity { number, unit, text: words[..unit_at + 1].join(" ") }, words[unit_at + 1..].join(" "))
+  (Quantity { number, unit, text: text.trim_suffix(words) + unit }, rest else "")
 }
 
 pub fn quantity(text: Str) -> Quantity? {

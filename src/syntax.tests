@@ -22,6 +22,14 @@ test "an odd line break can't hide an ingredient in a step or a comment" {
   expect mistakes.map(mistake => mistake.place.line) == [2]
 }
 
+test "a number takes a second word if that's a proper fraction, and isn't the last" {
+  expect leading_number("1 1/2 bay leaf") == (Fraction(3, 2), "bay leaf")
+  expect leading_number("1 3/2 cup") == (Fraction(1), "3/2 cup")
+  expect leading_number("2 00 flour") == (Fraction(2), "00 flour")
+  expect leading_number("1 1/2") == (Fraction(1), "1/2")
+  expect leading_number(each("", "2", "some salt")) is none
+}
+
 test "reads a quantity, and leaves the name" {
   expect leading_quantity("1 1/2 cup 2% milk")
     == (Quantity { number: Fraction(3, 2), unit: "cup", text: "1 1/2 cup" }, "2% milk")
