@@ -23,16 +23,15 @@ pub fn read_book(sources: [Source]) -> Book {
 
   // Declarations and names are read first, so that they can be anywhere in any of the files.
   for entry in entries {
-    if is_declaration(entry) { reader.declare(entry) }
-    if is_item(entry) { reader.item_keys.add(key_of(entry.head.rest)) }
+    match kind_of(entry.head.keyword) {
+      :declaration => reader.declare(entry)
+      :item(_) => reader.item_keys.add(key_of(entry.head.rest))
+      :diet | :unknown => {}
+    }
   }
 
   for entry in entries {
-    if entry.head.keyword == "diet" {
-      reader.add_diet(entry) catch e { reader.mistakes.push(e) }
-    } else if not is_declaration(entry) {
-      reader.add_item(entry) catch e { reader.mistakes.push(e) }
-    }
+    reader.add_entry(entry) catch e { reader.mistakes.push(e) }
   }
 
   // Offers are read last, when every diet and every item's name is known.
@@ -66,8 +65,28 @@ spec fn has_no_empty_recipe(book: Book) -> Bool {
   every _, item in book.items { not item.is_empty_recipe() }
 }
 
-fn is_declaration(entry: Entry) -> Bool { entry.head.keyword is "group" | "allergen" | "unit" }
-fn is_item(entry: Entry) -> Bool { entry.head.keyword is "ingredient" | "recipe" | "dish" }
+type EntryKind = declaration | item(ItemKind) | diet | unknown
+type ItemKind = ingredient | recipe | dish
+
+table kind_of(keyword: Str) -> EntryKind {
+  "group" or "allergen" or "unit" => :declaration
+  "ingredient"                    => :item(:ingredient)
+  "recipe"                        => :item(:recipe)
+  "dish"                          => :item(:dish)
+  "diet"                          => :diet
+  else                            => :unknown
+}
+
+fn Reader.add_entry(edit self, entry: Entry) {
+  match kind_of(entry.head.keyword) {
+    :declaration => {}  // It's been read already.
+    :item(kind) => @add_item(entry, kind)
+    :diet => @add_diet(entry)
+    :unknown => fail entry.head.mistake(
+      "expected group, allergen, unit, ingredient, recipe, dish or diet, or else an indented line"
+    )
+  }
+}
 
 fn is_offer(entry: Entry, line: Line) -> Bool {
   entry.head.keyword == "dish" and line.keyword == "offer"
@@ -118,39 +137,69 @@ fn Reader.define_unit(edit self, line: Line) {
   @units.define(unit, meaning) catch e { fail line.mistake(e.message) }
 }
 
-fn Reader.add_item(edit self, entry: Entry) {
+fn Reader.add_item(edit self, entry: Entry, kind: ItemKind) {
   head = entry.head
-  var item = Item { name: head.rest, place: head.place, measures: Map(), kind: new_kind(head) }
-  var keywords = Set<Text>()
-  for line in entry.body {
-    invariant (item.kind is :ingredient(_)) == (head.keyword == "ingredient"),
-      item.has_fitting_measures()
-    invariant if @mistakes.is_empty() and (keywords.has("use") or keywords.has("use-untrimmed")) {
-      not item.is_empty_recipe()
-    }
-
-    if is_offer(entry, line) { continue }
-
-    is_repeat = not keywords.add(line.keyword)
-    if is_repeat and line.keyword is "allergens" | "trim-yield" | "cooking-yield" {
-      @mistakes.push(line.mistake("\"{item.name}\" already has its `{line.keyword}` line"))
-    }
-
-    @read_line(edit item, line) catch e { @mistakes.push(e) }
-  }
+  @mistakes.append(repeated_lines(entry, ["allergens", "trim-yield", "cooking-yield"]))
+  item = @read_item(entry, kind)
 
   // The name is checked after the lines, so that a bad one doesn't hide their mistakes.
-  if item.name.is_empty() { fail head.mistake("this {head.keyword} needs a name") }
+  check_has_name(head)
 
   // A `use` line would read "flour; almond" as plain flour, which has other allergens.
   if item.name.has(';') { fail head.mistake("a name can't have a semicolon in it") }
 
-  if shape_fault(head.keyword, keywords) is some(fault) {
+  if shape_fault(entry, kind) is some(fault) {
     @mistakes.push(head.mistake("\"{item.name}\" {fault}"))
   }
 
   define_name(edit @places, item.name, head)
   if @mistakes.is_empty() { @book.add(item) }
+}
+
+// Reads what it can of the entry's lines, and lists the mistakes in the others.
+fn Reader.read_item(edit self, entry: Entry, kind: ItemKind) -> Item {
+  claim result.has_fitting_measures()
+  claim if @mistakes.is_empty() and result.is_empty_recipe() {
+    kind is not :ingredient and not has_weighed_use(entry.body)
+  }
+
+  var item = blank_item(entry.head, kind)
+  for at, line in entry.body {
+    invariant (item.kind is :ingredient(_)) == (kind is :ingredient), item.has_fitting_measures()
+    invariant if @mistakes.is_empty() and has_weighed_use(entry.body[..at]) {
+      not item.is_empty_recipe()
+    }
+
+    if is_offer(entry, line) { continue }
+    @read_line(edit item, line) catch e { @mistakes.push(e) }
+  }
+
+  item
+}
+
+fn blank_item(head: Line, kind: ItemKind) -> Item {
+  blank: Kind = match kind {
+    :ingredient => :ingredient(Ingredient { allergens: [], trim_yield: Fraction(1) })
+    :recipe | :dish => :recipe(Recipe { yield_place: head.place })
+  }
+
+  Item { name: head.rest, place: head.place, measures: Map(), kind: blank }
+}
+
+// Returns a mistake for each line that repeats one of these keywords.
+fn repeated_lines(entry: Entry, keywords: [Str]) -> List<Mistake> {
+  var mistakes = List<Mistake>(), seen = Set<Text>()
+  for line in entry.body {
+    if keywords.has(line.keyword) and not seen.add(line.keyword) {
+      mistakes.push(line.mistake("\"{entry.head.rest}\" already has its `{line.keyword}` line"))
+    }
+  }
+
+  mistakes
+}
+
+fn check_has_name(head: Line) {
+  if head.rest.is_empty() { fail head.mistake("this {head.keyword} needs a name") }
 }
 
 fn define_name(edit places: Map<Text, Place>, name: Str, line: Line) {
@@ -162,27 +211,23 @@ fn define_name(edit places: Map<Text, Place>, name: Str, line: Line) {
   places[key] = line.place
 }
 
-// Says what's wrong with an entry of this kind whose lines have these keywords.
-fn shape_fault(kind: Str, keywords: Set<Text>) -> Text? {
-  has_uses = keywords.has("use") or keywords.has("use-untrimmed")
+// Says which line the entry lacks, or shouldn't have.
+fn shape_fault(entry: Entry, kind: ItemKind) -> Text? {
+  lines = entry.body
   match kind {
-    "ingredient" if not keywords.has("allergens") =>
+    :ingredient if not has_line(lines, "allergens") =>
       "needs an `allergens` line, if only to say none"
-    "recipe" | "dish" if not has_uses => "needs a `use` line"
-    "recipe" if keywords.has("serve") => "has a `serve` line, so it has to be a dish"
-    "dish" if not keywords.has("serve") => "needs a `serve` line"
+    :recipe | :dish if not has_weighed_use(lines) => "needs a `use` line"
+    :recipe if has_line(lines, "serve") => "has a `serve` line, so it has to be a dish"
+    :dish if not has_line(lines, "serve") => "needs a `serve` line"
     else => none
   }
 }
 
-fn new_kind(head: Line) -> Kind {
-  match head.keyword {
-    "ingredient" => :ingredient(Ingredient { allergens: [], trim_yield: Fraction(1) })
-    "recipe" | "dish" => :recipe(Recipe { yield_place: head.place })
-    else => fail head.mistake(
-      "expected group, allergen, unit, ingredient, recipe, dish or diet, or else an indented line"
-    )
-  }
+fn has_line(lines: [Line], keyword: Str) -> Bool { lines.any(line => line.keyword == keyword) }
+
+fn has_weighed_use(lines: [Line]) -> Bool {
+  lines.any(line => line.keyword is "use" | "use-untrimmed")
 }
 
 fn Reader.read_line(self, edit item: Item, line: Line) {
@@ -322,16 +367,13 @@ fn Reader.read_serving(self, edit recipe: Recipe, line: Line) {
 // A diet is added even with a mistake in it, or each line that offered it would be blamed.
 fn Reader.add_diet(edit self, entry: Entry) {
   head = entry.head
-  var diet = Diet { name: head.rest }, keywords = Set<Text>()
+  @mistakes.append(repeated_lines(entry, ["without"]))
+  var diet = Diet { name: head.rest }
   for line in entry.body {
-    if not keywords.add(line.keyword) and line.keyword == "without" {
-      @mistakes.push(line.mistake("\"{diet.name}\" already has its `without` line"))
-    }
-
     @read_diet_line(edit diet, line) catch e { @mistakes.push(e) }
   }
 
-  if diet.name.is_empty() { fail head.mistake("this diet needs a name") }
+  check_has_name(head)
   if entry.body.is_empty() {
     @mistakes.push(head.mistake("\"{diet.name}\" needs a `without`, `swap` or `omit` line"))
   }
