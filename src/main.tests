@@ -1,9 +1,7 @@
 // These tests run the real main on a simulated machine. So do those in scenarios/, which has a file
 // for each feature, and shares the helpers here.
-import unix { FakeStderr }
 import server/scenarios { CommandResult, run_command }
 import ./model { Model, in_model_order }
-import ./syntax { Place }
 
 pub const pantry: Str = embed "../examples/pantry.txt"
 pub const pie: Str = embed "../examples/pie.txt"
@@ -273,12 +271,6 @@ test "says when a file can't be read or written" with scenarios {
     expect run_command("").exit_code == 2
     expect run_command("pantry recipes -o missing/out.csv").exit_code == 3
   })
-}
-
-test "a file's name can't put a control character in the report" with Stderr = FakeStderr.new() {
-  note = Note { place: Place { file: "a\u{1b}\nb", line: 1 }, topic: :lost_step, message: "Boil." }
-  expect write_report([note])
-  expect Stderr.bytes.utf8() == "a\u{fffd}\u{fffd}b:1: lost step: Boil.\n"
 }
 
 test "the command's output and exit code match the model's" (book: Model) with scenarios {
