@@ -38,6 +38,23 @@ pub fn with_files(files: [(Str, Str)], scene: fn()) {
 
 pub fn with_book(book: Str, scene: fn()) { with_files([("book.txt", book)], scene) }
 
+const readme: Str = embed "../README.md"
+const pilaf: Str = embed "../examples/pilaf.txt"
+
+// Whether this is the whole of one of README.md's indented blocks.
+fn is_in_readme(text: Str) -> Bool {
+  block = text.lines().map(line => if line.is_empty() { "" } else { "    {line}" }).join("\n")
+  readme.contains("\n\n{block}\n\n")
+}
+
+test "the first book in README.md runs as it's shown" with scenarios {
+  with_files([("examples/pilaf.txt", pilaf)], () => {
+    result = run_command("examples/pilaf.txt")
+    expect result.exit_code == 0
+    expect is_in_readme(pilaf) and is_in_readme(result.stdout) and is_in_readme(result.stderr)
+  })
+}
+
 test "flattens a sauce inside a filling inside a pie, and again without milk" with scenarios {
   with_files([("pantry", pantry), ("recipes", pie)], () => {
     result = run_command("pantry recipes")
