@@ -176,6 +176,8 @@ fn Kitchen.open_up(self, recipe: Text, edit needed: Needs, keys: ProofOnly<List<
       start.rest.has(key) or is_weighed_into(@screening, key, recipe)
     }
 
+    // Without this step, the last invariant takes a long search.
+    prove book.uses_of(recipe).has(weighed(book.uses_of(recipe))[at])
     spec before = needed
     needed[part] = added(needed.get(part), part_grams.times(share))
     proof opens_a_line(book, start, at, before, needed)

@@ -19,7 +19,7 @@ proof fn contents_passed(screening: Screening, dish: Text, inner: Text, levels: 
 }
 
 // No allergen is missed, however deep its ingredient is.
-proof fn misses_no_allergen(screening: Screening, dish: Text, inner: Text, levels: Int) {
+pub proof fn misses_no_allergen(screening: Screening, dish: Text, inner: Text, levels: Int) {
   require screening.passed.has(dish), levels >= 0, contains(screening.book, dish, inner, levels)
   claim if screening.book.items.get(inner) is some(item) and item.kind is :ingredient(bought) {
     every allergen in bought.allergens { screening.passed[dish].allergens.has(allergen) }
